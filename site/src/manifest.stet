@@ -1,0 +1,53 @@
+// What is on the truck, where each machine belongs, and what it depends on.
+import json { Json }
+import ./tags
+
+// A machine's position in its manifest.
+pub type MachineId = Size
+
+pub type CartSize = Int where 1 <= it, "A cart holds at least one machine."
+
+pub data Machine {
+  tag: Text,
+  name: Text,
+  rack: Text,
+  slot: Text,
+  needs: List<MachineId> = [],
+  services: List<Text> = [],
+}
+
+pub Machine is Json
+
+pub type Manifest { pub readonly machines: List<Machine>, pub readonly cart_size: CartSize }
+  // Each machine comes after all that it needs, so no machines wait for each other in a circle.
+  claim every id in 0..@machines.size {
+    every need in @machines[id].needs { need < id }
+  }
+
+pub Manifest is Json
+
+// Returns none unless each machine comes after all that it needs.
+pub fn Manifest.from_ordered(machines: List<Machine>, cart_size: CartSize) -> Manifest? {
+  for id, machine in machines {
+    if machine.needs.any(need => need >= id) { return none }
+  }
+
+  Manifest { machines, cart_size }
+}
+
+// Returns the machines whose tags end as given.
+pub fn Manifest.ending_with(self, ending: Str) -> List<MachineId> {
+  claim every id in result { id < @machines.size }
+  claim every id in 0..@machines.size {
+    result.has(id) == tags.key_of(@machines[id].tag).ends_with(ending)
+  }
+
+  claim every at in 1..result.size { result[at - 1] < result[at] }
+
+  var found = List<MachineId>()
+  for id, machine in @machines {
+    if tags.key_of(machine.tag).ends_with(ending) { found.push(id) }
+  }
+
+  found
+}

@@ -1,0 +1,18 @@
+fn tagged(tag: Str, needs: List<MachineId> = []) -> Machine {
+  Machine { tag, name: tag, rack: "A", slot: tag, needs }
+}
+
+test "a machine has to come after all that it needs" {
+  expect Manifest.from_ordered([tagged("1"), tagged("2", needs: [0])], 4) is not none
+  expect Manifest.from_ordered([tagged("1", needs: [1]), tagged("2")], 4) is none
+  expect Manifest.from_ordered([tagged("1", needs: [0])], 4) is none
+}
+
+test "a tag is found by its end, and not by its start or middle" {
+  manifest = Manifest.from_ordered([tagged("17"), tagged("at-117"), tagged("1170")], 4)
+    else panic("nothing needs anything")
+  expect manifest.ending_with("17") == [0, 1]
+  expect manifest.ending_with("T117") == [1]
+  expect manifest.ending_with("=17") == [0]
+  expect manifest.ending_with("AT") == []
+}
