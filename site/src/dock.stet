@@ -1,0 +1,150 @@
+// The rules of the loading dock: where each machine is, and what may happen to it next.
+import json { Json }
+import ./manifest { MachineId, Manifest }
+
+// A machine that is running is inside too.
+pub type Place = truck | cart(number: Int) | inside | running
+
+pub type Damage = unharmed | scuffed | dented | broken
+
+pub type Action = check_in | send_in | mark_running | record_damage
+pub Action is Json
+
+pub fn Place.is_parked(self) -> Bool { self is :cart(_) }
+pub fn Place.has_gone_inside(self) -> Bool { self is :inside | :running }
+
+pub table worse(damage: Damage) -> Damage {
+  :unharmed          => :scuffed
+  :scuffed           => :dented
+  :dented or :broken => :broken
+}
+
+pub type Dock {
+  pub readonly manifest: Manifest,
+  pub readonly places: List<Place>,
+  pub readonly damage: List<Damage>,
+  // The parked machines, in the order that they came off the truck.
+  pub readonly waiting: List<MachineId>,
+}
+  // Every machine is in exactly one place.
+  claim @places.size == @manifest.machines.size and @damage.size == @places.size
+  // The waiting line has each parked machine once, and no other.
+  claim every id in @waiting { id < @places.size }
+  claim every id in 0..@places.size { @waiting.has(id) == @places[id].is_parked() }
+  claim every later in 0..@waiting.size {
+    every earlier in 0..later { @waiting[earlier] != @waiting[later] }
+  }
+  // No machine is ever inside without everything that it needs.
+  claim every id in 0..@places.size {
+    if @places[id].has_gone_inside() {
+      every need in @manifest.machines[id].needs { @places[need].has_gone_inside() }
+    }
+  }
+  // No cart is overloaded.
+  claim every cart: Int { load(@places, cart) <= @manifest.cart_size }
+
+fn load(places: [Place], cart: Int) -> Int { places.count(place => place == :cart(cart)) }
+
+pub fn Dock.new(manifest: Manifest) -> Dock {
+  claim identical(result.manifest, manifest)
+  claim every place in result.places { place == :truck }
+
+  count = manifest.machines.size
+  Dock {
+    manifest,
+    places: List.filled(count, Place.truck),
+    damage: List.filled(count, Damage.unharmed),
+    waiting: [],
+  }
+}
+
+// Whether everything that the machine needs has gone inside.
+fn Dock.is_ready(self, id: MachineId) -> Bool {
+  @manifest.machines[id].needs.all(need => @places[need].has_gone_inside())
+}
+
+// The parked machines whose turn has come, starting with the one that has waited longest. This is
+// worked out and never stored, so it can't fall out of step with the places.
+pub fn Dock.called(self) -> List<MachineId> {
+  claim every id in 0..@places.size {
+    result.has(id)
+      == (@places[id] is :cart(_)
+        and every need in @manifest.machines[id].needs { @places[need] is :inside | :running })
+  }
+
+  @waiting.filter(id => @is_ready(id))
+}
+
+pub fn Dock.allows(self, action: Action, id: MachineId) -> Bool {
+  place = @places.get(id) else return false
+  match action {
+    :check_in => place == :truck
+    :send_in => place.is_parked() and @is_ready(id)
+    :mark_running => place == :inside
+    :record_damage => place != :truck and @damage[id] != :broken
+  }
+}
+
+// Does nothing unless the dock allows the action.
+pub fn Dock.apply(edit self, action: Action, id: MachineId) {
+  claim if not old @allows(action, id) { identical(self, old self) }
+  claim identical(@manifest, old @manifest)
+
+  // No other machine moves or is damaged.
+  claim every other in 0..@places.size {
+    other == id or (@places[other] == old @places[other] and @damage[other] == old @damage[other])
+  }
+
+  claim if old @allows(action, id) {
+    match action {
+      :check_in => if old @is_ready(id) { @places[id] == :inside } else { @waiting.last() == id }
+      :send_in => @places[id] == :inside
+      :mark_running => @places[id] == :running
+      :record_damage => @places == old @places and Int(@damage[id]) == Int(old @damage[id]) + 1
+    }
+  }
+
+  // A machine joins the line at its back, and the others keep their order when one leaves.
+  claim @waiting == match (old @places.get(id), @places.get(id)) {
+    (some(:truck), some(:cart(_))) => old @waiting + [id]
+    (some(:cart(_)), some(:inside)) => (old @waiting).filter(other => other != id)
+    else => old @waiting
+  }
+
+  if not @allows(action, id) { return }
+  match action {
+    :check_in if @is_ready(id) => @places[id] = :inside
+    :check_in => {
+      @places[id] = :cart(@first_cart_with_room())
+      @waiting.push(id)
+    }
+    :send_in => {
+      @places[id] = :inside
+      @waiting.retain(other => other != id)
+    }
+    :mark_running => @places[id] = :running
+    :record_damage => @damage[id] = worse(@damage[id])
+  }
+}
+
+fn Dock.first_cart_with_room(self) -> Int {
+  claim load(@places, result) < @manifest.cart_size
+
+  var cart = 1
+  while load(@places, cart) >= @manifest.cart_size { cart += 1 }
+  cart
+}
+
+// Nothing is stranded: once the truck is empty, some machine is called for as long as any is
+// parked.
+pub proof fn nothing_is_stranded(dock: Dock, parked: MachineId) {
+  require every place in dock.places { place != :truck }
+  require parked < dock.places.size and dock.places[parked].is_parked()
+  claim not dock.called().is_empty()
+  decreases parked
+
+  needs = dock.manifest.machines[parked].needs
+  if needs.first_where(need => dock.places[need].is_parked()) is some(earlier) {
+    nothing_is_stranded(dock, earlier)
+  }
+}

@@ -1,0 +1,61 @@
+import ./helpers { database, mail, names, small_manifest, storage, web }
+
+fn after_checking_in(ids: [MachineId]) -> Dock {
+  var dock = Dock(small_manifest())
+  for id in ids { dock.apply(:check_in, id) }
+  dock
+}
+
+test "a machine goes straight inside if all that it needs is there" {
+  dock = after_checking_in([storage, database, mail])
+  expect dock.places == [:inside, :truck, :inside, :cart(1), :truck]
+}
+
+test "a machine is called when the last thing it needs goes inside, and not when that is called" {
+  var dock = after_checking_in([web, mail, database])
+  expect dock.called() == []
+  dock.apply(:check_in, storage)
+  expect dock.called() == [database]
+  dock.apply(:check_in, names)
+  expect dock.called() == [mail, database]
+  dock.apply(:send_in, database)
+  expect dock.called() == [web, mail]
+}
+
+test "a machine that is running still counts as inside" {
+  var dock = after_checking_in([database, storage])
+  dock.apply(:mark_running, storage)
+  expect dock.places[storage] == :running and dock.called() == [database]
+}
+
+test "a full cart starts another, and a gap on an earlier cart is filled first" {
+  expect after_checking_in([database, mail, web]).places[web] == :cart(2)
+
+  var dock = after_checking_in([database, web, storage])
+  dock.apply(:send_in, database)
+  dock.apply(:check_in, mail)
+  expect dock.places[mail] == :cart(1)
+}
+
+test "an action that is out of turn changes nothing" {
+  before = after_checking_in([web, names])
+  (action, id) = each(
+    (Action.check_in, web),
+    (Action.check_in, names),
+    (Action.send_in, web),
+    (Action.send_in, storage),
+    (Action.mark_running, web),
+    (Action.record_damage, storage),
+  )
+  var dock = copy before
+  dock.apply(action, id)
+  expect dock == before
+}
+
+test "damage gets a grade worse each time, and holds nothing up" {
+  var dock = after_checking_in([database, storage])
+  for grade in [Damage.scuffed, Damage.dented, Damage.broken, Damage.broken] {
+    dock.apply(:record_damage, database)
+    expect dock.damage[database] == grade and dock.called() == [database]
+  }
+}
