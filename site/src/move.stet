@@ -1,0 +1,97 @@
+// A whole move: the manifest and a log of what has been done. The dock is worked out from the log,
+// so undo only has to drop the last step, and it still works after a reload.
+import json { Json }
+import ./dock { Action, Dock }
+import ./manifest { MachineId, Manifest }
+
+pub data Step { action: Action, machine: MachineId, at: Moment }
+pub Step is Json
+
+pub type Move { pub readonly manifest: Manifest, pub readonly log: List<Step> }
+  claim every step in @log { step.machine < @manifest.machines.size }
+
+pub Move is Json
+
+// What came of a key.
+pub type Answer =
+  | idle
+  | done(Action, MachineId)
+  | refused(Action, MachineId)
+  | undone(Action, MachineId)
+  | ambiguous(ending: Text, matches: List<MachineId>)
+  | unknown(ending: Text)
+  | no_machine(Action)
+  | nothing_to_undo
+
+// The machine that the answer is about.
+pub fn Answer.machine(self) -> MachineId? {
+  match self {
+    :done(_, id) | :refused(_, id) | :undone(_, id) => id
+    else => none
+  }
+}
+
+pub fn Move.new(manifest: Manifest) -> Move { Move { manifest, log: [] } }
+
+pub fn Move.dock(self) -> Dock {
+  var dock = Dock(@manifest)
+  for step in @log { dock.apply(step.action, step.machine) }
+  dock
+}
+
+pub fn Move.act(edit self, action: Action, id: MachineId, now: Moment) -> Answer {
+  claim identical(@manifest, old @manifest)
+  claim if old @dock().allows(action, id) {
+    result == :done(action, id) and @log == old @log + [Step { action, machine: id, at: now }]
+  } else {
+    result == :refused(action, id) and identical(self, old self)
+  }
+
+  if not @dock().allows(action, id) { return :refused(action, id) }
+  @log.push(Step { action, machine: id, at: now })
+  :done(action, id)
+}
+
+// Acts on the one machine whose tag has this ending.
+pub fn Move.act_on_tag(edit self, action: Action, ending: Str, now: Moment) -> Answer {
+  spec found = (old @manifest).ending_with(ending)
+
+  // An ambiguous or unknown tag changes nothing.
+  claim if found.size != 1 { identical(self, old self) }
+
+  // A machine that is on the truck is always checked in, and a repeated tag changes nothing.
+  claim if found.size == 1 and action == :check_in {
+    if old @dock().places[found[0]] == :truck {
+      result == :done(:check_in, found[0])
+    } else {
+      identical(self, old self)
+    }
+  }
+
+  matches = @manifest.ending_with(ending)
+  match matches {
+    [] => :unknown(ending)
+    [id] => @act(action, id, now)
+    else => :ambiguous(ending, matches)
+  }
+}
+
+pub fn Move.undo(edit self) -> Answer {
+  step = @log.pop() else return :nothing_to_undo
+  :undone(step.action, step.machine)
+}
+
+// Undo puts back the whole dock: each machine's place, its damage and the waiting order.
+pub proof fn undo_restores(before: Move, action: Action, id: MachineId, now: Moment) {
+  require before.dock().allows(action, id)
+
+  spec after = done_and_undone(before, action, id, now)
+  claim identical(after, before) and identical(after.dock(), before.dock())
+}
+
+fn done_and_undone(before: Move, action: Action, id: MachineId, now: Moment) -> Move {
+  var move = copy before
+  _ = move.act(action, id, now)
+  _ = move.undo()
+  move
+}

@@ -1,0 +1,51 @@
+import ./helpers { database, mail, names, small_manifest, storage, web }
+
+fn after_typing(endings: [Str]) -> Move {
+  var move = Move(small_manifest())
+  for ending in endings { _ = move.act_on_tag(:check_in, ending, Clock.now()) }
+  move
+}
+
+test "an ambiguous, unknown or repeated tag is answered, and changes nothing" {
+  before = after_typing(["21", "4"])
+  var move = copy before
+
+  // Only one tag that ends in 1 is left on the truck, but this may be the other one again.
+  expect move.act_on_tag(:check_in, "1", Clock.now()) == :ambiguous("1", [storage, names])
+  expect move.act_on_tag(:check_in, "9", Clock.now()) == :unknown("9")
+  expect move.act_on_tag(:check_in, "21", Clock.now()) == :refused(:check_in, names)
+  expect move.act_on_tag(:check_in, "54", Clock.now()) == :refused(:check_in, web)
+  expect move == before
+}
+
+test "undo puts a machine back in the middle of the line" {
+  var move = after_typing(["54", "32", "43", "11"])
+  expect move.act(:send_in, database, Clock.now()) == :done(:send_in, database)
+  expect move.dock().waiting == [web, mail]
+  expect move.undo() == :undone(:send_in, database)
+  expect move.dock().waiting == [web, database, mail]
+}
+
+type SmallId = MachineId where it < 5
+
+test "undo goes back through every dock that there has been" (steps: List<(Action, SmallId)>) {
+  var move = Move(small_manifest()), earlier = List<Dock>()
+  for (action, id) in steps {
+    before = move.dock()
+    if move.act(action, id, Clock.now()) is :done(_, _) { earlier.push(before) }
+  }
+
+  for dock in reverse earlier {
+    expect move.undo() is :undone(_, _)
+    expect move.dock() == dock
+  }
+
+  expect move.undo() == :nothing_to_undo
+}
+
+test "a saved move reads back, unless it names a machine that isn't there" {
+  move = after_typing(["54"])
+  saved = json.encode(move)
+  expect json.try_decode<Move>(saved) == move
+  expect json.try_decode<Move>(saved.replace(`"machine":4`, `"machine":5`)) is none
+}
