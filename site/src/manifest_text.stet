@@ -1,0 +1,230 @@
+// Reads a manifest from CSV, or from cells that were copied out of a spreadsheet.
+import csv
+import unicode
+import ./manifest { CartSize, Machine, MachineId, Manifest }
+import ./tags
+
+pub const sample_text: Str = embed "sample.csv"
+pub const usual_cart_size: CartSize = 4
+
+pub data Problem { line: Size, message: Text }
+pub type Reading = usable(Manifest) | faulty(List<Problem>)
+
+data Faults { problems: List<Problem> }
+
+// A machine as it was written, before the names of its needs have been looked up.
+data Row { line: Size, machine: Machine, needs: List<Text> }
+
+table Column | is_required: Bool | headings: Str {
+  tag        | true              | "TAG ASSETTAG ASSET"
+  host       | true              | "NAME HOSTNAME HOST"
+  rack       | true              | "RACK"
+  slot       | true              | "SLOT U POSITION"
+  needs      | true              | "NEEDS DEPENDSON DEPENDENCIES"
+  services   | false             | "SERVICES SERVICE"
+}
+
+pub fn sample() -> Manifest {
+  :usable(manifest) = parse(sample_text, usual_cart_size) else panic("the sample is faulty")
+  manifest
+}
+
+pub fn parse(text: Str, cart_size: CartSize) -> Reading {
+  machines = read_machines(text) catch e {
+    return match e {
+      Faults(faults) => :faulty(faults.problems.sorted_by(problem => problem.line))
+      csv.ParseError(error) =>
+        :faulty([Problem { line: error.line, message: "This isn't CSV: {error.kind.message()}." }])
+    }
+  }
+
+  :usable(Manifest.from_ordered(machines, cart_size) else panic("they were put in order"))
+}
+
+fn read_machines(text: Str) -> List<Machine> {
+  rows = read_rows(text)
+  refuse_any(rows.flat_map(blanks) + repeats(rows))
+  needs = look_up_needs(rows)
+  ids = number_in_order(rows, needs)
+  ids.map((at, _) => Machine {
+    ..rows[at].machine,
+    needs: needs[at].map(need => ids.get(need) else panic("every row is numbered")),
+  })
+}
+
+fn refuse_any(problems: List<Problem>) {
+  if not problems.is_empty() { fail Faults { problems } }
+}
+
+fn fault(line: Size, message: Str) -> Faults { Faults { problems: [Problem { line, message }] } }
+
+fn read_rows(text: Str) -> List<Row> {
+  separator = csv.guess_separator(text)
+  repaired = csv.repair(text, separator, csv.Leniency { quotes: :allow_bare })
+  var reader = csv.reader(repaired, separator)
+  if not reader.next() {
+    fail fault(1, "Paste a heading row, and then a row for each machine.")
+  }
+
+  width = reader.row.size
+  columns = find_columns(reader.row, reader.line)
+
+  var rows = List<Row>()
+  while reader.next() {
+    last_filled = reader.row.find_last_where(cell => not cell.is_blank()) else continue
+    if last_filled >= width {
+      fail fault(reader.line, "This has more cells than the heading. Put ; between a list's items.")
+    }
+
+    rows.push(row_from(reader.row, columns, reader.line))
+  }
+
+  if rows.is_empty() { fail fault(1, "There are no machines under the heading.") }
+  rows
+}
+
+// The needs column is required even if it's empty, since a misspelled heading would otherwise send
+// every machine straight inside.
+fn find_columns(headings: [Text], line: Size) -> Map<Column, Size> {
+  var columns = Map<Column, Size>()
+  for column in Column.all {
+    if headings.count(heading => column.is_headed(heading)) > 1 {
+      fail fault(line, "The heading has more than one “{column.title()}” column.")
+    }
+
+    if headings.find_where(heading => column.is_headed(heading)) is some(at) {
+      columns[column] = at
+    } else if column.is_required {
+      fail fault(line, "The heading has no “{column.title()}” column.")
+    }
+  }
+
+  columns
+}
+
+fn Column.title(self) -> Text { @headings.cut(' ').0.lower_ascii() }
+
+fn Column.is_headed(self, heading: Str) -> Bool {
+  @headings.split(' ').any(known => known == tags.plain(heading))
+}
+
+fn row_from(cells: [Text], columns: Map<Column, Size>, line: Size) -> Row {
+  machine = Machine {
+    tag: cell(cells, columns, :tag),
+    name: cell(cells, columns, :host),
+    rack: unicode.upper(cell(cells, columns, :rack)),
+    slot: unicode.upper(cell(cells, columns, :slot)),
+    services: items(cell(cells, columns, :services)),
+  }
+
+  Row { line, machine, needs: items(cell(cells, columns, :needs)) }
+}
+
+// A row may leave off its last cells.
+fn cell(cells: [Text], columns: Map<Column, Size>, column: Column) -> Text {
+  at = columns.get(column) else return ""
+  unicode.trim(cells.get(at) else return "")
+}
+
+fn items(list: Str) -> List<Text> {
+  joined = list.replace(",", ";")
+  joined.split(';').list().map(item => "{unicode.trim(item)}").filter(item => not item.is_empty())
+}
+
+fn blanks(row: Row) -> List<Problem> {
+  machine = row.machine
+  cells: List<(Text, Text)> = [
+    ("tag", tags.plain(machine.tag)),
+    ("name", machine.name),
+    ("rack", machine.rack),
+    ("slot", machine.slot),
+  ]
+  cells
+    .filter(((_, value)) => value.is_empty())
+    .map(((title, _)) => Problem { line: row.line, message: "This machine has no {title}." })
+}
+
+fn repeats(rows: [Row]) -> List<Problem> {
+  var problems = List<Problem>(), first_lines = Map<Text, Size>()
+  for row in rows {
+    if not blanks(row).is_empty() { continue }
+    for (identity, wording) in identities(row.machine) {
+      first_line = first_lines.get_or_insert(identity, row.line)
+      if first_line == row.line { continue }
+      problems.push(Problem { line: row.line, message: "{wording} is on line {first_line} too." })
+    }
+  }
+
+  problems
+}
+
+// What no two machines may share, each as it's compared and as it's worded.
+fn identities(machine: Machine) -> List<(Text, Text)> {
+  position = "Rack {machine.rack}, slot {machine.slot}"
+  [
+    ("tag {tags.plain(machine.tag)}", "The tag {machine.tag}"),
+    ("name {unicode.lower(machine.name)}", "The name {machine.name}"),
+    (position, position),
+  ]
+}
+
+// Returns the rows that each row needs. A need may be a name or a whole tag, and a name wins.
+fn look_up_needs(rows: [Row]) -> List<List<Size>> {
+  var by_name = Map<Text, Size>(), by_tag = Map<Text, Size>()
+  for at, row in rows {
+    by_name[unicode.lower(row.machine.name)] = at
+    by_tag[tags.plain(row.machine.tag)] = at
+  }
+
+  var needs = List.filled(rows.size, List<Size>()), problems = List<Problem>()
+  for at, row in rows {
+    for need in row.needs {
+      match (by_name.get(unicode.lower(need)), by_tag.get(tags.plain(need))) {
+        (some(found), _) | (none, some(found)) => if not needs[at].has(found) {
+          needs[at].push(found)
+        }
+        (none, none) => problems.push(Problem {
+          line: row.line,
+          message: "{row.machine.name} needs “{need}”, which isn't on the manifest.",
+        })
+      }
+    }
+  }
+
+  refuse_any(problems)
+  needs
+}
+
+// Gives each row an id that's higher than those of all that it needs. The map is in order of id.
+fn number_in_order(rows: [Row], needs: [List<Size>]) -> Map<Size, MachineId> {
+  var ids = Map<Size, MachineId>()
+  loop {
+    numbered = ids.size
+    var stuck: Size? = none
+    for at, row_needs in needs {
+      if ids.has(at) { continue }
+      if row_needs.all(need => ids.has(need)) { ids[at] = ids.size } else { stuck = at }
+    }
+
+    start = stuck else return ids
+    if ids.size == numbered { fail circle_fault(rows, needs, ids, start) }
+  }
+}
+
+// Every row that's left needs another that's left, so following them has to come round.
+fn circle_fault(
+  rows: [Row],
+  needs: [List<Size>],
+  ids: Map<Size, MachineId>,
+  start: Size,
+) -> Faults {
+  var path = List<Size>(), at = start
+  while not path.has(at) {
+    path.push(at)
+    at = needs[at].first_where(need => not ids.has(need)) else panic("it would have an id")
+  }
+
+  circle = path[path.find(at) else panic("the loop found it")..]
+  names = circle.map(row => "{rows[row].machine.name} needs ").join("")
+  fault(rows[at].line, "{names}{rows[at].machine.name}, so it could never go inside.")
+}

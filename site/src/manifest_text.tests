@@ -1,0 +1,80 @@
+const heading = "tag,name,rack,slot,needs,services\n"
+
+fn machines_in(text: Str) -> List<Machine> {
+  :usable(manifest) = parse(text, 4) else panic("it was refused")
+  manifest.machines
+}
+
+fn problems_in(text: Str) -> List<Text> {
+  :faulty(problems) = parse(text, 4) else return []
+  problems.map(problem => "{problem.line}: {problem.message}")
+}
+
+expect sample().machines.size == 24
+
+test "cells from a spreadsheet are read, with their own headings and in any order" {
+  text = "Hostname\tOwner\tAsset tag\tU\tRack\tDepends on\tServices\r\n"
+    + "web\tAl\tt-2\t7\tb\tDB, t1\tShop; Blog\r\n\t\t\t\r\n db \tBo\tT-1\t3\tB\r\n"
+  expect machines_in(text) == [
+    Machine { tag: "T-1", name: "db", rack: "B", slot: "3" },
+    Machine {
+      tag: "t-2",
+      name: "web",
+      rack: "B",
+      slot: "7",
+      needs: [0],
+      services: ["Shop", "Blog"],
+    },
+  ]
+}
+
+test "text that has the wrong shape is refused" {
+  expect problems_in("") == ["1: Paste a heading row, and then a row for each machine."]
+  expect problems_in(heading) == ["1: There are no machines under the heading."]
+  expect problems_in("tag,name,rack,slot,neds\n1,a,A,1,")
+    == ["1: The heading has no “needs” column."]
+  expect problems_in("tag,asset,name") == ["1: The heading has more than one “tag” column."]
+  expect problems_in("{heading}1,a,A,1,b,c,Shop")
+    == ["2: This has more cells than the heading. Put ; between a list's items."]
+  expect problems_in("{heading}1,\"a,A,1")[0].starts_with("2: This isn't CSV")
+}
+
+test "every blank and repeat is reported with its line" {
+  expect problems_in("{heading}T-1,a,A,1\nt1,b,A,2\n\n3,A,A,3\n4,d,a,2\n--,e,,5") == [
+    "3: The tag t1 is on line 2 too.",
+    "5: The name A is on line 2 too.",
+    "6: Rack A, slot 2 is on line 3 too.",
+    "7: This machine has no tag.",
+    "7: This machine has no rack.",
+  ]
+}
+
+test "needs that could never be met are refused" {
+  expect problems_in("{heading}1,a,A,1,b") == ["2: a needs “b”, which isn't on the manifest."]
+  expect problems_in("{heading}1,a,A,1,a") == ["2: a needs a, so it could never go inside."]
+  expect problems_in("{heading}1,a,A,1,b\n2,b,A,2,a\n3,c,A,3,b")
+    == ["3: b needs a needs b, so it could never go inside."]
+}
+
+type Few = Int where 0 <= it < 6
+
+test "putting machines in order keeps just the needs that were written" (links: List<(Few, Few)>) {
+  // A machine only needs higher numbers, so there is no circle and the rows are out of order.
+  wanted = List.filled_by(6, from => {
+    Set.of(links.filter(link => link.0 == from and link.1 > from).map(link => "m{link.1}"))
+  })
+
+  var text = "{heading}"
+  for at, needs in wanted {
+    text.add("{at},m{at},A,{at},")
+    for need in needs { text.add("{need};") }
+    text.add("\n")
+  }
+
+  machines = machines_in(text)
+  expect machines.size == 6
+  for at, needs in wanted {
+    machine = machines.first_where(it => it.name == "m{at}") else panic("it was lost")
+    expect Set.of(machine.needs.map(need => "{machines[need].name}")) == needs
+  }
+}
