@@ -1,0 +1,9 @@
+.page { display: flex; flex-direction: column; min-height: 100dvh; }
+
+.top { display: flex; flex-wrap: wrap; align-items: center; gap: 0.4rem 2rem; padding: 0.5rem 1rem; }
+h1 { display: flex; align-items: center; gap: 0.5rem; font-size: 1.25rem; font-weight: 900; text-transform: uppercase; }
+
+main { display: flex; flex: 1; flex-direction: column; gap: 0.6rem; padding: 0 1rem 0.8rem; }
+
+.stage, .controls { display: grid; gap: 0.8rem; }
+.stage { flex: 1; grid-template-columns: minmax(0, 1fr); min-height: 19rem; }

@@ -1,0 +1,18 @@
+import test_tabs { BrowserTab, css }
+
+// Presses a key for each character, wherever the focus is.
+pub fn press_keys(tab: BrowserTab, text: Str) {
+  for character in text.chars { tab.press("{character}") }
+}
+
+pub fn check_in(tab: BrowserTab, endings: [Str]) {
+  for ending in endings {
+    press_keys(tab, ending)
+    tab.press("enter")
+  }
+}
+
+// The lines of the big sign, from the top.
+pub fn sign(tab: BrowserTab) -> Text { tab.texts(css(".sign p")).join(" | ").trim() }
+
+pub fn headline(tab: BrowserTab) -> Text { tab.texts(css(".headline")).join("") }

@@ -1,0 +1,149 @@
+// Puts an answer into the words of the big sign.
+import ./dock { Action, Dock }
+import ./manifest { Machine, MachineId }
+import ./move { Answer }
+import ./tags
+
+const most_listed = 4
+
+pub type Tone = plain | go | park | stop | running | damage
+
+pub type Headline = rack(rack: Text, slot: Text) | cart(Int) | words(Text)
+
+pub data Sign { tone: Tone, lead: Text, headline: Headline, note: Text }
+
+pub fn sign_for(answer: Answer, dock: Dock) -> Sign {
+  match answer {
+    :idle => idle(dock)
+    :done(action, id) => done(action, id, dock)
+    :refused(action, id) => refused(action, id, dock)
+    :undone(action, id) => undone(action, id, dock)
+    :ambiguous(ending, matches) => ambiguous(ending, matches.map(id => dock.manifest.machines[id]))
+    :unknown(ending) => stop("No such tag", "No tag on the manifest ends in {ending}.")
+    :no_machine(:send_in) => stop("None called", "No parked machine is ready to go inside.")
+    :no_machine(_) => stop("Which one?", "Type the end of its tag, and press the key again.")
+    :nothing_to_undo => stop("Nothing to undo", "Every machine is still on the truck.")
+  }
+}
+
+fn stop(words: Str, note: Str) -> Sign {
+  Sign { tone: :stop, lead: "Nothing changed", headline: :words(words), note }
+}
+
+fn idle(dock: Dock) -> Sign {
+  on_truck = dock.places.count(place => place == :truck)
+  lead = "{on_truck.with_noun("machine", "machines")} on the truck"
+  (words, note) = if on_truck > 0 {
+    ("Type a tag", "Its last few characters are enough. Then press Enter.")
+  } else if dock.waiting.is_empty() {
+    ("All inside", "Press F4 for the closing report.")
+  } else {
+    ("Clear the carts", "Press → to send in each machine that is called forward.")
+  }
+
+  Sign { tone: :plain, lead, headline: :words(words), note }
+}
+
+fn done(action: Action, id: MachineId, dock: Dock) -> Sign {
+  machine = dock.manifest.machines[id]
+  match (action, dock.places[id]) {
+    (:mark_running, _) => Sign {
+      tone: :running,
+      lead: "Marked as",
+      headline: :words("Running"),
+      note: whereabouts(id, dock),
+    }
+    (:record_damage, _) => Sign {
+      tone: :damage,
+      lead: "Damage recorded",
+      headline: :words(dock.damage[id].name),
+      note: whereabouts(id, dock)
+        + if dock.allows(:record_damage, id) { " Press ↓ again if it's worse." } else { "" },
+    }
+    (_, :cart(number)) => Sign {
+      tone: :park,
+      lead: "Park it",
+      headline: :cart(number),
+      note: "It waits for {awaited(id, dock)}.",
+    }
+    else => Sign {
+      tone: :go,
+      lead: "Send it inside",
+      headline: :rack(machine.rack, machine.slot),
+      note: effect_of_entry(id, dock),
+    }
+  }
+}
+
+fn effect_of_entry(id: MachineId, dock: Dock) -> Text {
+  if dock.places.all(place => place.has_gone_inside()) {
+    return "That's the last one. Press F4 for the closing report."
+  }
+
+  freed = dock.called().filter(other => dock.manifest.machines[other].needs.has(id))
+  if freed.is_empty() { "" } else { "That calls forward {names_of(freed, dock)}." }
+}
+
+fn refused(action: Action, id: MachineId, dock: Dock) -> Sign {
+  words = match (action, dock.places[id]) {
+    (:check_in, _) => "Repeated tag"
+    (_, :truck) => "Not checked in"
+    (:record_damage, _) => "Already broken"
+    (:send_in, :cart(_)) => "Not its turn"
+    (:send_in, _) => "Already inside"
+    (:mark_running, :cart(_)) => "Not inside yet"
+    (:mark_running, _) => "Already running"
+  }
+
+  stop(words, whereabouts(id, dock))
+}
+
+fn undone(action: Action, id: MachineId, dock: Dock) -> Sign {
+  (lead, note) = match action {
+    :check_in => ("Check-in", whereabouts(id, dock))
+    :send_in => ("Sending inside", whereabouts(id, dock))
+    :mark_running => ("Marking as running", whereabouts(id, dock))
+    :record_damage => ("Damage", "It's now recorded as {dock.damage[id].name}.")
+  }
+
+  Sign { tone: :plain, lead, headline: :words("Undone"), note }
+}
+
+fn ambiguous(ending: Str, matches: [Machine]) -> Sign {
+  var note = "{listed(matches.map(machine => machine.tag))} end in {ending}. Type more of the tag"
+  if matches.any(machine => tags.plain(machine.tag) == ending) {
+    note.add(", or {tags.key_of(ending)} if that's all of it")
+  }
+
+  stop("{matches.size} tags match", "{note}.")
+}
+
+fn whereabouts(id: MachineId, dock: Dock) -> Text {
+  machine = dock.manifest.machines[id]
+  match dock.places[id] {
+    :truck => "It's on the truck."
+    :cart(number) if dock.called().has(id) => "It's on cart {number}, and is called forward."
+    :cart(number) => "It's on cart {number}, waiting for {awaited(id, dock)}."
+    :inside | :running => "It's in rack {machine.rack}, slot {machine.slot}."
+  }
+}
+
+fn awaited(id: MachineId, dock: Dock) -> Text {
+  needs = dock.manifest.machines[id].needs
+  names_of(needs.filter(need => not dock.places[need].has_gone_inside()), dock)
+}
+
+fn names_of(ids: [MachineId], dock: Dock) -> Text {
+  listed(ids.map(id => dock.manifest.machines[id].name))
+}
+
+// A long list is cut short, so that it fits on the sign.
+fn listed(items: [Text]) -> Text {
+  if items.size <= 1 { return items.join("") }
+  last = min(items.size, most_listed) - 1
+  ending = if items.size > most_listed { "{items.size - last} more" } else { "{items[last]}" }
+  "{items[..last].join(", ")} and {ending}"
+}
+
+expect listed(["a", "b", "c", "d"]) == "a, b, c and d"
+expect listed(["a", "b", "c", "d", "e"]) == "a, b, c and 2 more"

@@ -1,0 +1,25 @@
+// The field that tags are typed in, with a preview of what they match.
+import ./desk
+
+pub view TagField() {
+  <div class="entry">
+    <label for="tag">"Tag"</label>
+    <input
+      id="tag"
+      autofocus
+      autocomplete="off"
+      spellcheck="false"
+      value={desk.typed}
+      on.input={desk.set_typed(value)}
+    />
+    if desk.matches is some(matches) {
+      <p class="preview">
+        match matches {
+          [] => "No match"
+          [id] => <strong>{desk.machines[id].name}</strong>
+          else => "{matches.size} match"
+        }
+      </p>
+    }
+  </div>
+}
