@@ -6,4 +6,10 @@ h1 { display: flex; align-items: center; gap: 0.5rem; font-size: 1.25rem; font-w
 main { display: flex; flex: 1; flex-direction: column; gap: 0.6rem; padding: 0 1rem 0.8rem; }
 
 .stage, .controls { display: grid; gap: 0.8rem; }
-.stage { flex: 1; grid-template-columns: minmax(0, 1fr); min-height: 19rem; }
+.stage { flex: 1; grid-template-columns: minmax(0, 1fr) 23rem; min-height: 19rem; }
+.controls { grid-template-columns: minmax(0, 2fr) minmax(0, 3fr); }
+
+@media (max-width: 56rem) {
+  .stage, .controls { grid-template-columns: minmax(0, 1fr); }
+  .stage { grid-template-rows: minmax(19rem, auto) 14rem; }
+}

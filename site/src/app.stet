@@ -1,4 +1,6 @@
 import icons { Icon }
+import ./called_list { CalledList }
+import ./key_row { KeyRow }
 import ./keyboard
 import ./sign_view { BigSign }
 import ./tag_field { TagField }
@@ -10,8 +12,8 @@ view Page() {
       <h1><Icon name={icons.truck}/>"Dock check-in"</h1>
     </header>
     <main>
-      <div class="stage"><BigSign/></div>
-      <div class="controls"><TagField/></div>
+      <div class="stage"><BigSign/><CalledList/></div>
+      <div class="controls"><TagField/><KeyRow/></div>
     </main>
   </div>
 }

@@ -1,6 +1,8 @@
 // The page's state: the saved move, what's being typed and the latest answer. Nothing here waits,
 // so each key is dealt with in full before the next one.
 import storage
+import ./dock { Action }
+import ./manifest { MachineId }
 import ./manifest_text
 import ./move { Answer, Move }
 import ./tags
@@ -19,16 +21,47 @@ pub var answer = Answer.idle
 
 pub live current = @saved.value
 pub live dock = @current.dock()
+pub live called = @dock.called()
 pub live machines = @current.manifest.machines
 
 // The machines whose tags end with what has been typed so far.
 pub live matches = tags.ending_of(@typed).map(ending => @current.manifest.ending_with(ending))
 
+// The machine that goes inside next is the one on the sign if that's called, or the first in line.
+pub live next_called = match @answer.machine() {
+  some(id) if @called.has(id) => some(id)
+  else => @called.first()
+}
+
 pub fn set_typed(text: Str) { @typed = text }
 
-// The field is emptied even if the tag is refused, so that the next tag isn't joined on to it.
-pub fn check_in() {
-  ending = tags.ending_of(replace(edit @typed, "")) else return
+// The machine that a key would act on. After a tag that matched none or several, there's none on
+// the sign, so damage that was meant for it can't land on the machine before.
+pub fn target_of(action: Action) -> MachineId? {
+  match @matches {
+    some([id]) => id
+    some(_) => none
+    none => if action == :send_in { @next_called } else { @answer.machine() }
+  }
+}
+
+pub fn act(action: Action) {
   now = Clock.now()
-  @answer = @saved.change(it => it.act_on_tag(:check_in, ending, now))
+  if tags.ending_of(@typed) is some(ending) {
+    @answer = @saved.change(it => it.act_on_tag(action, ending, now))
+  } else if action != :check_in {
+    @answer = match target_of(action) {
+      some(id) => @saved.change(it => it.act(action, id, now))
+      none => :no_machine(action)
+    }
+  }
+
+  // The field is emptied even if the tag was refused, so that the next tag isn't joined on to it.
+  @typed = ""
+}
+
+// A half-typed tag is the last thing that was done, so it goes first.
+pub fn undo() {
+  if @typed.is_blank() { @answer = @saved.change(it => it.undo()) }
+  @typed = ""
 }

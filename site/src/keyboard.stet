@@ -1,13 +1,43 @@
-// Decides what each key does.
+// Decides what each key does. The commands are on the arrows, which can never be part of a tag.
+import widgets/shortcuts
 import ./desk
+
+pub table Command | keys: Str | label: Str {
+  send_in         | "right"   | "Send in"
+  mark_running    | "up"      | "Running"
+  record_damage   | "down"    | "Damage"
+  undo            | "left"    | "Undo"
+  clear           | "escape"  | "Clear"
+}
 
 pub fn press(event: KeyEvent) {
   // With nothing typed, Enter belongs to whichever button has the focus.
   if event.key == "Enter" and not desk.typed.is_empty() {
     event.prevent_default()
-    desk.check_in()
+    desk.act(:check_in)
+  } else if command_for(event) is some(command) {
+    event.prevent_default()
+
+    // A key that's held down acts once, so leaning on one can't undo the morning.
+    if not event.repeat { run(command) }
   } else if not event.in_text_field {
     redirect_to_tag(event)
+  }
+}
+
+fn command_for(event: KeyEvent) -> Command? {
+  keys = try shortcuts.keys_of(event)
+  if keys == "mod+z" { return Command.undo }
+  Command.all.first_where(command => command.keys == keys)
+}
+
+pub fn run(command: Command) {
+  match command {
+    :send_in => desk.act(:send_in)
+    :mark_running => desk.act(:mark_running)
+    :record_damage => desk.act(:record_damage)
+    :undo => desk.undo()
+    :clear => desk.set_typed("")
   }
 }
 

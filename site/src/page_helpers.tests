@@ -16,3 +16,5 @@ pub fn check_in(tab: BrowserTab, endings: [Str]) {
 pub fn sign(tab: BrowserTab) -> Text { tab.texts(css(".sign p")).join(" | ").trim() }
 
 pub fn headline(tab: BrowserTab) -> Text { tab.texts(css(".headline")).join("") }
+
+pub fn called_names(tab: BrowserTab) -> List<Text> { tab.texts(css(".called li strong")) }
