@@ -15,7 +15,8 @@ test "called machines go in by the right arrow, starting with the one that has w
   expect tab.texts(css(".called li")) == ["dns-1 DC-77314 Cart 1", "firewall DC-31560 Cart 1"]
   expect key_targets(tab) == ["dns-1", "switch-1", "switch-1", "switch-1"]
   tab.press("right")
-  expect sign(tab) == "Send it inside | dns-1 DC-77314 | Rack A Slot 36 | That calls forward ldap."
+  expect sign(tab)
+    == "Send it in from cart 1 | dns-1 DC-77314 | Rack A Slot 36 | That calls forward ldap."
   expect called_names(tab) == ["ldap", "firewall"]
 }
 

@@ -1,7 +1,7 @@
 // A whole move: the manifest and a log of what has been done. The dock is worked out from the log,
 // so undo only has to drop the last step, and it still works after a reload.
 import json { Json }
-import ./dock { Action, Dock }
+import ./dock { Action, Dock, Place }
 import ./manifest { MachineId, Manifest }
 
 pub data Step { action: Action, machine: MachineId, at: Moment }
@@ -37,6 +37,13 @@ pub fn Move.dock(self) -> Dock {
   var dock = Dock(@manifest)
   for step in @log { dock.apply(step.action, step.machine) }
   dock
+}
+
+// Where a machine was before the latest step.
+pub fn Move.previous_place(self, id: MachineId) -> Place {
+  var earlier = copy self
+  _ = earlier.undo()
+  earlier.dock().places[id]
 }
 
 pub fn Move.act(edit self, action: Action, id: MachineId, now: Moment) -> Answer {

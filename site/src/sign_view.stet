@@ -4,7 +4,7 @@ import ./desk
 import ./signs { Headline, Tone }
 
 pub view BigSign() {
-  live sign = signs.sign_for(desk.answer, desk.dock)
+  live sign = signs.sign_for(desk.answer, desk.current)
 
   <section class="sign tone-{@sign.tone.name}" role="status" aria-label="Answer">
     <header>
@@ -42,7 +42,7 @@ fn width_in_letters(headline: Headline) -> Int {
 view ToneIcon(tone: Tone) {
   match tone {
     :plain => <Icon name={icons.truck}/>
-    :go => <Icon name={icons.arrow_big_right}/>
+    :go => <Icon name={icons.server}/>
     :park => <Icon name={icons.square_parking}/>
     :stop => <Icon name={icons.octagon_x}/>
     :running => <Icon name={icons.power}/>

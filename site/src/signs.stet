@@ -1,7 +1,7 @@
 // Puts an answer into the words of the big sign.
-import ./dock { Action, Dock }
+import ./dock { Action, Dock, Place }
 import ./manifest { Machine, MachineId }
-import ./move { Answer }
+import ./move { Answer, Move }
 import ./tags
 
 const most_listed = 4
@@ -12,10 +12,11 @@ pub type Headline = rack(rack: Text, slot: Text) | cart(Int) | words(Text)
 
 pub data Sign { tone: Tone, lead: Text, headline: Headline, note: Text }
 
-pub fn sign_for(answer: Answer, dock: Dock) -> Sign {
+pub fn sign_for(answer: Answer, move: Move) -> Sign {
+  dock = move.dock()
   match answer {
     :idle => idle(dock)
-    :done(action, id) => done(action, id, dock)
+    :done(action, id) => done(action, id, dock, move.previous_place(id))
     :refused(action, id) => refused(action, id, dock)
     :undone(action, id) => undone(action, id, dock)
     :ambiguous(ending, matches) => ambiguous(ending, matches.map(id => dock.manifest.machines[id]))
@@ -44,7 +45,7 @@ fn idle(dock: Dock) -> Sign {
   Sign { tone: :plain, lead, headline: :words(words), note }
 }
 
-fn done(action: Action, id: MachineId, dock: Dock) -> Sign {
+fn done(action: Action, id: MachineId, dock: Dock, from: Place) -> Sign {
   machine = dock.manifest.machines[id]
   match (action, dock.places[id]) {
     (:mark_running, _) => Sign {
@@ -68,7 +69,7 @@ fn done(action: Action, id: MachineId, dock: Dock) -> Sign {
     }
     else => Sign {
       tone: :go,
-      lead: "Send it inside",
+      lead: if from is :cart(number) { "Send it in from cart {number}" } else { "Send it inside" },
       headline: :rack(machine.rack, machine.slot),
       note: effect_of_entry(id, dock),
     }
