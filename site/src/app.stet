@@ -1,5 +1,6 @@
 import icons { Icon }
 import ./called_list { CalledList }
+import ./floor_view { Floor }
 import ./key_row { KeyRow }
 import ./keyboard
 import ./sign_view { BigSign }
@@ -14,6 +15,7 @@ view Page() {
     <main>
       <div class="stage"><BigSign/><CalledList/></div>
       <div class="controls"><TagField/><KeyRow/></div>
+      <Floor/>
     </main>
   </div>
 }

@@ -27,6 +27,12 @@ pub live machines = @current.manifest.machines
 // The machines whose tags end with what has been typed so far.
 pub live matches = tags.ending_of(@typed).map(ending => @current.manifest.ending_with(ending))
 
+// The machines to pick out on the map.
+pub live highlighted: List<MachineId> = match (@matches, @answer) {
+  (some(ids), _) | (none, :ambiguous(_, ids)) => ids
+  else => if @answer.machine() is some(id) { [id] } else { [] }
+}
+
 // The machine that goes inside next is the one on the sign if that's called, or the first in line.
 pub live next_called = match @answer.machine() {
   some(id) if @called.has(id) => some(id)

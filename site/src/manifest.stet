@@ -35,6 +35,8 @@ pub fn Manifest.from_ordered(machines: List<Machine>, cart_size: CartSize) -> Ma
   Manifest { machines, cart_size }
 }
 
+pub fn Manifest.ids(self) -> List<MachineId> { List.filled_by(@machines.size, id => id) }
+
 // Returns the machines whose tags end as given.
 pub fn Manifest.ending_with(self, ending: Str) -> List<MachineId> {
   claim every id in result { id < @machines.size }

@@ -1,0 +1,48 @@
+// Sorts the machines into the truck, the carts and the racks, in the order that they're drawn.
+import ./dock { Dock }
+import ./manifest { MachineId, Manifest }
+
+pub data Tally { on_truck: Size, parked: Size, inside: Size, running: Size }
+pub data Cart { key number: Int, load: List<MachineId> }
+pub data Rack { key name: Text, machines: List<MachineId> }
+
+// Those that are running are counted as inside too.
+pub fn tally(dock: Dock) -> Tally {
+  Tally {
+    on_truck: dock.places.count(place => place == :truck),
+    parked: dock.places.count(place => place.is_parked()),
+    inside: dock.places.count(place => place.has_gone_inside()),
+    running: dock.places.count(place => place == :running),
+  }
+}
+
+pub fn on_truck(dock: Dock) -> List<MachineId> {
+  dock.manifest.ids()
+    .filter(id => dock.places[id] == :truck)
+    .sorted_by(id => natural_order(dock.manifest.machines[id].tag))
+}
+
+// The carts that have anything on them, each with its machines in their waiting order.
+pub fn carts(dock: Dock) -> List<Cart> {
+  var loads = Map<Int, List<MachineId>>()
+  for id in dock.waiting {
+    if dock.places[id] is :cart(number) { loads.get_or_insert(number, []).push(id) }
+  }
+
+  loads.map((number, load) => Cart { number, load }).sorted_by(cart => cart.number)
+}
+
+// Each rack has the machines that belong in it, from the top slot down.
+pub fn racks(manifest: Manifest) -> List<Rack> {
+  var racked = Map<Text, List<MachineId>>()
+  for id in reverse manifest.ids().sorted_by(id => natural_order(manifest.machines[id].slot)) {
+    racked.get_or_insert(manifest.machines[id].rack, []).push(id)
+  }
+
+  racked
+    .map((name, machines) => Rack { name, machines })
+    .sorted_by(rack => natural_order(rack.name))
+}
+
+// Shorter labels come first, so that 9 is before 10.
+fn natural_order(label: Str) -> (Int, Text) { (label.size, label) }

@@ -1,0 +1,32 @@
+import test_tabs { css, open_tab }
+import ./page_helpers { check_in, press_keys }
+
+with test_tabs
+
+test "the map shows each machine in its one place" {
+  tab = open_tab("/")
+  expect tab.texts(css(".zone h2")) == ["On the truck 24", "On carts 0", "Inside 0 0 running"]
+  check_in(tab, ["887", "118", "081", "433", "751"])
+  tab.press("down")
+  check_in(tab, ["207"])
+  tab.press("up")
+  check_in(tab, ["872"])
+
+  expect tab.texts(css(".zone h2")) == ["On the truck 17", "On carts 5", "Inside 2 1 running"]
+  expect tab.count(css(".box")) == 24
+  expect tab.texts(css(".truck li"))[..3] == ["DC-20945", "DC-25398", "DC-28476"]
+  expect tab.texts(css(".cart h3, .cart li")).join(", ")
+    == "Cart 1, wiki, san-1 called, db-main, ldap, Cart 2, mail scuffed"
+  expect tab.texts(css(".rack h3, .rack li"))[..8].join(", ")
+    == "Rack A, 42 switch-1 running, 40, 36, 34, 10, 4 san-2, Rack B"
+}
+
+test "the map picks out the machines that match, and then the one on the sign" {
+  tab = open_tab("/")
+  press_keys(tab, "07")
+  expect tab.texts(css(".is-lit")) == ["DC-48207", "DC-90507"]
+  tab.press("enter")
+  expect tab.texts(css(".is-lit")) == ["DC-48207", "DC-90507"]
+  check_in(tab, ["507"])
+  expect tab.texts(css(".is-lit")) == ["backup"]
+}

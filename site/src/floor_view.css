@@ -1,0 +1,84 @@
+.floor { display: grid; grid-template-columns: minmax(0, 24fr) minmax(0, 27fr) minmax(0, 34fr); gap: 1.4rem; }
+
+.zone { display: flex; flex-direction: column; height: 13.4rem; border-top: 0.15rem solid var(--ink); }
+h2 { display: flex; align-items: baseline; gap: 0.5rem; padding: 0.25rem 0; font-size: 1.1rem; font-weight: 500; }
+h2 b { font-weight: 900; }
+h2 small { margin-left: auto; color: var(--running); font-size: 1rem; font-weight: 700; }
+h3 { overflow: hidden; font-size: 0.85rem; font-weight: 800; line-height: 1.3rem; text-overflow: ellipsis; white-space: nowrap; }
+p { padding-top: 4rem; color: var(--quiet); text-align: center; }
+
+.contents { position: relative; flex: 1; margin: 0 -0.3rem; padding: 0.3rem; overflow-y: auto; }
+ul, .carts, .racks { display: grid; gap: 0.15rem; }
+
+li {
+  display: flex;
+  align-items: center;
+  gap: 0.2rem;
+  min-width: 0;
+  height: 1.35rem;
+  padding: 0 0.3rem;
+  border-radius: 0.2rem;
+  font-size: 0.9rem;
+  font-weight: 700;
+  white-space: nowrap;
+}
+
+li small { flex: none; min-width: 1rem; color: inherit; font-size: 0.75rem; font-weight: 400; }
+li :global(svg) { display: block; flex: none; width: 0.85rem; height: 0.85rem; stroke-width: 3; }
+.label { flex: 1; overflow: hidden; text-overflow: ellipsis; }
+.harm { padding: 0.1rem; border-radius: 0.2rem; background: var(--damage); color: var(--ink); }
+
+.truck { display: flex; flex-wrap: wrap; gap: 0.3rem; }
+.truck .box {
+  min-width: calc(25% - 0.225rem);
+  height: 1.5rem;
+  border: 1px solid #a3875a;
+  background: #ecdcbc;
+  font: 700 0.85rem var(--font-tags);
+  text-align: center;
+}
+
+.carts { grid-template-columns: repeat(auto-fill, minmax(5.9rem, 1fr)); gap: 0.5rem; }
+
+/* A cart is a handle and a deck, with two wheels under it. */
+.cart {
+  position: relative;
+  display: flex;
+  flex-direction: column;
+  justify-content: space-between;
+  min-height: 7.8rem;
+  margin-bottom: 0.9rem;
+  padding: 0 0 0.15rem 0.2rem;
+  border: solid var(--ink);
+  border-width: 0 0 0.25rem 0.2rem;
+  border-bottom-left-radius: 0.4rem;
+}
+
+.cart::before, .cart::after {
+  content: "";
+  position: absolute;
+  bottom: -1.1rem;
+  width: 0.85rem;
+  height: 0.85rem;
+  border: 0.25rem solid var(--ink);
+  border-radius: 50%;
+}
+
+.cart::before { left: 0.4rem; }
+.cart::after { right: 0.5rem; }
+.cart .box { background: var(--park); }
+.cart .is-called { background: var(--ink); color: white; }
+
+.racks { grid-template-columns: repeat(auto-fill, minmax(7.4rem, 1fr)); gap: 0.5rem; }
+.rack { padding: 0 0.25rem 0.25rem; border: 0.15rem solid var(--ink); border-radius: 0.35rem; background: white; }
+.rack .box { background: var(--go); color: white; }
+.rack .is-running { background: var(--running); }
+.gap { background: #eeece5; color: var(--quiet); }
+
+.is-lit { z-index: 1; box-shadow: 0 0 0 1px white, 0 0 0 0.25rem var(--ink); }
+
+@media (max-width: 56rem) {
+  .floor { grid-template-columns: minmax(0, 1fr); }
+  .zone { height: auto; }
+  p { padding: 0.5rem; }
+}

@@ -1,0 +1,91 @@
+// A map of where every machine is: the truck, the carts and the racks.
+import icons { Icon }
+import ./desk
+import ./floor
+import ./manifest { MachineId }
+
+pub view Floor() {
+  live tally = floor.tally(desk.dock)
+
+  <div class="floor">
+    <Zone title="On the truck" count={@tally.on_truck}><Truck/></Zone>
+    <Zone title="On carts" count={@tally.parked}><Carts/></Zone>
+    <Zone title="Inside" count={@tally.inside} aside="{@tally.running} running"><Racks/></Zone>
+  </div>
+}
+
+view Zone(title: Str, count: Int, aside: Str = "", children: view()) {
+  <section class="zone">
+    <h2>"{title} "<b>"{count}"</b><small>" {aside}"</small></h2>
+    // Tab reaches this, so that Page Down can scroll through a long manifest.
+    <div class="contents" role="group" aria-label={title} tabindex="0">children()</div>
+  </section>
+}
+
+view Truck() {
+  live ids = floor.on_truck(desk.dock)
+
+  if @ids.is_empty() { <p>"The truck is empty."</p> }
+  <ul class="truck">
+    for id in @ids { <MachineBox id={id} label={desk.machines[id].tag}/> }
+  </ul>
+}
+
+view Carts() {
+  if desk.dock.waiting.is_empty() { <p>"Nothing is parked."</p> }
+  <div class="carts">
+    for cart in floor.carts(desk.dock) {
+      <div class="cart">
+        <h3>"Cart {cart.number}"</h3>
+        <ul>
+          for id in cart.load { <MachineBox id={id} label={desk.machines[id].name}/> }
+        </ul>
+      </div>
+    }
+  </div>
+}
+
+view Racks() {
+  <div class="racks">
+    for rack in floor.racks(desk.current.manifest) {
+      <div class="rack">
+        <h3>"Rack {rack.name}"</h3>
+        <ul>
+          for id in rack.machines {
+            machine = desk.machines[id]
+            if desk.dock.places[id].has_gone_inside() {
+              <MachineBox id={id} label={machine.name} slot={machine.slot}/>
+            } else {
+              <li class="gap"><small>{machine.slot}</small></li>
+            }
+          }
+        </ul>
+      </div>
+    }
+  </div>
+}
+
+view MachineBox(id: MachineId, label: Str, slot: Str = "") {
+  live is_called = desk.called.has(id)
+  live is_running = desk.dock.places[id] == :running
+
+  <li
+    class="box"
+    class.is-running={@is_running}
+    class.is-called={@is_called}
+    class.is-lit={desk.highlighted.has(id)}
+  >
+    if not slot.is_empty() { <small>"{slot} "</small> }
+    <span class="label">{label}</span>
+    if desk.dock.damage[id] != :unharmed {
+      <span class="harm"><Icon name={icons.triangle_alert}/></span>
+      <span class="sr-only">" {desk.dock.damage[id].name}"</span>
+    }
+    if @is_called {
+      <Icon name={icons.megaphone}/><span class="sr-only">" called"</span>
+    }
+    if @is_running {
+      <Icon name={icons.power}/><span class="sr-only">" running"</span>
+    }
+  </li>
+}
