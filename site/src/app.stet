@@ -3,6 +3,7 @@ import ./called_list { CalledList }
 import ./floor_view { Floor }
 import ./key_row { KeyRow }
 import ./keyboard
+import ./quiet_line { QuietLine }
 import ./sign_view { BigSign }
 import ./tag_field { TagField }
 
@@ -15,6 +16,7 @@ view Page() {
     <main>
       <div class="stage"><BigSign/><CalledList/></div>
       <div class="controls"><TagField/><KeyRow/></div>
+      <QuietLine/>
       <Floor/>
     </main>
   </div>
