@@ -13,6 +13,7 @@
   --stop: #b8121b;
   --running: #0b46b3;
   --damage: #ff8a2b;
+  --font-size: 1rem;
   --font-sans: "Helvetica Neue", Helvetica, Arial, sans-serif;
   --font-tags: ui-monospace, Menlo, Consolas, "DejaVu Sans Mono", monospace;
 }
@@ -26,3 +27,6 @@
 body { color: var(--ink); font-size: 1rem; }
 h1, h2, h3, p, ul, ol, dl, dd { margin: 0; }
 ul, ol { padding: 0; list-style: none; }
+
+dialog.paper { width: min(64rem, 100vw - 2rem); max-width: none; }
+dialog.paper h2 { font-size: 1.7rem; font-weight: 900; }

@@ -2,10 +2,13 @@
 // so each key is dealt with in full before the next one.
 import storage
 import ./dock { Action }
-import ./manifest { MachineId }
+import ./manifest { MachineId, Manifest }
 import ./manifest_text
 import ./move { Answer, Move }
 import ./tags
+
+// The dialogs that can cover the dock.
+pub type Sheet = manifest | report
 
 // A laptop may die in a loading bay, and this area outlasts a crash. The answer is dropped when
 // another tab changes the move, since it may no longer be true.
@@ -16,6 +19,7 @@ live saved = storage.slot(
   on.outside_change: @answer = :idle,
 )
 
+pub var sheet: Sheet? = none
 pub var typed = ""
 pub var answer = Answer.idle
 
@@ -37,6 +41,14 @@ pub live highlighted: List<MachineId> = match (@matches, @answer) {
 pub live next_called = match @answer.machine() {
   some(id) if @called.has(id) => some(id)
   else => @called.first()
+}
+
+pub fn show_sheet(shown: Sheet?) { @sheet = shown }
+
+pub fn start(manifest: Manifest) {
+  @answer = :idle
+  @typed = ""
+  @saved.set(Move(manifest))
 }
 
 pub fn set_typed(text: Str) { @typed = text }

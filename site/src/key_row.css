@@ -3,6 +3,7 @@
 button {
   display: flex;
   align-items: center;
+  justify-content: start;
   gap: 0.7rem;
   padding: 0.4rem 0.6rem;
   border: 1px solid var(--faint);

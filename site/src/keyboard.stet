@@ -8,6 +8,7 @@ pub table Command | keys: Str | label: Str {
   record_damage   | "down"    | "Damage"
   undo            | "left"    | "Undo"
   clear           | "escape"  | "Clear"
+  manifest        | "f2"      | "Manifest"
 }
 
 pub fn press(event: KeyEvent) {
@@ -38,6 +39,7 @@ pub fn run(command: Command) {
     :record_damage => desk.act(:record_damage)
     :undo => desk.undo()
     :clear => desk.set_typed("")
+    :manifest => desk.show_sheet(:manifest)
   }
 }
 

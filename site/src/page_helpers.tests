@@ -18,3 +18,13 @@ pub fn sign(tab: BrowserTab) -> Text { tab.texts(css(".sign p")).join(" | ").tri
 pub fn headline(tab: BrowserTab) -> Text { tab.texts(css(".headline")).join("") }
 
 pub fn called_names(tab: BrowserTab) -> List<Text> { tab.texts(css(".called li strong")) }
+
+pub fn paste_manifest(tab: BrowserTab, rows: Str) {
+  tab.press("f2")
+  tab.type("Machines", "tag,name,rack,slot,needs,services\n{rows}")
+}
+
+pub fn start_move(tab: BrowserTab, rows: Str) {
+  paste_manifest(tab, rows)
+  tab.press("ctrl+enter")
+}

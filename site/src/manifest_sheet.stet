@@ -1,0 +1,128 @@
+// The dialog in which another manifest is pasted.
+import browser
+import storage
+import extra/code_view { CodeField, Mark }
+import widgets/dialog { Dialog }
+import widgets/shortcuts { KeyCaps }
+import ./desk
+import ./floor
+import ./manifest { CartSize, Manifest }
+import ./manifest_text { Problem }
+
+const most_problems_shown = 4
+
+live last_used = storage.slot("manifest-text", "{manifest_text.sample_text}", area: :unsent)
+
+// This outlasts the dialog, so that a stray Escape doesn't lose what was pasted.
+var text = @last_used.value
+
+pub view ManifestSheet(on.close) {
+  var cart_size: CartSize? = desk.current.manifest.cart_size
+  live reading = manifest_text.parse(@text, @cart_size else manifest_text.usual_cart_size)
+  live problems: List<Problem> = if @reading is :faulty(found) { found } else { [] }
+  live usable: Manifest? = match (@reading, @cart_size) {
+    (:usable(manifest), some(_)) => manifest
+    else => none
+  }
+
+  action start_move() {
+    skip if running
+
+    manifest = copy (@usable else return)
+    if not await may_erase() { return }
+    desk.start(manifest)
+    @last_used.set(@text)
+    await on.close()
+  }
+
+  <Dialog
+    class="paper light"
+    aria-label="Paste a manifest"
+    on.close={on.close()}
+    on.keydown={
+      if shortcuts.keys_of(event) == "mod+enter" {
+        event.prevent_default()
+        start_move()
+      }
+    }
+  >
+    <form class="stack" on.submit={start_move()}>
+      <h2>"Paste a manifest"</h2>
+      <p>
+        "Use CSV, or cells from a spreadsheet, with the headings "
+        <b>"tag, name, rack, slot, needs"</b>
+        " and, if you like, "
+        <b>"services"</b>
+        ". Needs are the names or tags of other machines, with a semicolon between them."
+      </p>
+      // The text starts out selected, so that a paste replaces it. The field keeps Tab for itself,
+      // so the first Escape leaves the field and not the dialog.
+      <CodeField
+        aria-label="Machines"
+        autofocus
+        on.mount={
+          await next_draw()
+          element.select()
+        }
+        on.keydown.escape.prevent={Window.focus("cart-size")}
+        value={edit @text}
+        marks={marks(@text, @problems)}
+      />
+      <small>"Escape leaves the text, and a second Escape closes this."</small>
+      <div class="verdict" role="status">
+        if @cart_size is none {
+          <p class="problem">"A cart has to hold one machine or more."</p>
+        }
+        match @reading {
+          :usable(manifest) => <p class="usable">{summary(manifest)}</p>
+          :faulty(found) => <Problems problems={found}/>
+        }
+      </div>
+      <div class="row">
+        <label class="cart-size">
+          "Machines to a cart" <input id="cart-size" inputmode="numeric" value={edit @cart_size}/>
+        </label>
+        <button type="button" class="ghost" on.click={@text = manifest_text.sample_text}>
+          "Use the sample"
+        </button>
+        <button type="button" class="end" on.click={on.close()}>"Close"</button>
+        <button class="primary" aria-label="Start a new move" disabled={@usable is none}>
+          "Start a new move"<KeyCaps keys="mod+enter"/>
+        </button>
+      </div>
+    </form>
+  </Dialog>
+}
+
+fn may_erase() -> Bool {
+  if desk.current.log.is_empty() { return true }
+  await dialog.confirm(
+    "Erase the move that's under way?",
+    detail: "Its check-ins and damage will be lost, and Undo won't bring them back.",
+    accept: "Erase it",
+    decline: "Keep it",
+    is_destructive: true,
+  )
+}
+
+view Problems(problems: [Problem]) {
+  for at, problem in problems[..min(problems.size, most_problems_shown)] key at {
+    <p class="problem"><b>"Line {problem.line}: "</b>{problem.message}</p>
+  }
+  if problems.size > most_problems_shown {
+    <p>"And {problems.size - most_problems_shown} more."</p>
+  }
+}
+
+fn marks(written: Str, problems: [Problem]) -> List<Mark> {
+  lines = written.lines()
+  problems.filter_map(it => lines.get(it.line - 1)
+    .map(line => Mark { line: it.line, start: 0, end: line.size }))
+}
+
+fn summary(manifest: Manifest) -> Text {
+  machines = manifest.machines.size.with_noun("machine", "machines")
+  racks = floor.racks(manifest).size.with_noun("rack", "racks")
+  free = manifest.machines.count(machine => machine.needs.is_empty())
+  "{machines} for {racks}, of which {free} can go straight inside."
+}

@@ -1,0 +1,85 @@
+import test_tabs { css, open_tab }
+import ./page_helpers { check_in, headline, paste_manifest, sign, start_move }
+
+with test_tabs
+
+const three_machines = "17,disk,N,1\n117,shop,N,2,disk,Shop\n5,blog,S,1,disk"
+
+test "a pasted manifest is used, with its own size of cart" {
+  tab = open_tab("/")
+  paste_manifest(tab, three_machines)
+  expect tab.is_visible("3 machines for 2 racks, of which 1 can go straight inside.")
+  tab.type("Machines to a cart", "1")
+  tab.press("enter")
+  expect tab.is_focused("Tag")
+  check_in(tab, ["117", "5"])
+  expect headline(tab) == "Cart 2"
+  tab.reload()
+  tab.click("Manifest")
+  expect tab.value("Machines").ends_with(three_machines)
+}
+
+test "a paste replaces the text that was there" {
+  tab = open_tab("/")
+  tab.press("f2")
+  tab.paste("Machines", "tag")
+  expect tab.value("Machines") == "tag"
+}
+
+test "a tag that is the end of another can still be checked in" {
+  tab = open_tab("/")
+  start_move(tab, three_machines)
+  check_in(tab, ["17"])
+  expect sign(tab)
+    .ends_with("17 and 117 end in 17. Type more of the tag, or =17 if that's all of it.")
+  check_in(tab, ["=17"])
+  expect headline(tab) == "Rack N Slot 1"
+}
+
+test "a faulty manifest can't be started, and is still there after the dialog is closed" {
+  tab = open_tab("/")
+  start_move(tab, "1,web,A,1,db")
+  expect tab.texts(css(".problem")) == ["Line 2: web needs “db”, which isn't on the manifest."]
+  expect tab.is_disabled("Start a new move")
+  tab.press("escape")
+  expect tab.is_focused("Machines to a cart")
+  tab.press("escape")
+  expect tab.is_focused("Tag")
+  expect sign(tab).starts_with("24 machines")
+  tab.press("f2")
+  expect tab.value("Machines").ends_with("1,web,A,1,db")
+  tab.click("Use the sample")
+  expect tab.is_visible("24 machines for 4 racks, of which 1 can go straight inside.")
+}
+
+test "a cart has to hold something" {
+  tab = open_tab("/")
+  paste_manifest(tab, three_machines)
+  tab.type("Machines to a cart", each("0", ""))
+  tab.press("ctrl+enter")
+  tab.click("Close")
+  expect sign(tab).starts_with("24 machines")
+}
+
+test "a move that's under way is only erased after a question" {
+  tab = open_tab("/")
+  check_in(tab, ["740"])
+  paste_manifest(tab, three_machines)
+  tab.click("Start a new move")
+  tab.click("Keep it")
+  tab.click("Close")
+  expect headline(tab) == "Cart 1"
+  tab.press("f2")
+  tab.click("Start a new move")
+  tab.click("Erase it")
+  expect sign(tab).starts_with("3 machines") and tab.is_focused("Tag")
+}
+
+test "a shorter manifest from another tab replaces the answer on the sign" {
+  (first, second) = (open_tab("/"), open_tab("/"))
+  check_in(first, ["740"])
+  paste_manifest(second, three_machines)
+  second.click("Start a new move")
+  second.click("Erase it")
+  expect sign(first).starts_with("3 machines")
+}
