@@ -1,6 +1,7 @@
 // The page's state: the saved move, what's being typed and the latest answer. Nothing here waits,
 // so each key is dealt with in full before the next one.
 import storage
+import ./corrections
 import ./dock { Action }
 import ./manifest { MachineId, Manifest }
 import ./manifest_text
@@ -49,6 +50,16 @@ pub fn start(manifest: Manifest) {
   @answer = :idle
   @typed = ""
   @saved.set(Move(manifest))
+}
+
+// Returns false, and changes nothing, if the manifest conflicts with what has been done.
+pub fn correct(manifest: Manifest) -> Bool {
+  @answer = :idle
+  @saved.change(it => {
+    :carried_over(corrected) = corrections.correct(it, manifest) else return false
+    it = corrected
+    true
+  })
 }
 
 pub fn set_typed(text: Str) { @typed = text }

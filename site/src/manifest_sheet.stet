@@ -4,6 +4,7 @@ import storage
 import extra/code_view { CodeField, Mark }
 import widgets/dialog { Dialog }
 import widgets/shortcuts { KeyCaps }
+import ./corrections
 import ./desk
 import ./floor
 import ./manifest { CartSize, Manifest }
@@ -23,6 +24,14 @@ pub view ManifestSheet(on.close) {
   live usable: Manifest? = match (@reading, @cart_size) {
     (:usable(manifest), some(_)) => manifest
     else => none
+  }
+
+  live correction = @usable.map(manifest => corrections.correct(desk.current, manifest))
+
+  fn correct_move() {
+    if not desk.correct(copy (@usable else return)) { return }
+    @last_used.set(@text)
+    on.close()
   }
 
   action start_move() {
@@ -77,6 +86,9 @@ pub view ManifestSheet(on.close) {
           :usable(manifest) => <p class="usable">{summary(manifest)}</p>
           :faulty(found) => <Problems problems={found}/>
         }
+        if @correction is some(:conflict(name)) {
+          <p>"It can only start a new move, since it doesn't agree with where {name} has gone."</p>
+        }
       </div>
       <div class="row">
         <label class="cart-size">
@@ -86,6 +98,15 @@ pub view ManifestSheet(on.close) {
           "Use the sample"
         </button>
         <button type="button" class="end" on.click={on.close()}>"Close"</button>
+        if not desk.current.log.is_empty() {
+          <button
+            type="button"
+            disabled={@correction is not some(:carried_over(_))}
+            on.click={correct_move()}
+          >
+            "Correct this move"
+          </button>
+        }
         <button class="primary" aria-label="Start a new move" disabled={@usable is none}>
           "Start a new move"<KeyCaps keys="mod+enter"/>
         </button>

@@ -31,7 +31,11 @@ pub fn Answer.machine(self) -> MachineId? {
   }
 }
 
-pub fn Move.new(manifest: Manifest) -> Move { Move { manifest, log: [] } }
+pub fn Move.new(manifest: Manifest, log: List<Step> = []) -> Move {
+  require log.all(step => step.machine < manifest.machines.size)
+
+  Move { manifest, log }
+}
 
 pub fn Move.dock(self) -> Dock {
   var dock = Dock(@manifest)
