@@ -8,6 +8,7 @@ import ./key_row { KeyRow }
 import ./keyboard { Command }
 import ./manifest_sheet { ManifestSheet }
 import ./quiet_line { QuietLine }
+import ./report_sheet { ReportSheet }
 import ./sign_view { BigSign }
 import ./tag_field { TagField }
 
@@ -16,7 +17,7 @@ view Page() {
   <div class="page light" on.keydown={keyboard.press(event)}>
     <header class="top">
       <h1><Icon name={icons.truck}/>"Dock check-in"</h1>
-      <div class="row end"><TopButton command={:manifest}/></div>
+      <div class="row end"><TopButton command={:manifest}/><TopButton command={:report}/></div>
     </header>
     <main>
       <div class="stage"><BigSign/><CalledList/></div>
@@ -25,6 +26,7 @@ view Page() {
       <Floor/>
     </main>
     if desk.sheet == some(:manifest) { <ManifestSheet on.close={close_sheet()}/> }
+    if desk.sheet == some(:report) { <ReportSheet on.close={close_sheet()}/> }
     <dialog.ConfirmDialog/>
   </div>
 }

@@ -9,6 +9,7 @@ pub table Command | keys: Str | label: Str {
   undo            | "left"    | "Undo"
   clear           | "escape"  | "Clear"
   manifest        | "f2"      | "Manifest"
+  report          | "f4"      | "Report"
 }
 
 pub fn press(event: KeyEvent) {
@@ -40,6 +41,7 @@ pub fn run(command: Command) {
     :undo => desk.undo()
     :clear => desk.set_typed("")
     :manifest => desk.show_sheet(:manifest)
+    :report => desk.show_sheet(:report)
   }
 }
 
@@ -60,6 +62,6 @@ fn redirect_to_tag(event: KeyEvent) {
 }
 
 // A space is left out, since it presses buttons and means nothing in a tag.
-fn is_typing(event: KeyEvent) -> Bool {
+pub fn is_typing(event: KeyEvent) -> Bool {
   event.key.char_count() == 1 and event.key != " " and not (event.ctrl or event.meta or event.alt)
 }

@@ -21,7 +21,7 @@ pub fn called_names(tab: BrowserTab) -> List<Text> { tab.texts(css(".called li s
 
 pub fn paste_manifest(tab: BrowserTab, rows: Str) {
   tab.press("f2")
-  tab.type("Machines", "tag,name,rack,slot,needs,services\n{rows}")
+  tab.paste("Machines", "tag,name,rack,slot,needs,services\n{rows}")
 }
 
 pub fn start_move(tab: BrowserTab, rows: Str) {
