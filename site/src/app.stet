@@ -10,6 +10,7 @@ import ./manifest_sheet { ManifestSheet }
 import ./quiet_line { QuietLine }
 import ./report_sheet { ReportSheet }
 import ./sign_view { BigSign }
+import ./sound
 import ./tag_field { TagField }
 
 view Page() {
@@ -17,7 +18,11 @@ view Page() {
   <div class="page light" on.keydown={keyboard.press(event)}>
     <header class="top">
       <h1><Icon name={icons.truck}/>"Dock check-in"</h1>
-      <div class="row end"><TopButton command={:manifest}/><TopButton command={:report}/></div>
+      <div class="row end">
+        <TopButton command={:manifest}/>
+        <TopButton command={:report}/>
+        <TopButton command={:sound} state={if sound.is_on { " on" } else { " off" }}/>
+      </div>
     </header>
     <main>
       <div class="stage"><BigSign/><CalledList/></div>
@@ -36,8 +41,8 @@ fn close_sheet() {
   Window.focus("tag")
 }
 
-view TopButton(command: Command) {
-  <button class="ghost small" aria-label={command.label} on.click={keyboard.run(command)}>
-    <KeyCaps keys={command.keys}/>{command.label}
+view TopButton(command: Command, state: Str = "") {
+  <button class="ghost small" aria-label="{command.label}{state}" on.click={keyboard.run(command)}>
+    <KeyCaps keys={command.keys}/>"{command.label}{state}"
   </button>
 }

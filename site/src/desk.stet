@@ -6,6 +6,8 @@ import ./dock { Action }
 import ./manifest { MachineId, Manifest }
 import ./manifest_text
 import ./move { Answer, Move }
+import ./signs
+import ./sound
 import ./tags
 
 // The dialogs that can cover the dock.
@@ -23,10 +25,12 @@ live saved = storage.slot(
 pub var sheet: Sheet? = none
 pub var typed = ""
 pub var answer = Answer.idle
+pub var answer_count = 0
 
 pub live current = @saved.value
 pub live dock = @current.dock()
 pub live called = @dock.called()
+pub live sign = signs.sign_for(@answer, @current)
 pub live machines = @current.manifest.machines
 
 // The machines whose tags end with what has been typed so far.
@@ -77,11 +81,11 @@ pub fn target_of(action: Action) -> MachineId? {
 pub fn act(action: Action) {
   now = Clock.now()
   if tags.ending_of(@typed) is some(ending) {
-    @answer = @saved.change(it => it.act_on_tag(action, ending, now))
+    announce(@saved.change(it => it.act_on_tag(action, ending, now)))
   } else if action != :check_in {
-    @answer = match target_of(action) {
-      some(id) => @saved.change(it => it.act(action, id, now))
-      none => :no_machine(action)
+    match target_of(action) {
+      some(id) => announce(@saved.change(it => it.act(action, id, now)))
+      none => announce(:no_machine(action))
     }
   }
 
@@ -91,6 +95,12 @@ pub fn act(action: Action) {
 
 // A half-typed tag is the last thing that was done, so it goes first.
 pub fn undo() {
-  if @typed.is_blank() { @answer = @saved.change(it => it.undo()) }
+  if @typed.is_blank() { announce(@saved.change(it => it.undo())) }
   @typed = ""
+}
+
+fn announce(latest: Answer) {
+  @answer = latest
+  @answer_count += 1
+  sound.play(@sign.tone)
 }

@@ -1,6 +1,7 @@
 // Decides what each key does. The commands are on the arrows, which can never be part of a tag.
 import widgets/shortcuts
 import ./desk
+import ./sound
 
 pub table Command | keys: Str | label: Str {
   send_in         | "right"   | "Send in"
@@ -10,6 +11,7 @@ pub table Command | keys: Str | label: Str {
   clear           | "escape"  | "Clear"
   manifest        | "f2"      | "Manifest"
   report          | "f4"      | "Report"
+  sound           | "f8"      | "Sound"
 }
 
 pub fn press(event: KeyEvent) {
@@ -42,6 +44,7 @@ pub fn run(command: Command) {
     :clear => desk.set_typed("")
     :manifest => desk.show_sheet(:manifest)
     :report => desk.show_sheet(:report)
+    :sound => sound.toggle()
   }
 }
 

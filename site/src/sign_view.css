@@ -31,6 +31,14 @@ header {
 
 .face { container-type: size; display: grid; place-content: center; }
 
+@media (prefers-reduced-motion: no-preference) {
+  .face { animation: arrive 120ms ease-out; }
+}
+
+@keyframes arrive {
+  from { scale: 0.88; }
+}
+
 .headline {
   display: flex;
   gap: 0.35em;

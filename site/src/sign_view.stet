@@ -4,18 +4,17 @@ import ./desk
 import ./signs { Headline, Tone }
 
 pub view BigSign() {
-  live sign = signs.sign_for(desk.answer, desk.current)
-
-  <section class="sign tone-{@sign.tone.name}" role="status" aria-label="Answer">
+  <section class="sign tone-{desk.sign.tone.name}" role="status" aria-label="Answer">
     <header>
-      <p class="lead"><ToneIcon tone={@sign.tone}/>{@sign.lead}</p>
+      <p class="lead"><ToneIcon tone={desk.sign.tone}/>{desk.sign.lead}</p>
       if desk.answer.machine() is some(id) {
         <p class="subject"><strong>{desk.machines[id].name}</strong>" {desk.machines[id].tag}"</p>
       }
     </header>
-    <div class="face">
-      <p class="headline" style.--letters={width_in_letters(@sign.headline)}>
-        match @sign.headline {
+    // The key makes the headline jump for each answer, even when two in a row are the same.
+    <div class="face" key={desk.answer_count}>
+      <p class="headline" style.--letters={width_in_letters(desk.sign.headline)}>
+        match desk.sign.headline {
           :rack(rack, slot) => {
             <span><small>"Rack "</small>{rack}</span>
             <span><small>" Slot "</small>{slot}</span>
@@ -25,7 +24,7 @@ pub view BigSign() {
         }
       </p>
     </div>
-    <p class="note">{@sign.note}</p>
+    <p class="note">{desk.sign.note}</p>
   </section>
 }
 
