@@ -30,7 +30,7 @@ pub var answer_count = 0
 pub live current = @saved.value
 pub live dock = @current.dock()
 pub live called = @dock.called()
-pub live sign = signs.sign_for(@answer, @current)
+pub live sign = signs.sign_for(@answer, @current, @dock)
 pub live machines = @current.manifest.machines
 
 // The machines whose tags end with what has been typed so far.

@@ -130,8 +130,16 @@ pub fn Dock.apply(edit self, action: Action, id: MachineId) {
 fn Dock.first_cart_with_room(self) -> Int {
   claim load(@places, result) < @manifest.cart_size
 
+  // The carts are all counted in one pass, since this runs for each parked machine in a replay.
+  var loads = Map<Int, Int>()
+  for at, place in @places {
+    invariant every number: Int { (loads.get(number) else 0) == load(@places[..at], number) }
+
+    if place is :cart(number) { loads.get_or_insert(number, 0) += 1 }
+  }
+
   var cart = 1
-  while load(@places, cart) >= @manifest.cart_size { cart += 1 }
+  while (loads.get(cart) else 0) >= @manifest.cart_size { cart += 1 }
   cart
 }
 

@@ -1,5 +1,5 @@
 // Puts an answer into the words of the big sign.
-import ./dock { Action, Dock, Place }
+import ./dock { Action, Dock }
 import ./manifest { Machine, MachineId }
 import ./move { Answer, Move }
 import ./tags
@@ -12,11 +12,11 @@ pub type Headline = rack(rack: Text, slot: Text) | cart(Int) | words(Text)
 
 pub data Sign { tone: Tone, lead: Text, headline: Headline, note: Text }
 
-pub fn sign_for(answer: Answer, move: Move) -> Sign {
-  dock = move.dock()
+// `dock` is the move's own, which is passed in so that the log isn't replayed again.
+pub fn sign_for(answer: Answer, move: Move, dock: Dock) -> Sign {
   match answer {
     :idle => idle(dock)
-    :done(action, id) => done(action, id, dock, move.previous_place(id))
+    :done(action, id) => done(action, id, move, dock)
     :refused(action, id) => refused(action, id, dock)
     :undone(action, id) => undone(action, id, dock)
     :ambiguous(ending, matches) => ambiguous(ending, matches.map(id => dock.manifest.machines[id]))
@@ -45,7 +45,7 @@ fn idle(dock: Dock) -> Sign {
   Sign { tone: :plain, lead, headline: :words(words), note }
 }
 
-fn done(action: Action, id: MachineId, dock: Dock, from: Place) -> Sign {
+fn done(action: Action, id: MachineId, move: Move, dock: Dock) -> Sign {
   machine = dock.manifest.machines[id]
   match (action, dock.places[id]) {
     (:mark_running, _) => Sign {
@@ -69,7 +69,11 @@ fn done(action: Action, id: MachineId, dock: Dock, from: Place) -> Sign {
     }
     else => Sign {
       tone: :go,
-      lead: if from is :cart(number) { "Send it in from cart {number}" } else { "Send it inside" },
+      lead: if action == :send_in and move.previous_place(id) is :cart(number) {
+        "Send it in from cart {number}"
+      } else {
+        "Send it inside"
+      },
       headline: :rack(machine.rack, machine.slot),
       note: effect_of_entry(id, dock),
     }
