@@ -25,9 +25,10 @@ li {
   border-bottom: 1px solid var(--faint);
   font-size: 1.6rem;
   line-height: 1.1;
-  overflow-wrap: anywhere;
 }
 
+li span { min-width: 0; }
+li strong { display: block; overflow: hidden; line-height: 1.2; text-overflow: ellipsis; white-space: nowrap; }
 li small { display: block; color: inherit; font: 1rem var(--font-tags); }
 li b { flex: none; padding: 0.3rem 0.6rem; border-radius: 0.4rem; background: var(--park); color: var(--ink); }
 .next { background: var(--go); color: white; font-size: 2.1rem; }

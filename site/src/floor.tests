@@ -1,5 +1,6 @@
 import test_tabs { css, open_tab }
-import ./page_helpers { check_in, press_keys }
+import ./manifest_text
+import ./page_helpers { check_in, press_keys, start_move }
 
 with test_tabs
 
@@ -29,4 +30,27 @@ test "the map picks out the machines that match, and then the one on the sign" {
   expect tab.texts(css(".is-lit")) == ["DC-48207", "DC-90507"]
   check_in(tab, ["507"])
   expect tab.texts(css(".is-lit")) == ["backup"]
+}
+
+test "the sample fits a small laptop's window, even with every cart in use" {
+  set_time_limit(120s)
+  tab = open_tab("/")
+  tab.resize(1280, 620)
+
+  // The switch comes first, and everything else needs it.
+  for machine in manifest_text.sample().machines[1..] { check_in(tab, [machine.tag[5..]]) }
+  boxes = tab.bounding_boxes(css(".box"))
+  expect boxes.size == 24 and boxes.all(box => box.y + box.height <= 620.0)
+  expect tab.bounding_box(css("h1")).y >= 0.0
+  tab.resize(390, 800)
+  expect not tab.overflows_horizontally(css("html"))
+}
+
+test "a long map scrolls to the machine on the sign" {
+  set_time_limit(120s)
+  tab = open_tab("/")
+  tab.resize(1366, 768)
+  start_move(tab, List.filled_by(40, n => "T{n},m{n},A,{n}").join("\n"))
+  check_in(tab, ["t0"])
+  expect tab.bounding_box(css(".is-lit")).y < 768.0 and tab.bounding_box(css("h1")).y >= 0.0
 }

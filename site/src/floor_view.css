@@ -1,4 +1,5 @@
 .floor { display: grid; grid-template-columns: minmax(0, 24fr) minmax(0, 27fr) minmax(0, 34fr); gap: 1.4rem; }
+.mostly-parked { grid-template-columns: minmax(0, 12fr) minmax(0, 39fr) minmax(0, 34fr); }
 
 .zone { display: flex; flex-direction: column; height: 13.4rem; border-top: 0.15rem solid var(--ink); }
 h2 { display: flex; align-items: baseline; gap: 0.5rem; padding: 0.25rem 0; font-size: 1.1rem; font-weight: 500; }
@@ -30,7 +31,7 @@ li :global(svg) { display: block; flex: none; width: 0.85rem; height: 0.85rem; s
 
 .truck { display: flex; flex-wrap: wrap; gap: 0.3rem; }
 .truck .box {
-  min-width: calc(25% - 0.225rem);
+  min-width: 5.35rem;
   height: 1.5rem;
   border: 1px solid #a3875a;
   background: #ecdcbc;

@@ -7,7 +7,17 @@ import ./manifest { MachineId }
 pub view Floor() {
   live tally = floor.tally(desk.dock)
 
-  <div class="floor">
+  // In a small window the whole page would scroll, and take the sign out of sight.
+  task follow_the_sign {
+    restart on desk.answer
+
+    id = desk.answer.machine() else return
+    if Window.matches_media("(width > 56rem) and (height > 38rem)") {
+      Window.scroll_into_view("box-{id}")
+    }
+  }
+
+  <div class="floor" class.mostly-parked={@tally.parked > @tally.on_truck}>
     <Zone title="On the truck" count={@tally.on_truck}><Truck/></Zone>
     <Zone title="On carts" count={@tally.parked}><Carts/></Zone>
     <Zone title="Inside" count={@tally.inside} aside="{@tally.running} running"><Racks/></Zone>
@@ -70,6 +80,7 @@ view MachineBox(id: MachineId, label: Str, slot: Str = "") {
   live is_running = desk.dock.places[id] == :running
 
   <li
+    id="box-{id}"
     class="box"
     class.is-running={@is_running}
     class.is-called={@is_called}
