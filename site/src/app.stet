@@ -25,6 +25,11 @@ view Page() {
       </div>
     </header>
     <main>
+      if desk.is_unreadable {
+        <p class="alert danger" role="alert">
+          "The saved move couldn't be read, so this is the sample."
+        </p>
+      }
       <div class="stage"><BigSign/><CalledList/></div>
       <div class="controls"><TagField/><KeyRow/></div>
       <QuietLine/>

@@ -71,6 +71,13 @@ test "the move goes on when the browser's storage is full" {
   expect headline(tab) == "Rack A Slot 10"
 }
 
+test "a saved move that can't be read isn't passed over in silence" {
+  tab = open_tab("/")
+  tab.store(:unsent, "move", "nonsense")
+  tab.reload()
+  expect tab.is_visible("The saved move couldn't be read, so this is the sample.")
+}
+
 test "two tabs that have the same tag typed check it in once" {
   (first, second) = (open_tab("/"), open_tab("/"))
   press_keys(first, "207")

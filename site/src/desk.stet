@@ -28,6 +28,7 @@ pub var answer = Answer.idle
 pub var answer_count = 0
 
 pub live current = @saved.value
+pub live is_unreadable = @saved.is_unreadable
 pub live dock = @current.dock()
 pub live called = @dock.called()
 pub live sign = signs.sign_for(@answer, @current, @dock)

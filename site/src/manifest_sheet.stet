@@ -12,10 +12,17 @@ import ./manifest_text { Problem }
 
 const most_problems_shown = 4
 
-live last_used = storage.slot("manifest-text", "{manifest_text.sample_text}", area: :unsent)
+live last_used = storage.slot(
+  "manifest-text",
+  "{manifest_text.sample_text}",
+  area: :unsent,
+  on.outside_change: drop_draft(),
+)
 
 // This outlasts the dialog, so that a stray Escape doesn't lose what was pasted.
-var text = @last_used.value
+var text: Text = @last_used.value
+
+fn drop_draft() { @text = @last_used.value }
 
 pub view ManifestSheet(on.close) {
   var cart_size: CartSize? = desk.current.manifest.cart_size

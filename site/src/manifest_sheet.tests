@@ -82,4 +82,6 @@ test "a shorter manifest from another tab replaces the answer on the sign" {
   second.click("Start a new move")
   second.click("Erase it")
   expect sign(first).starts_with("3 machines")
+  first.press("f2")
+  expect first.value("Machines").ends_with(three_machines)
 }
