@@ -39,7 +39,7 @@ li :global(svg) { display: block; flex: none; width: 0.85rem; height: 0.85rem; s
   text-align: center;
 }
 
-.carts { grid-template-columns: repeat(auto-fill, minmax(5.9rem, 1fr)); gap: 0.5rem; }
+.carts { grid-template-columns: repeat(auto-fill, minmax(5.6rem, 1fr)); gap: 0.5rem; }
 
 /* A cart is a handle and a deck, with two wheels under it. */
 .cart {
@@ -76,7 +76,7 @@ li :global(svg) { display: block; flex: none; width: 0.85rem; height: 0.85rem; s
 .rack .is-running { background: var(--running); }
 .gap { background: #eeece5; color: var(--quiet); }
 
-.is-lit { z-index: 1; box-shadow: 0 0 0 1px white, 0 0 0 0.25rem var(--ink); }
+.is-lit { scroll-margin: 1.5rem; z-index: 1; box-shadow: 0 0 0 1px white, 0 0 0 0.25rem var(--ink); }
 
 @media (max-width: 56rem) {
   .floor { grid-template-columns: minmax(0, 1fr); }
