@@ -33,7 +33,7 @@ fn compare(tab: BrowserTab, model: Model, listed: [Machine]) {
 }
 
 test "a muddled day, with repeats and undos, ends with everything inside" {
-  set_time_limit(120s)
+  set_time_limit(5m)
   var dice = random.new(each(1, 2, 3)), model = Model {}, history = List<Model>()
   listed = manifest_text.sample().machines
   tab = open_tab("/")

@@ -1,5 +1,5 @@
 import test_tabs { BrowserTab, css, open_tab }
-import ./page_helpers { called_names, check_in, headline, press_keys, sign }
+import ./page_helpers { called_names, check_in, headline, press_keys, sign, start_move }
 
 with test_tabs
 
@@ -90,4 +90,24 @@ test "a key that's held down acts once" {
   tab.press("left")
   tab.press("left")
   expect headline(tab) == "Nothing to undo"
+}
+
+test "a key on the screen does what its arrow does, and hands the focus back" {
+  tab = open_tab("/")
+  check_in(tab, ["118", "207"])
+  tab.click("→ Send in san-1")
+  expect headline(tab) == "Rack A Slot 10" and tab.is_focused("Tag")
+  press_keys(tab, "118")
+  tab.press("right")
+  expect headline(tab) == "Already inside"
+}
+
+test "a move that's reopened with an empty truck says to clear the carts" {
+  tab = open_tab("/")
+  start_move(tab, "1,disk,A,1\n2,web,A,2,disk")
+  check_in(tab, ["2", "1"])
+  tab.reload()
+  expect headline(tab) == "Clear the carts"
+  tab.press("right")
+  expect headline(tab) == "Rack A Slot 2"
 }
