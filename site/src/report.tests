@@ -58,3 +58,16 @@ test "a long report is printed in full" with test_tabs {
   tab.set_printing(true)
   expect tab.count(css("td", text: "Not received")) == 300
 }
+
+test "each total counts its own machines" with test_tabs {
+  tab = open_tab("/")
+  for ending in ["887", "081"] {
+    check_in(tab, [ending])
+    tab.press("down")
+  }
+
+  check_in(tab, ["433", "207"])
+  for key in ["up", "f4"] { tab.press(key) }
+  expect tab.texts(css(".stats dt, .stats dd")).join(" ")
+    == "Received 4 of 24 Not received 20 Damaged 2 Still on carts 3 Running 1"
+}
