@@ -16,12 +16,12 @@ const timeLimit = 240_000;
 
 function serveSite() {
   return createServer((request, response) => {
-    const { pathname } = new URL(request.url, process.env.URL);
+    const { pathname } = new URL(request.url, "http://127.0.0.1");
     readFile(join(process.env.SITE, pathname === "/" ? "index.html" : pathname), (error, body) => {
       const type = pathname.endsWith(".js") ? "text/javascript" : "text/html";
       response.writeHead(error ? 404 : 200, { "content-type": type }).end(body);
     });
-  }).listen(process.env.PORT, "127.0.0.1");
+  }).listen(0, "127.0.0.1");
 }
 
 // Returns a function that calls the browser's DevTools protocol, over its pipes.
@@ -40,8 +40,8 @@ function connect(browser) {
   });
 }
 
-async function openPage(call) {
-  const { targetId } = await call("Target.createTarget", { url: process.env.URL });
+async function openPage(call, url) {
+  const { targetId } = await call("Target.createTarget", { url });
   const { sessionId } = await call("Target.attachToTarget", { targetId, flatten: true });
   const send = (method, params) => call(method, params, sessionId);
   const read = async (expression) => (await send("Runtime.evaluate", { expression }))?.result.value;
@@ -93,6 +93,8 @@ async function typeWholeMove(page) {
 }
 
 const server = serveSite();
+await once(server, "listening");
+const address = `http://127.0.0.1:${server.address().port}`;
 const profile = mkdtempSync(join(tmpdir(), "fast-typing-"));
 const flags = ["--headless", "--remote-debugging-pipe", `--user-data-dir=${profile}`];
 // Chromium has no sandbox for root. All that it opens here is this project's page.
@@ -103,7 +105,7 @@ const browser = spawn(process.env.CHROME_PATH || "chromium", flags, {
 });
 const exited = once(browser, "exit");
 try {
-  await typeWholeMove(await openPage(connect(browser)));
+  await typeWholeMove(await openPage(connect(browser), address));
 } finally {
   browser.kill();
   await exited;
