@@ -48,6 +48,7 @@ fn load(places: [Place], cart: Int) -> Int { places.count(place => place == :car
 pub fn Dock.new(manifest: Manifest) -> Dock {
   claim identical(result.manifest, manifest)
   claim every place in result.places { place == :truck }
+  claim every grade in result.damage { grade == :unharmed }
 
   count = manifest.machines.size
   Dock {
@@ -60,6 +61,8 @@ pub fn Dock.new(manifest: Manifest) -> Dock {
 
 // Whether everything that the machine needs has gone inside.
 fn Dock.is_ready(self, id: MachineId) -> Bool {
+  claim result == every need in @manifest.machines[id].needs { @places[need] is :inside | :running }
+
   @manifest.machines[id].needs.all(need => @places[need].has_gone_inside())
 }
 
@@ -76,6 +79,13 @@ pub fn Dock.called(self) -> List<MachineId> {
 }
 
 pub fn Dock.allows(self, action: Action, id: MachineId) -> Bool {
+  claim result == match (action, @places.get(id)) {
+    (:check_in, some(:truck)) | (:mark_running, some(:inside)) => true
+    (:send_in, some(:cart(_))) => @called().has(id)
+    (:record_damage, some(:cart(_) | :inside | :running)) => @damage[id] != :broken
+    else => false
+  }
+
   place = @places.get(id) else return false
   match action {
     :check_in => place == :truck
@@ -95,9 +105,15 @@ pub fn Dock.apply(edit self, action: Action, id: MachineId) {
     other == id or (@places[other] == old @places[other] and @damage[other] == old @damage[other])
   }
 
+  // Moving a machine or marking it as running neither adds damage nor wipes it out.
+  claim action == :record_damage or @damage == old @damage
+
   claim if old @allows(action, id) {
     match action {
-      :check_in => if old @is_ready(id) { @places[id] == :inside } else { @waiting.last() == id }
+      :check_in if old @is_ready(id) => @places[id] == :inside
+      :check_in => @waiting.last() == id
+        and @places[id] is :cart(cart)
+        and (old self).is_lowest_with_room(cart)
       :send_in => @places[id] == :inside
       :mark_running => @places[id] == :running
       :record_damage => @places == old @places and Int(@damage[id]) == Int(old @damage[id]) + 1
@@ -127,8 +143,15 @@ pub fn Dock.apply(edit self, action: Action, id: MachineId) {
   }
 }
 
+// The carts are numbered from 1.
+spec fn Dock.is_lowest_with_room(self, cart: Int) -> Bool {
+  cart >= 1
+    and @places.count_of(:cart(cart)) < @manifest.cart_size
+    and every lower in 1..cart { @places.count_of(:cart(lower)) == @manifest.cart_size }
+}
+
 fn Dock.first_cart_with_room(self) -> Int {
-  claim load(@places, result) < @manifest.cart_size
+  claim @is_lowest_with_room(result)
 
   // The carts are all counted in one pass, since this runs for each parked machine in a replay.
   var loads = Map<Int, Int>()

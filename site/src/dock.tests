@@ -59,3 +59,10 @@ test "damage gets a grade worse each time, and holds nothing up" {
     expect dock.damage[database] == grade and dock.called() == [database]
   }
 }
+
+test "damage stays with a machine as it goes inside and starts running" {
+  var dock = after_checking_in([database, storage])
+  for action in [Action.record_damage, :send_in, :mark_running] { dock.apply(action, database) }
+  expect dock.places[database] == :running
+  expect dock.damage == [:unharmed, :unharmed, :scuffed, :unharmed, :unharmed]
+}
