@@ -75,7 +75,17 @@ pub fn Dock.called(self) -> List<MachineId> {
         and every need in @manifest.machines[id].needs { @places[need] is :inside | :running })
   }
 
+  // Each is listed once, and none is listed ahead of one that has waited longer.
+  claim every id in result { @waiting.has(id) }
+  claim every later in 0..result.size {
+    every earlier in 0..later { @has_waited_longer(result[earlier], result[later]) }
+  }
+
   @waiting.filter(id => @is_ready(id))
+}
+
+spec fn Dock.has_waited_longer(self, id: MachineId, other: MachineId) -> Bool {
+  @waiting.find(id) is some(ahead) and @waiting.find(other) is some(behind) and ahead < behind
 }
 
 pub fn Dock.allows(self, action: Action, id: MachineId) -> Bool {
