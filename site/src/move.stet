@@ -38,8 +38,23 @@ pub fn Move.new(manifest: Manifest, log: List<Step> = []) -> Move {
 }
 
 pub fn Move.dock(self) -> Dock {
+  claim identical(result, replayed(@manifest, @log))
+  claim identical(result.manifest, @manifest)
+
   var dock = Dock(@manifest)
   for step in @log { dock.apply(step.action, step.machine) }
+  dock
+}
+
+// The dock that a log stands for: it starts with a full truck, and each step is applied in turn.
+spec fn replayed(manifest: Manifest, log: [Step]) -> Dock {
+  last = log.last() else return Dock(manifest)
+  applied(replayed(manifest, log[..log.size - 1]), last.action, last.machine)
+}
+
+// Dock.apply, in a form that a claim can call.
+fn applied(take dock: Dock, action: Action, id: MachineId) -> Dock {
+  dock.apply(action, id)
   dock
 }
 
@@ -58,6 +73,9 @@ pub fn Move.act(edit self, action: Action, id: MachineId, now: Moment) -> Answer
     result == :refused(action, id) and identical(self, old self)
   }
 
+  // Whatever is proved of Dock.apply is true of the dock that the page draws.
+  claim identical(@dock(), applied(old @dock(), action, id))
+
   if not @dock().allows(action, id) { return :refused(action, id) }
   @log.push(Step { action, machine: id, at: now })
   :done(action, id)
@@ -69,6 +87,21 @@ pub fn Move.act_on_tag(edit self, action: Action, ending: Str, now: Moment) -> A
 
   // An ambiguous or unknown tag changes nothing.
   claim if found.size != 1 { identical(self, old self) }
+  claim if found.size == 0 { result == :unknown(ending) }
+  claim if found.size > 1 { result == :ambiguous(ending, found) }
+
+  // With one match, every key has its step recorded and applied if the dock allows it, and
+  // otherwise changes nothing.
+  claim identical(@manifest, old @manifest)
+  claim if found is [id] {
+    if old @dock().allows(action, id) {
+      result == :done(action, id) and @log == old @log + [Step { action, machine: id, at: now }]
+    } else {
+      result == :refused(action, id) and identical(self, old self)
+    }
+  }
+
+  claim if found is [id] { identical(@dock(), applied(old @dock(), action, id)) }
 
   // A machine that is on the truck is always checked in, and a repeated tag changes nothing.
   claim if found.size == 1 and action == :check_in {
@@ -88,6 +121,12 @@ pub fn Move.act_on_tag(edit self, action: Action, ending: Str, now: Moment) -> A
 }
 
 pub fn Move.undo(edit self) -> Answer {
+  claim identical(@manifest, old @manifest)
+  claim match (old @log).last() {
+    some(last) => result == :undone(last.action, last.machine) and @log + [last] == old @log
+    none => result == :nothing_to_undo and identical(self, old self)
+  }
+
   step = @log.pop() else return :nothing_to_undo
   :undone(step.action, step.machine)
 }
@@ -103,6 +142,21 @@ pub proof fn undo_restores(before: Move, action: Action, id: MachineId, now: Mom
 fn done_and_undone(before: Move, action: Action, id: MachineId, now: Moment) -> Move {
   var move = copy before
   _ = move.act(action, id, now)
+  _ = move.undo()
+  move
+}
+
+// The same goes for a step that's taken by typing a tag.
+pub proof fn undo_restores_after_tag(before: Move, action: Action, ending: Str, now: Moment) {
+  require before.manifest.ending_with(ending) is [id] and before.dock().allows(action, id)
+
+  spec after = typed_and_undone(before, action, ending, now)
+  claim identical(after, before) and identical(after.dock(), before.dock())
+}
+
+fn typed_and_undone(before: Move, action: Action, ending: Str, now: Moment) -> Move {
+  var move = copy before
+  _ = move.act_on_tag(action, ending, now)
   _ = move.undo()
   move
 }

@@ -18,6 +18,25 @@ test "an ambiguous, unknown or repeated tag is answered, and changes nothing" {
   expect move == before
 }
 
+test "each key's step is recorded with its time, if the tag matches one machine" {
+  var move = Move(small_manifest()), now = Clock.now(), recorded = List<Step>()
+  for (action, ending, machine) in [
+    (Action.check_in, "2", database),
+    (Action.check_in, "11", storage),
+    (Action.record_damage, "32", database),
+    (Action.send_in, "2", database),
+    (Action.mark_running, "=T11", storage),
+  ] {
+    now = now + 1m
+    expect move.act_on_tag(action, "1", now) == :ambiguous("1", [storage, names])
+    expect move.act_on_tag(action, ending, now) == :done(action, machine)
+    recorded.push(Step { action, machine, at: now })
+  }
+
+  expect move.log == recorded
+  expect move.dock().places == [:running, :truck, :inside, :truck, :truck]
+}
+
 test "undo puts a machine back in the middle of the line" {
   var move = after_typing(["54", "32", "43", "11"])
   expect move.act(:send_in, database, Clock.now()) == :done(:send_in, database)
