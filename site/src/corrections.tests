@@ -1,10 +1,13 @@
 import test_tabs { css, open_tab }
+import ./dock { Action }
+import ./manifest { CartSize }
 import ./manifest_text
 import ./page_helpers { called_names, check_in, paste_manifest, start_move }
+import ./report { Line }
 
-fn manifest_of(rows: Str) -> Manifest {
+fn manifest_of(rows: Str, cart_size: CartSize = 4) -> Manifest {
   :usable(manifest) =
-    manifest_text.parse("tag,name,rack,slot,needs\n{rows}", 4) else panic("it was refused")
+    manifest_text.parse("tag,name,rack,slot,needs\n{rows}", cart_size) else panic("it was refused")
   manifest
 }
 
@@ -40,4 +43,97 @@ test "a box that nobody listed is added without losing the day's work" with test
   check_in(tab, ["3", "1"])
   expect called_names(tab) == ["web"]
   expect tab.texts(css(".rack .box")) == ["1 disk", "1 extra"]
+}
+
+const morning_rows = "1,dns,A,1\n2,disk,A,2\n3,web,A,3,disk\n4,mail,A,4,disk\n5,wiki,A,5,disk"
+
+// The same machines and one more, in an order that gives each of them another id.
+const shuffled_rows =
+  "6,new,B,1\n1,dns,A,1\n2,disk,A,2\n5,wiki,A,5,disk\n3,web,A,3,disk\n4,mail,A,4,disk"
+
+// Leaves dns running and scuffed, disk and web inside, and mail, dented, waiting ahead of wiki.
+fn morning() -> Move {
+  var move = Move(manifest_of(morning_rows)), now = Clock.now()
+  for (action, ending) in [
+    (Action.check_in, "4"),
+    (Action.record_damage, "4"),
+    (Action.check_in, "3"),
+    (Action.check_in, "1"),
+    (Action.check_in, "5"),
+    (Action.mark_running, "1"),
+    (Action.record_damage, "1"),
+    (Action.record_damage, "4"),
+    (Action.check_in, "2"),
+    (Action.send_in, "3"),
+  ] {
+    now = now + 1m
+    expect move.act_on_tag(action, ending, now) is :done(_, _)
+  }
+
+  move
+}
+
+fn shuffled(move: Move) -> Move {
+  :carried_over(corrected) = correct(move, manifest_of(shuffled_rows)) else panic("it was refused")
+  corrected
+}
+
+fn waiting_names(move: Move) -> List<Text> {
+  move.dock().waiting.map(id => move.manifest.machines[id].name)
+}
+
+// The report has each machine's place, whether it's running, its damage and its times.
+fn received(move: Move) -> List<Line> { report.lines(move).filter(line => not line.is_missing()) }
+
+test "a correction keeps damage, running, times and the waiting order, however much is undone" {
+  var original = morning()
+  var corrected = shuffled(original)
+  expect waiting_names(corrected) == ["mail", "wiki"]
+  expect received(corrected)
+      .map(line => "{line.name}: {line.place}, {line.condition?.name else ""}")
+    == [
+      "dns: Rack A slot 1 (running), scuffed",
+      "disk: Rack A slot 2, unharmed",
+      "web: Rack A slot 3, unharmed",
+      "mail: Cart 1, dented",
+      "wiki: Cart 1, unharmed",
+    ]
+
+  while not original.log.is_empty() {
+    expect received(corrected) == received(original)
+    expect waiting_names(corrected) == waiting_names(original)
+    _ = original.undo()
+    expect corrected.undo() is :undone(_, _)
+  }
+
+  expect corrected.undo() == :nothing_to_undo
+}
+
+test "a correction can't give a need to a machine that was sent in without it" {
+  rows = morning_rows.replace("web,A,3,disk", "web,A,3,disk;new") + "\n6,new,B,1"
+  expect correct(morning(), manifest_of(rows)) == :conflict("web")
+}
+
+test "the size of a cart can change, unless a machine would have been on another cart" {
+  expect correct(morning(), manifest_of(morning_rows, cart_size: 3)) is :carried_over(_)
+  expect correct(morning(), manifest_of(morning_rows, cart_size: 2)) == :conflict("wiki")
+}
+
+test "a machine is known by its tag, even if it's renamed and the tag is punctuated differently" {
+  :carried_over(move) =
+    corrected_to("2,disk,A,2\n3,dns,A,3,disk\n#1,web,A,1") else panic("nothing conflicts")
+  expect move.dock().places == [:truck, :cart(1), :inside]
+}
+
+test "after a correction and a reload, undo puts a machine back where it stood" with test_tabs {
+  tab = open_tab("/")
+  start_move(tab, morning_rows)
+  check_in(tab, ["4", "3", "5", "2"])
+  for key in ["3", "right"] { tab.press(key) }
+  paste_manifest(tab, shuffled_rows)
+  tab.click("Correct this move")
+  expect called_names(tab) == ["mail", "wiki"]
+  tab.reload()
+  tab.press("left")
+  expect called_names(tab) == ["mail", "web", "wiki"]
 }
