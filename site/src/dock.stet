@@ -61,6 +61,8 @@ pub fn Dock.new(manifest: Manifest) -> Dock {
 
 // Whether everything that the machine needs has gone inside.
 fn Dock.is_ready(self, id: MachineId) -> Bool {
+  require id < @places.size
+  claim never panics
   claim result == every need in @manifest.machines[id].needs { @places[need] is :inside | :running }
 
   @manifest.machines[id].needs.all(need => @places[need].has_gone_inside())
@@ -109,6 +111,8 @@ pub fn Dock.allows(self, action: Action, id: MachineId) -> Bool {
 pub fn Dock.apply(edit self, action: Action, id: MachineId) {
   claim if not old @allows(action, id) { identical(self, old self) }
   claim identical(@manifest, old @manifest)
+  claim never panics
+  claim terminates
 
   // No other machine moves or is damaged.
   claim every other in 0..@places.size {
@@ -172,7 +176,15 @@ fn Dock.first_cart_with_room(self) -> Int {
   }
 
   var cart = 1
-  while (loads.get(cart) else 0) >= @manifest.cart_size { cart += 1 }
+  while (loads.get(cart) else 0) >= @manifest.cart_size {
+    // Each full cart has a machine on it, so the search can't pass more carts than there are
+    // machines.
+    invariant cart - 1 <= @places.count(place => place is :cart(number) and number < cart)
+    decreases @places.size + 1 - cart
+
+    cart += 1
+  }
+
   cart
 }
 

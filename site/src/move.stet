@@ -41,6 +41,10 @@ pub fn Move.dock(self) -> Dock {
   claim identical(result, replayed(@manifest, @log))
   claim identical(result.manifest, @manifest)
 
+  // No saved log can make the replay crash or hang.
+  claim never panics
+  claim terminates
+
   var dock = Dock(@manifest)
   for step in @log { dock.apply(step.action, step.machine) }
   dock

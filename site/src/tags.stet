@@ -7,6 +7,9 @@ pub const whole_mark = "="
 
 // Returns just the letters and digits, in upper case, since nobody agrees where the dashes go.
 pub fn plain(text: Str) -> Text {
+  claim never panics
+  claim terminates
+
   var kept = ""
   for character in unicode.upper(text).chars {
     if unicode.is_letter(character) or unicode.is_digit(character) { kept.push_char(character) }
