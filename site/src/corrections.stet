@@ -1,8 +1,10 @@
 // Changes the manifest in the middle of a move, as when a box turns up that nobody listed.
 import ./dock { Dock, Place }
 import ./manifest { MachineId, Manifest }
-import ./move { Move, Step }
+import ./move { Move, Step, replayed }
 import ./tags
+
+part proofs/corrections
 
 // `conflict` has the name of a machine that the new manifest leaves out, or would have sent
 // somewhere else.
@@ -11,17 +13,50 @@ pub type Correction = carried_over(Move) | conflict(name: Text)
 // Takes the same steps under the new manifest. The boxes have really been moved, so each step has
 // to put its machine in the same place as before.
 pub fn correct(move: Move, manifest: Manifest) -> Correction {
+  spec tags_are_distinct = move.manifest.has_distinct_tags() and manifest.has_distinct_tags()
+
+  // No step is lost, added or moved, and each keeps its action, its time and its tag.
+  claim if result is :carried_over(fixed) {
+    identical(fixed.manifest, manifest)
+      and are_same_steps(move.manifest, move.log, manifest, fixed.log)
+  }
+
+  // The dock is as it was, and so is each earlier dock that undo can go back to.
+  claim if tags_are_distinct and result is :carried_over(fixed) {
+    has_same_history(move, manifest, fixed.log)
+  }
+
+  // It's refused only if those steps can't give the same docks under the new manifest.
+  claim if tags_are_distinct and result is :conflict(_) { cannot_be_carried_over(move, manifest) }
+
   ids = Map.of(manifest.ids(), id => (tags.plain(manifest.machines[id].tag), id))
+  prove every id, listed in manifest.machines {
+    manifest.ids()[id] == id and ids.has(tags.plain(listed.tag))
+  }
+
   var as_it_was = Dock(move.manifest), corrected = Dock(manifest), log = List<Step>()
-  for step in move.log {
+  for done, step in move.log {
+    invariant are_same_steps(move.manifest, move.log[..done], manifest, log)
+    invariant is_replay(as_it_was, move.manifest, move.log[..done])
+    invariant is_replay(corrected, manifest, log)
+    invariant if tags_are_distinct { are_alike(as_it_was, corrected) }
+    invariant if tags_are_distinct { has_same_history(move, manifest, log) }
+
     machine = move.manifest.machines[step.machine]
     id = ids.get(tags.plain(machine.tag)) else return :conflict(machine.name)
+    proof leaving_keeps_lines_alike(
+      move.manifest, as_it_was.waiting, step.machine, manifest, corrected.waiting, id,
+    )
     as_it_was.apply(step.action, step.machine)
     corrected.apply(step.action, id)
+    proof next_step_decides(move, manifest, log, Step { ..step, machine: id }, as_it_was, corrected)
     if position(corrected, id) != position(as_it_was, step.machine) {
+      prove not are_alike(as_it_was, corrected)
       return :conflict(machine.name)
     }
 
+    prove if tags_are_distinct { agree_on_shared_machines(as_it_was, corrected) }
+    prove if tags_are_distinct { are_alike(as_it_was, corrected) }
     log.push(Step { ..step, machine: id })
   }
 
@@ -32,4 +67,82 @@ pub fn correct(move: Move, manifest: Manifest) -> Correction {
 fn position(dock: Dock, id: MachineId) -> (Place, Text, Text) {
   (place, machine) = (dock.places[id], dock.manifest.machines[id])
   if place.has_gone_inside() { (place, machine.rack, machine.slot) } else { (place, "", "") }
+}
+
+// A machine's id may differ from one manifest to the next, so it's known by its tag.
+spec fn is_same_machine(
+  before: Manifest,
+  id: MachineId,
+  after: Manifest,
+  new_id: MachineId,
+) -> Bool {
+  id < before.machines.size
+    and new_id < after.machines.size
+    and before.machines[id].has_tag_of(after.machines[new_id])
+}
+
+spec fn are_same_steps(before: Manifest, log: [Step], after: Manifest, new_log: [Step]) -> Bool {
+  log.size == new_log.size and every index, step in log {
+    again = new_log[index]
+    step.action == again.action
+      and step.at == again.at
+      and is_same_machine(before, step.machine, after, again.machine)
+  }
+}
+
+spec fn cannot_be_carried_over(move: Move, manifest: Manifest) -> Bool {
+  every log: List<Step> {
+    if are_same_steps(move.manifest, move.log, manifest, log) {
+      not has_same_history(move, manifest, log)
+    }
+  }
+}
+
+// Whether, after any number of this log's steps, the dock is like the move's after as many.
+spec fn has_same_history(move: Move, manifest: Manifest, log: [Step]) -> Bool {
+  log.size <= move.log.size and every done in 0..=log.size {
+    are_alike(replayed(move.manifest, move.log[..done]), replayed(manifest, log[..done]))
+  }
+}
+
+spec fn are_alike(before: Dock, after: Dock) -> Bool {
+  opaque
+
+  agree_on_shared_machines(before, after)
+    and are_same_machines(before.manifest, before.waiting, after.manifest, after.waiting)
+    and lists_all_touched(after.manifest, before)
+    and lists_all_touched(before.manifest, after)
+}
+
+spec fn agree_on_shared_machines(before: Dock, after: Dock) -> Bool {
+  every id, machine in before.manifest.machines {
+    every new_id, relisted in after.manifest.machines {
+      if machine.has_tag_of(relisted) {
+        before.places[id] == after.places[new_id]
+          and before.damage[id] == after.damage[new_id]
+          and if before.places[id] is :inside | :running {
+            machine.rack == relisted.rack and machine.slot == relisted.slot
+          }
+      }
+    }
+  }
+}
+
+spec fn are_same_machines(
+  before: Manifest,
+  line: [MachineId],
+  after: Manifest,
+  new_line: [MachineId],
+) -> Bool {
+  line.size == new_line.size
+    and every index, id in line { is_same_machine(before, id, after, new_line[index]) }
+}
+
+// Whether the manifest has each of the dock's machines that has left the truck or been damaged.
+spec fn lists_all_touched(manifest: Manifest, dock: Dock) -> Bool {
+  every id, machine in dock.manifest.machines {
+    if dock.places[id] != :truck or dock.damage[id] != :unharmed {
+      any listed in manifest.machines { machine.has_tag_of(listed) }
+    }
+  }
 }

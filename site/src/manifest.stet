@@ -37,6 +37,17 @@ pub fn Manifest.from_ordered(machines: List<Machine>, cart_size: CartSize) -> Ma
 
 pub fn Manifest.ids(self) -> List<MachineId> { List.filled_by(@machines.size, id => id) }
 
+pub spec fn Machine.has_tag_of(self, other: Machine) -> Bool {
+  tags.plain(@tag) == tags.plain(other.tag)
+}
+
+// This is true of every manifest that manifest_text accepts.
+pub spec fn Manifest.has_distinct_tags(self) -> Bool {
+  every id, machine in @machines {
+    every other_id, other in @machines { id == other_id or not machine.has_tag_of(other) }
+  }
+}
+
 // Returns the machines whose tags end as given.
 pub fn Manifest.ending_with(self, ending: Str) -> List<MachineId> {
   claim every id in result { id < @machines.size }

@@ -51,7 +51,7 @@ pub fn Move.dock(self) -> Dock {
 }
 
 // The dock that a log stands for: it starts with a full truck, and each step is applied in turn.
-spec fn replayed(manifest: Manifest, log: [Step]) -> Dock {
+pub spec fn replayed(manifest: Manifest, log: [Step]) -> Dock {
   last = log.last() else return Dock(manifest)
   applied(replayed(manifest, log[..log.size - 1]), last.action, last.machine)
 }
