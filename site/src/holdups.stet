@@ -23,18 +23,36 @@ fn held_up_by(manifest: Manifest, missing: MachineId) -> List<Bool> {
   is_held
 }
 
-fn holdup_of(manifest: Manifest, missing: MachineId) -> Holdup {
-  is_held = held_up_by(manifest, missing)
+// The names are in lower case, so that "Email" and "email" are one service.
+fn services_on(manifest: Manifest, is_held: [Bool]) -> Set<Text> {
+  require is_held.size == manifest.machines.size
+  claim every name: Text {
+    result.has(name) == any id, machine in manifest.machines {
+      is_held[id] and any service in machine.services { unicode.lower(service) == name }
+    }
+  }
+
   var services = Set<Text>()
   for id, machine in manifest.machines {
     if not is_held[id] { continue }
     for service in machine.services { services.add(unicode.lower(service)) }
   }
 
+  services
+}
+
+fn holdup_of(manifest: Manifest, missing: MachineId) -> Holdup {
+  require missing < manifest.machines.size
+
+  spec held = held_up_by(manifest, missing)
+  claim result.machine == missing and result.services == services_on(manifest, held).size
+  claim result.dependents == range_list(0, held.size).count(id => held[id] and id != missing)
+
+  is_held = held_up_by(manifest, missing)
+  services = services_on(manifest, is_held)
   Holdup { machine: missing, services: services.size, dependents: is_held.count(it => it) - 1 }
 }
 
-// A tie goes to the machine with more dependents.
 pub fn worst(dock: Dock) -> Holdup? {
   claim (result is none) == (every place in dock.places { place != :truck })
   claim if result is some(found) {
@@ -43,6 +61,16 @@ pub fn worst(dock: Dock) -> Holdup? {
       and every id in 0..dock.places.size {
         dock.places[id] != :truck or holdup_of(dock.manifest, id).services <= found.services
       }
+  }
+
+  // A tie goes to the machine with more dependents.
+  claim if result is some(found) {
+    every id in 0..dock.places.size {
+      rival = holdup_of(dock.manifest, id)
+      if dock.places[id] == :truck and rival.services == found.services {
+        rival.dependents <= found.dependents
+      }
+    }
   }
 
   var worst_yet: Holdup? = none

@@ -1,3 +1,4 @@
+import random
 import ./helpers { database, mail, names, small_manifest, storage, web }
 import ./manifest_text
 
@@ -27,4 +28,15 @@ fn worst_of(rows: Str) -> Text? {
 test "services count for more than machines, which only break a tie" {
   expect worst_of("1,hub,A,1,,x\n2,spoke,A,2,hub,X\n3,loner,A,3,,y;z") == "loner"
   expect worst_of("3,loner,A,3,,y\n1,hub,A,1,,x\n2,spoke,A,2,hub") == "hub"
+}
+
+test "the movers are never asked for a box that would wait for another on the truck" (seed: u32) {
+  var dice = random.new(seed), dock = Dock(manifest_text.sample())
+  var arrivals = dock.manifest.ids()
+  dice.shuffle(edit arrivals)
+  for id in arrivals {
+    missing = (worst(dock) else panic("the truck isn't empty")).machine
+    expect dock.manifest.machines[missing].needs.all(need => dock.places[need] != :truck)
+    dock.apply(:check_in, id)
+  }
 }
