@@ -28,6 +28,10 @@ pub Manifest is Json
 
 // Returns none unless each machine comes after all that it needs.
 pub fn Manifest.from_ordered(machines: List<Machine>, cart_size: CartSize) -> Manifest? {
+  claim if result is some(manifest) {
+    manifest.machines == machines and manifest.cart_size == cart_size
+  }
+
   for id, machine in machines {
     if machine.needs.any(need => need >= id) { return none }
   }

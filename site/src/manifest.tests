@@ -16,3 +16,10 @@ test "a tag is found by its end, and not by its start or middle" {
   expect manifest.ending_with("=17") == [0]
   expect manifest.ending_with("AT") == []
 }
+
+test "any tag can be picked out, even if it's the end of another" (tag: Text) {
+  ending = tags.ending_of("{tags.whole_mark}{tag}") else return
+  manifest = Manifest.from_ordered([tagged("1{tag}"), tagged(tag), tagged("2={tag}")], 4)
+    else panic("nothing needs anything")
+  expect manifest.ending_with(ending) == [1]
+}

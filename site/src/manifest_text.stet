@@ -30,6 +30,9 @@ pub fn sample() -> Manifest {
 }
 
 pub fn parse(text: Str, cart_size: CartSize) -> Reading {
+  // If two machines shared a tag, neither could be checked in, and a correction could mix them up.
+  claim if result is :usable(manifest) { manifest.has_distinct_tags() }
+
   machines = read_machines(text) catch e {
     return match e {
       Faults(faults) => :faulty(faults.problems.sorted_by(problem => problem.line))
@@ -145,17 +148,37 @@ fn blanks(row: Row) -> List<Problem> {
 }
 
 fn repeats(rows: [Row]) -> List<Problem> {
-  var problems = List<Problem>(), first_lines = Map<Text, Size>()
-  for row in rows {
+  spec are_filled = every row in rows { blanks(row).is_empty() }
+  claim if are_filled and result.is_empty() { have_distinct_tags(rows) }
+
+  var problems = List<Problem>(), first_rows = Map<Text, Size>()
+  for at, row in rows {
+    invariant if are_filled and problems.is_empty() { own_their_tags(rows[..at], first_rows) }
+
     if not blanks(row).is_empty() { continue }
-    for (identity, wording) in identities(row.machine) {
-      first_line = first_lines.get_or_insert(identity, row.line)
-      if first_line == row.line { continue }
+    for seen, (identity, wording) in identities(row.machine) {
+      invariant if are_filled and problems.is_empty() {
+        own_their_tags(rows[..at + min(seen, 1)], first_rows)
+      }
+
+      first = first_rows.get_or_insert(identity, at)
+      if first == at { continue }
+      first_line = rows[first].line
       problems.push(Problem { line: row.line, message: "{wording} is on line {first_line} too." })
     }
   }
 
   problems
+}
+
+spec fn have_distinct_tags(rows: [Row]) -> Bool {
+  every later in 0..rows.size {
+    every earlier in 0..later { not rows[earlier].machine.has_tag_of(rows[later].machine) }
+  }
+}
+
+spec fn own_their_tags(rows: [Row], first_rows: Map<Text, Size>) -> Bool {
+  every at, row in rows { first_rows.get("tag {tags.plain(row.machine.tag)}") == at }
 }
 
 // What no two machines may share, each as it's compared and as it's worded.
