@@ -13,6 +13,9 @@ import ./sign_view { BigSign }
 import ./sound
 import ./tag_field { TagField }
 
+// No key or button erases a move without first asking whether it may.
+claim before desk.start(_) { manifest_sheet.may_erase returned true }
+
 view Page() {
   // The page stays light whatever the device prefers, because it's read in the sun.
   <div class="page light" on.keydown={keyboard.press(event)}>

@@ -122,7 +122,7 @@ pub view ManifestSheet(on.close) {
   </Dialog>
 }
 
-fn may_erase() -> Bool {
+pub fn may_erase() -> Bool {
   if desk.current.log.is_empty() { return true }
   await dialog.confirm(
     "Erase the move that's under way?",
