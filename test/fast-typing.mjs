@@ -14,6 +14,63 @@ import { setTimeout as sleep } from "node:timers/promises";
 const machineCount = 300;
 const timeLimit = 240_000;
 
+const [right, up, down, left] = ["ArrowRight", "ArrowUp", "ArrowDown", "ArrowLeft"];
+
+// Without a key's code, Chromium tells the page about it but doesn't edit the field.
+const keyCodes = {
+  Backspace: 8, Tab: 9, Enter: 13, Escape: 27, [left]: 37, [up]: 38, [right]: 39, [down]: 40,
+};
+
+// A turn is the keys that are pressed for one box, and the steps that they should leave in the log.
+// A key that should record nothing is followed by one whose step depends on it.
+const turn = (keys, ...steps) => ({ keys, steps });
+
+function waysToCheckIn(tag, previous) {
+  const typed = [...tag, "Enter"];
+  const checkedIn = `check_in ${tag}`;
+  return [
+    turn(typed, checkedIn),
+    // The focus is elsewhere, or the report is open.
+    turn(["Tab", ...typed], checkedIn),
+    turn([...tag, "Tab", "Enter"], checkedIn),
+    turn(["F4", ...typed], checkedIn),
+    // A slip is mended, or dropped.
+    turn([...tag, "9", "Backspace", "Enter"], checkedIn),
+    turn([...tag, "9", "Tab", "Backspace", "Enter"], checkedIn),
+    turn(["9", "9", left, ...typed], checkedIn),
+    turn(["9", "9", "Escape", ...typed], checkedIn),
+    // The wrong box, or a grade of damage too many, is undone.
+    turn([..."1000", "Enter", left, ...typed], checkedIn),
+    turn([...typed, down, down, left], checkedIn, `record_damage ${tag}`),
+    turn([...typed, ...previous, down], checkedIn, `record_damage ${previous}`),
+    // An ambiguous or unknown tag clears the sign, and a repeated one puts its machine there.
+    turn([...typed, ..."07", "Enter", down], checkedIn),
+    turn([...typed, ..."999", "Enter", down], checkedIn),
+    turn([...typed, ...previous, "Enter", down], checkedIn, `record_damage ${previous}`),
+  ];
+}
+
+function waysToSendIn(tag) {
+  const sentIn = `send_in ${tag}`;
+  return [
+    turn([right], sentIn),
+    turn([...tag, right], sentIn),
+    turn([right, up], sentIn, `mark_running ${tag}`),
+    turn([right, ..."07", right, ...tag, up], sentIn, `mark_running ${tag}`),
+    turn([right, up, left], sentIn),
+    turn([right, left, down, right], `record_damage ${tag}`, sentIn),
+  ];
+}
+
+// The machines come off in the worst order, so all but the last are parked and then sent in.
+function wholeMove(tags) {
+  const pick = (ways, n) => ways[n % ways.length];
+  return [
+    ...tags.toReversed().map((tag, n, arrivals) => pick(waysToCheckIn(tag, arrivals.at(n - 1)), n)),
+    ...tags.slice(1).map((tag, n) => pick(waysToSendIn(tag), n)),
+  ];
+}
+
 function serveSite() {
   return createServer((request, response) => {
     const { pathname } = new URL(request.url, "http://127.0.0.1");
@@ -49,7 +106,8 @@ async function openPage(call, url) {
     read,
     paste: (text) => send("Input.insertText", { text }),
     press: (key, modifiers = 0) => send("Input.dispatchKeyEvent", {
-      type: "keyDown", key, modifiers, text: key.length === 1 ? key : undefined,
+      type: "keyDown", key, modifiers, text: key.length === 1 ? key : { Enter: "\r" }[key],
+      windowsVirtualKeyCode: keyCodes[key],
     }),
     async waitFor(expression) {
       while (!(await read(expression))) await sleep(50);
@@ -73,23 +131,18 @@ async function typeWholeMove(page) {
   const tags = Array.from({ length: machineCount }, (_, n) => `${1000 + n}`);
   await startMove(page, tags);
 
-  // Some tags are begun with the focus elsewhere, or with the report open.
-  const detours = { 7: ["Tab"], 19: ["F4"] };
-  const arrivals = tags.toReversed();
-  const keys = [
-    ...arrivals.flatMap((tag, n) => [...(detours[n % 25] ?? []), ...tag, "Enter"]),
-    ...tags.slice(1).map(() => "ArrowRight"),
-  ];
+  const turns = wholeMove(tags);
+  const keys = turns.flatMap((it) => it.keys);
   const started = Date.now();
   await Promise.all(keys.map((key) => page.press(key)));
   console.log(`${keys.length} keys took ${Date.now() - started} ms`);
 
   const saved = "Object.entries(localStorage).find(([key]) => key.endsWith('move'))[1]";
   const { log, manifest } = JSON.parse(await page.read(saved));
-  assert.deepEqual(log.map((step) => `${step.action} ${manifest.machines[step.machine].tag}`), [
-    ...arrivals.map((tag) => `check_in T-${tag}`),
-    ...tags.slice(1).map((tag) => `send_in T-${tag}`),
-  ]);
+  assert.deepEqual(
+    log.map((step) => `${step.action} ${manifest.machines[step.machine].tag.replace("T-", "")}`),
+    turns.flatMap((it) => it.steps),
+  );
 }
 
 const server = serveSite();
