@@ -1,0 +1,140 @@
+// Presses keys at random, and compares the page with a plain model of what README.md says they do.
+// No claim reaches the code that picks a key's machine, or the views.
+import json
+import random
+import test_tabs { BrowserTab, css, open_tab }
+import ./helpers { small_manifest }
+import ./manifest { Machine }
+import ./move { Move }
+import ./page_helpers { called_names }
+
+const listed: List<Machine> = small_manifest().machines
+const grades: List<Text> = ["", " scuffed", " dented", " broken"]
+
+// A machine that has come off the truck. One that has no cart is inside.
+data Arrival { cart: Int?, is_running: Bool = false, knocks: Int = 0 }
+
+// The map is in order of arrival.
+data Bay { arrivals: Map<Int, Arrival> = Map() }
+
+data Model {
+  bay: Bay = Bay {},
+  history: List<(Bay, Int)> = [],
+  typed: Text = "",
+  on_sign: Int? = none,
+}
+
+fn Bay.on(self, cart: Int?) -> List<Int> {
+  @arrivals.filter((_, arrival) => arrival.cart == cart).keys()
+}
+
+fn Bay.has_needs_of(self, id: Int) -> Bool { listed[id].needs.all(need => @on(none).has(need)) }
+
+fn Bay.called(self) -> List<Int> {
+  @arrivals.filter((id, arrival) => arrival.cart is not none and @has_needs_of(id)).keys()
+}
+
+// Returns none if the key does nothing to this machine.
+fn Bay.effect_of(self, key: Str, id: Int) -> Arrival? {
+  match (key, @arrivals.get(id)) {
+    ("enter", none) if @has_needs_of(id) => Arrival { cart: none }
+    ("enter", none) => Arrival { cart: if @on(1).size < 2 { 1 } else { 2 } }
+    ("right", some(it)) if @called().has(id) => Arrival { ..it, cart: none }
+    ("up", some(it)) if it.cart is none and not it.is_running => Arrival { ..it, is_running: true }
+    ("down", some(it)) if it.knocks < 3 => Arrival { ..it, knocks: it.knocks + 1 }
+    else => none
+  }
+}
+
+fn Model.target_of(self, key: Str) -> Int? {
+  if not @typed.is_empty() {
+    if listed.count(machine => machine.tag.ends_with(@typed)) > 1 { return none }
+    return listed.find_where(machine => machine.tag.ends_with(@typed))
+  }
+
+  if key != "right" or @bay.called().any(id => @on_sign == id) { return @on_sign }
+  @bay.called().first()
+}
+
+fn Model.act(edit self, key: Str) {
+  @on_sign = @target_of(key)
+  @typed = ""
+  id = @on_sign else return
+  arrival = @bay.effect_of(key, id) else return
+  @history.push((@bay, id))
+  @bay.arrivals[id] = arrival
+}
+
+fn Model.undo(edit self) {
+  @on_sign = none
+  (bay, id) = @history.pop() else return
+  @bay = bay
+  @on_sign = id
+}
+
+fn Model.press(edit self, key: Str) {
+  match key {
+    "enter" if @typed.is_empty() => {}
+    "enter" | "right" | "up" | "down" => @act(key)
+    "left" if @typed.is_empty() => @undo()
+    "left" | "escape" => @typed = ""
+    else => @typed.add(key)
+  }
+}
+
+fn Model.caption_of(self, key: Str) -> Text {
+  if key == "left" and not @typed.is_empty() { return "typing" }
+  match (key, @history.last(), @target_of(key)) {
+    ("left", some((_, id)), _) => listed[id].name
+    (_, _, some(id)) if @bay.effect_of(key, id) is not none => listed[id].name
+    else => "—"
+  }
+}
+
+fn Bay.label_of(self, id: Int) -> Text {
+  arrival = @arrivals[id]
+  slot = if arrival.cart is none { "{listed[id].slot} " } else { "" }
+  state = if arrival.is_running { " running" } else if @called().has(id) { " called" } else { "" }
+  "{slot}{listed[id].name}{grades[arrival.knocks]}{state}"
+}
+
+fn Bay.labels_on(self, cart: Int) -> List<Text> {
+  var labels = @on(cart).map(id => @label_of(id))
+  if not labels.is_empty() { labels.insert(0, "Cart {cart}") }
+  labels
+}
+
+fn compare(tab: BrowserTab, model: Model) {
+  bay = model.bay
+  expect tab.value("Tag") == model.typed
+  expect tab.texts(css(".subject strong")).first() == model.on_sign.map(id => listed[id].name)
+  expect tab.texts(css(".keys small"))
+    == ["right", "up", "down", "left"].map(key => model.caption_of(key))
+  expect called_names(tab) == bay.called().map(id => listed[id].name)
+  expect tab.count(css(".truck li")) == listed.size - bay.arrivals.size
+  expect tab.texts(css(".cart h3, .cart li")) == bay.labels_on(1) + bay.labels_on(2)
+  expect tab.texts(css(".rack .box"))
+    == bay.on(none).sorted().reversed().map(id => bay.label_of(id))
+}
+
+// Each is a few keys in a row. The tag 1 is ambiguous, and 9 is unknown.
+const endings: List<Text> = ["", "", "", "", "1 1", "2 1", "2", "2", "3", "3", "5 4", "4", "1", "9"]
+
+const commands: List<Text> = [
+  "enter", "enter", "enter", "right", "right", "up", "down", "left", "escape",
+]
+
+test "each key acts on the machine that it names, and on no other" with test_tabs {
+  set_time_limit(5m)
+  var dice = random.new(each(1..=12)), model = Model {}
+  tab = open_tab("/")
+  tab.store(:unsent, "move", json.encode(Move(small_manifest())))
+  for _ in 0..40 {
+    keys = "{endings[dice.below(endings.size)]} {commands[dice.below(commands.size)]}"
+    for key in keys.words() {
+      tab.press(key)
+      model.press(key)
+      compare(tab, model)
+    }
+  }
+}
