@@ -41,6 +41,9 @@ pub fn Move.dock(self) -> Dock {
   claim identical(result, replayed(@manifest, @log))
   claim identical(result.manifest, @manifest)
 
+  // A machine has left the truck exactly when its check-in is in the log.
+  claim every id, place in result.places { (place != :truck) == has_check_in(@log, id) }
+
   // No saved log can make the replay crash or hang.
   claim never panics
   claim terminates
@@ -54,6 +57,10 @@ pub fn Move.dock(self) -> Dock {
 pub spec fn replayed(manifest: Manifest, log: [Step]) -> Dock {
   last = log.last() else return Dock(manifest)
   applied(replayed(manifest, log[..log.size - 1]), last.action, last.machine)
+}
+
+pub spec fn has_check_in(log: [Step], id: MachineId) -> Bool {
+  any step in log { step.action == :check_in and step.machine == id }
 }
 
 // Dock.apply, in a form that a claim can call.

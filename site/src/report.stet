@@ -4,7 +4,7 @@ import fields
 import locale
 import ./dock { Damage, Dock }
 import ./manifest { MachineId }
-import ./move { Move }
+import ./move { Move, has_check_in, replayed }
 
 // `damage_noted` is when the damage got its present grade.
 pub data Line {
@@ -23,14 +23,37 @@ pub fn Line.is_damaged(self) -> Bool { @damage_noted is not none }
 
 // A line for each machine, in the order of their tags.
 pub fn lines(move: Move) -> List<Line> {
+  // The movers sign this, so it has every machine, with whether it came and in what condition.
+  spec actual = replayed(move.manifest, move.log)
+  claim result.size == move.manifest.machines.size
+  claim every id in 0..result.size {
+    any line in result { is_true_of(line, actual, id) }
+  }
+
   dock = move.dock()
   var found = move.manifest.ids().map(id => untimed_line(dock, id))
-  for step in move.log {
+  for done, step in move.log {
+    invariant found.size == dock.places.size
+    invariant every id, line in found {
+      (line.received is not none) == has_check_in(move.log[..done], id) and is_about(line, dock, id)
+    }
+
     if step.action == :check_in { found[step.machine].received = step.at }
     if step.action == :record_damage { found[step.machine].damage_noted = step.at }
   }
 
   found.sorted_by(line => line.tag)
+}
+
+spec fn is_true_of(line: Line, dock: Dock, id: MachineId) -> Bool {
+  is_about(line, dock, id) and line.is_missing() == (dock.places[id] == :truck)
+}
+
+spec fn is_about(line: Line, dock: Dock, id: MachineId) -> Bool {
+  machine = dock.manifest.machines.get(id) else return false
+  line.tag == machine.tag
+    and line.name == machine.name
+    and line.condition == if dock.places[id] == :truck { none } else { some(dock.damage[id]) }
 }
 
 fn untimed_line(dock: Dock, id: MachineId) -> Line {
