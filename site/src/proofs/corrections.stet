@@ -56,12 +56,4 @@ proof fn next_step_decides(
   claim if not are_alike(before, after) and manifest.has_distinct_tags() {
     cannot_be_carried_over(move, manifest)
   }
-
-  prove every done in 0..=log.size { longer[..done] == log[..done] }
-  prove longer[..longer.size] == longer
-  prove every other: List<Step> {
-    if manifest.has_distinct_tags() and are_same_steps(move.manifest, move.log, manifest, other) {
-      other[..longer.size] == longer
-    }
-  }
 }
