@@ -40,23 +40,46 @@ In the middle of a move, **Correct this move** takes a changed manifest and keep
 
 ## The rules
 
-These are proved:
+### Proved
 
-- A parked machine is called forward exactly when everything that it depends on has gone inside.
-- No machine is ever inside without all that it depends on. One that has it all at check-in goes straight in, and any other joins the back of the waiting line.
+The dock:
+
+- A parked machine is called forward exactly when everything that it depends on has gone inside. Those that are called are listed once each, in their waiting order, and only they can be sent in.
+- No machine is ever inside without all that it depends on. One that has it all at check-in goes straight in, and any other joins the back of the waiting line, on the lowest cart that has room. No cart is overloaded.
 - Every machine is in exactly one place. The line has each parked machine once, and keeps its order when one leaves. A step for one machine moves no other.
-- No cart is overloaded.
+- A machine's damage changes only when damage is recorded for it, and then by one grade.
 - Nothing is stranded: once the truck is empty, some machine is called for as long as any is parked.
-- An ambiguous, unknown or repeated tag changes nothing, and one that matches a single machine on the truck is accepted. Ignoring its case and punctuation is only tested.
-- Undo after a step gives back the same move and dock, including the waiting order.
-- The missing box is on the truck, and no other there holds up more services. Finding the machines that wait for a box is proved, and counting their services is only tested.
 
-These are only tested:
+Tags, the log and undo:
 
-- Fast typing loses no keystroke. test/fast-typing.mjs sends about 1,800 keys to Chromium without a pause, some with the focus elsewhere or the report open.
-- Replaying the saved log to get the dock, and listing those that are called in their waiting order.
-- Reading and correcting a manifest, saving, and the use of two tabs.
-- What each key does, and what the page and the report show. The tests can't hear the sounds.
+- An ambiguous, unknown or repeated tag changes nothing. If a tag matches one machine, then checking in, sending in, running or damage is logged with its time when the dock allows it, and otherwise changes nothing. Checking in a machine that's on the truck is always allowed.
+- The dock is what comes of taking every logged step in turn, from a full truck. No log can make that crash or hang, short of running out of memory.
+- Undo drops just the last step. That gives back the same move and dock, including the waiting order, whether or not the step came from a typed tag.
+
+The manifest, the quiet line and the report:
+
+- No pasted manifest is accepted if two machines share a tag.
+- A correction keeps every step, with its tag and its time. Places, running, damage, the waiting order and the rack and slot of each machine that's inside all stay the same, and that's so after any number of undos too. A correction is refused only if they couldn't.
+- A new move is started only after the check before erasing has said yes. This rests on Stet's experimental model of a page.
+- The missing box is on the truck, no other there holds up more services, and a tie goes to the one that more machines wait for. Both counts are right.
+- The report has a line for every machine, which says truly whether it came and in what condition.
+
+### Only tested
+
+The proofs stop at these:
+
+- **The keys.** Which key takes which step, and which machine it acts on when no tag is typed. Random presses are compared with a plain model.
+- **Fast typing** loses no keystroke. test/fast-typing.mjs sends about 3,600 keys to Chromium without a pause, and checks the saved log. They include every arrow, Backspace, Escape, and ambiguous, unknown and repeated tags, and some tags are typed with the focus elsewhere or the report open.
+- **Spelling.** That a tag's case and punctuation are ignored. The proofs compare tags once that's been done.
+- **The rest of reading a manifest,** including that a good one is accepted, and which machine a refused correction names.
+- **The check before erasing** asks whenever the move has a step in it.
+- **Saving,** and the use of two tabs. If two tabs save within a few milliseconds of each other, a step can be lost.
+- **What's shown:** the sign, the map, the drawing of every list, and the report's places, times, totals, list of damaged machines and CSV. The tests can't hear the sounds.
+
+### Checked as it runs
+
+- Each pasted manifest is checked to have every machine after all that it needs, once it's been put in order. The ordering itself is only tested.
+- A saved move is checked for that too as it's read, and for its size of cart and for steps that name no machine. It isn't checked again for shared tags, so what's proved of the dock after a correction, and of its refusal, leaves out a saved move that was edited by hand to have them.
 
 ## Where the brief was silent
 
@@ -68,7 +91,7 @@ These are only tested:
 
 ## The code
 
-It's all in site/src. The rules are in tags, manifest, manifest_text, dock, move, corrections and holdups, which have no vars or views. desk has the state and keyboard has the keys. signs, floor and report work out what's shown, and the views draw it.
+It's all in site/src. The rules are in tags, manifest, manifest_text, dock, move, corrections and holdups, which have no vars or views. The lemmas for a correction are in proofs/corrections. desk has the state and keyboard has the keys. signs, floor and report work out what's shown, and the views draw it.
 
 It uses Stet's look, icons, dialog, data_table, code_view's field, and the key names and key caps from shortcuts. It leaves these parts:
 
