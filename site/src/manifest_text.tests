@@ -39,6 +39,11 @@ test "text that has the wrong shape is refused" {
   expect problems_in("{heading}1,\"a,A,1")[0].starts_with("2: This isn't CSV")
 }
 
+test "a need that a comma has pushed into the next column isn't read as a service" {
+  problems = problems_in("{heading}1,san,A,1,,\n2,dns,A,2,,DNS\n3,db,A,3,san, dns,")
+  expect problems is [problem] and problem.starts_with("4: This has more cells than the heading.")
+}
+
 test "every blank and repeat is reported with its line" {
   expect problems_in("{heading}T-1,a,A,1\nt1,b,A,2\n\n3,A,A,3\n4,d,a,2\n--,e,,5") == [
     "3: The tag t1 is on line 2 too.",
