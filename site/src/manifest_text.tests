@@ -83,3 +83,22 @@ test "putting machines in order keeps just the needs that were written" (links: 
     expect Set.of(machine.needs.map(need => "{machines[need].name}")) == needs
   }
 }
+
+// The names that db needs, in order, or none if the text is refused.
+fn needs_of_db(text: Str) -> List<Text>? {
+  :usable(manifest) = parse(text, 4) else return none
+  db = manifest.machines.first_where(it => it.name == "db") else panic("it was lost")
+  db.needs.map(need => manifest.machines[need].name)
+}
+
+test "however a full row lists its needs, all of them are read or it's refused" {
+  (separator, between) = (each(",", ";", "\t", "|"), each(",", ", ", ";", "; ", "\t", "|", " "))
+  (quote, services, notes) = (each("", "\""), each("", "Shop"), each("", "heavy"))
+  rows = "tag_name_rack_slot_needs_services_notes\n1_san_A_1___\n2_dns_A_2___\n"
+    + "3_db_A_3_{quote}san{between}dns{quote}_{services}_{notes}"
+  needs = needs_of_db(rows.replace("_", separator))
+
+  is_one_cell = not quote.is_empty() or not between.contains(separator)
+  is_well_formed = is_one_cell and between.trim() is "," | ";"
+  if is_well_formed or needs is not none { expect needs == ["san", "dns"] }
+}
