@@ -74,9 +74,17 @@ fn read_rows(text: Str) -> List<Row> {
 
   var rows = List<Row>()
   while reader.next() {
-    last_filled = reader.row.find_last_where(cell => not cell.is_blank()) else continue
-    if last_filled >= width {
-      fail fault(reader.line, "This has more cells than the heading. Put ; between a list's items.")
+    if reader.row.all(cell => cell.is_blank()) { continue }
+
+    // Even a blank extra cell counts, since it may be the only sign that a list has been split.
+    if reader.row.size > width {
+      advice = if separator == ',' {
+        "Put ; between a list's items"
+      } else {
+        "Put a list in quotes"
+      }
+
+      fail fault(reader.line, "This has more cells than the heading. {advice}.")
     }
 
     rows.push(row_from(reader.row, columns, reader.line))

@@ -36,6 +36,8 @@ test "text that has the wrong shape is refused" {
   expect problems_in("tag,asset,name") == ["1: The heading has more than one “tag” column."]
   expect problems_in("{heading}1,a,A,1,b,c,Shop")
     == ["2: This has more cells than the heading. Put ; between a list's items."]
+  expect problems_in("tag;name;rack;slot;needs\n1;a;A;1\n2;b;A;2;a;c")
+    == ["3: This has more cells than the heading. Put a list in quotes."]
   expect problems_in("{heading}1,\"a,A,1")[0].starts_with("2: This isn't CSV")
 }
 
