@@ -63,6 +63,18 @@ test "needs that could never be met are refused" {
     == ["3: b needs a needs b, so it could never go inside."]
 }
 
+test "a spreadsheet's cell can list its needs or services a line at a time" {
+  machines =
+    machines_in("{heading}1,san,A,1\n2,dns,A,2\n12,wiki,A,3\n4,db,A,4,\"1\n2\",\"Orders\r\nStock\"")
+  expect machines[3].needs == [0, 1]
+  expect machines[3].services == ["Orders", "Stock"]
+}
+
+test "two needs with no semicolon between them aren't joined into a third machine's tag" {
+  expect problems_in("{heading}1,san,A,1\n2,dns,A,2\n12,wiki,A,3\n4,db,A,4,1 2")
+    == ["5: db needs “1 2”. Put ; between them, or write 12 if that's meant."]
+}
+
 type Few = Int where 0 <= it < 6
 
 test "putting machines in order keeps just the needs that were written" (links: List<(Few, Few)>) {
