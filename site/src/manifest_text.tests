@@ -116,3 +116,17 @@ test "however a full row lists its needs, all of them are read or it's refused" 
   is_well_formed = is_one_cell and between.trim() is "," | ";"
   if is_well_formed or needs is not none { expect needs == ["san", "dns"] }
 }
+
+test "whatever is between two tags, they mean those two machines or are refused" {
+  (first, second) = each(("1", "2"), ("T-1", "T-2"), ("A7", "07"))
+  between = "{Char(u8(each(0..128)))}{each("", " ")}"
+  if between.bytes[0] is '0'..='9' | 'a'..='z' | 'A'..='Z' { return }
+
+  rows = "{heading}{first},san,A,1\n{second},dns,A,2\n{first}·{second},wiki,A,3\nX,db,A,4,"
+  if needs_of_db("{rows}\"{first}{between}{second}\"") is some(needs) {
+    expect needs == ["san", "dns"]
+  }
+
+  // The third machine can still be named by its tag, with or without its own punctuation.
+  expect needs_of_db("{rows}{first}{each("·", "")}{second}") == ["wiki"]
+}
