@@ -138,7 +138,7 @@ fn cell(cells: [Text], columns: Map<Column, Size>, column: Column) -> Text {
 }
 
 fn items(list: Str) -> List<Text> {
-  joined = list.replace(",", ";")
+  joined = list.replace(",", ";").replace("\n", ";")
   joined.split(';').list().map(item => "{unicode.trim(item)}").filter(item => not item.is_empty())
 }
 
@@ -211,6 +211,13 @@ fn look_up_needs(rows: [Row]) -> List<List<Size>> {
   for at, row in rows {
     for need in row.needs {
       match (by_name.get(unicode.lower(need)), by_tag.get(tags.plain(need))) {
+        (none, some(found)) if may_be_a_list(need, rows[found].machine.tag, by_tag) => {
+          advice = "Put ; between them, or write {rows[found].machine.tag} if that's meant."
+          problems.push(Problem {
+            line: row.line,
+            message: "{row.machine.name} needs “{need}”. {advice}",
+          })
+        }
         (some(found), _) | (none, some(found)) => if not needs[at].has(found) {
           needs[at].push(found)
         }
@@ -224,6 +231,17 @@ fn look_up_needs(rows: [Row]) -> List<List<Size>> {
 
   refuse_any(problems)
   needs
+}
+
+// Punctuation is ignored in a tag, so “1 2” matches 12 even if it's meant as the tags 1 and 2.
+fn may_be_a_list(need: Str, matched_tag: Str, by_tag: Map<Text, Size>) -> Bool {
+  if unicode.equals_no_case(need, matched_tag) { return false }
+  for (at, character) in unicode.char_indices(need) {
+    if not tags.plain("{character}").is_empty() { continue }
+    if by_tag.has(tags.plain(need[..at])) and not tags.plain(need[at..]).is_empty() { return true }
+  }
+
+  false
 }
 
 // Gives each row an id that's higher than those of all that it needs. The map is in order of id.
