@@ -92,6 +92,14 @@ test "a key that's held down acts once" {
   expect headline(tab) == "Nothing to undo"
 }
 
+test "damage is recorded even if Shift is still down from typing the tag" {
+  tab = open_tab("/")
+  check_in(tab, ["207", "118"])
+  press_keys(tab, "207")
+  tab.press("shift+down")
+  expect sign(tab).starts_with("Damage recorded | switch-1") and tab.value("Tag") == ""
+}
+
 test "a key on the screen does what its arrow does, and hands the focus back" {
   tab = open_tab("/")
   check_in(tab, ["118", "207"])
