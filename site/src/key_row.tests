@@ -124,17 +124,27 @@ const commands: List<Text> = [
   "enter", "enter", "enter", "right", "right", "up", "down", "left", "escape",
 ]
 
-test "each key acts on the machine that it names, and on no other" with test_tabs {
-  set_time_limit(5m)
-  var dice = random.new(each(1..=12)), model = Model {}
+fn press_at_random(seed: Int, held: Str = "") {
+  var dice = random.new(seed), model = Model {}
   tab = open_tab("/")
   tab.store(:unsent, "move", json.encode(Move(small_manifest())))
   for _ in 0..40 {
     keys = "{endings[dice.below(endings.size)]} {commands[dice.below(commands.size)]}"
     for key in keys.words() {
-      tab.press(key)
+      // A digit arrives as itself, whether or not it took Shift to type it.
+      tab.press(if key.size == 1 { key } else { "{held}{key}" })
       model.press(key)
       compare(tab, model)
     }
   }
+}
+
+test "each key acts on the machine that it names, and on no other" with test_tabs {
+  set_time_limit(5m)
+  press_at_random(each(1..=12))
+}
+
+test "each key does the same with Shift held" with test_tabs {
+  set_time_limit(5m)
+  press_at_random(each(13..=15), held: "shift+")
 }
