@@ -32,7 +32,10 @@ pub fn press(event: KeyEvent) {
 fn command_for(event: KeyEvent) -> Command? {
   keys = try shortcuts.keys_of(event)
   if keys == "mod+z" { return Command.undo }
-  Command.all.first_where(command => command.keys == keys)
+
+  // Shift may still be down from the tag's last character.
+  unshifted = keys.strip_prefix("shift+") else keys
+  Command.all.first_where(command => command.keys == unshifted)
 }
 
 pub fn run(command: Command) {

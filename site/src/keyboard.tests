@@ -100,6 +100,13 @@ test "damage is recorded even if Shift is still down from typing the tag" {
   expect sign(tab).starts_with("Damage recorded | switch-1") and tab.value("Tag") == ""
 }
 
+test "the keys for redo don't undo" {
+  tab = open_tab("/")
+  check_in(tab, ["207"])
+  tab.press("ctrl+shift+z")
+  expect headline(tab) == "Rack A Slot 42"
+}
+
 test "a key on the screen does what its arrow does, and hands the focus back" {
   tab = open_tab("/")
   check_in(tab, ["118", "207"])
