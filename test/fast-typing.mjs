@@ -20,6 +20,7 @@ const [right, up, down, left] = ["ArrowRight", "ArrowUp", "ArrowDown", "ArrowLef
 const keyCodes = {
   Backspace: 8, Tab: 9, Enter: 13, Escape: 27, [left]: 37, [up]: 38, [right]: 39, [down]: 40,
 };
+const modifierBits = { Control: 2, Shift: 8 };
 
 // A turn is the keys that are pressed for one box, and the steps that they should leave in the log.
 // A key that should record nothing is followed by one whose step depends on it.
@@ -33,6 +34,7 @@ function waysToCheckIn(tag, previous) {
     // The focus is elsewhere, or the report is open.
     turn(["Tab", ...typed], checkedIn),
     turn([...tag, "Tab", "Enter"], checkedIn),
+    turn([...tag.slice(0, -1), "Tab", "Shift+Tab", tag.at(-1), "Enter"], checkedIn),
     turn(["F4", ...typed], checkedIn),
     // A slip is mended, or dropped.
     turn([...tag, "9", "Backspace", "Enter"], checkedIn),
@@ -105,10 +107,13 @@ async function openPage(call, url) {
   return {
     read,
     paste: (text) => send("Input.insertText", { text }),
-    press: (key, modifiers = 0) => send("Input.dispatchKeyEvent", {
-      type: "keyDown", key, modifiers, text: key.length === 1 ? key : { Enter: "\r" }[key],
-      windowsVirtualKeyCode: keyCodes[key],
-    }),
+    press(keys) {
+      const [key, held] = keys.split("+").reverse();
+      return send("Input.dispatchKeyEvent", {
+        type: "keyDown", key, modifiers: modifierBits[held], windowsVirtualKeyCode: keyCodes[key],
+        text: key.length === 1 ? key : { Enter: "\r" }[key],
+      });
+    },
     async waitFor(expression) {
       while (!(await read(expression))) await sleep(50);
     },
@@ -116,14 +121,13 @@ async function openPage(call, url) {
 }
 
 async function startMove(page, tags) {
-  const control = 2;
   // Each machine needs the one before it, which is the most work for the page.
   const rows = tags.map((tag, n) => `T-${tag},m${n},${n % 12},${n},${n ? `m${n - 1}` : ""},s${n}`);
   await page.waitFor("document.activeElement.id === 'tag'");
   await page.press("F2");
   await page.waitFor("document.activeElement.selectionEnd > document.activeElement.selectionStart");
   await page.paste(["tag,name,rack,slot,needs,services", ...rows].join("\n"));
-  await page.press("Enter", control);
+  await page.press("Control+Enter");
   await page.waitFor("document.activeElement.id === 'tag'");
 }
 
