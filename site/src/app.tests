@@ -56,6 +56,13 @@ test "typing goes on when the field has lost the focus" {
   expect tab.value("Tag") == "207" and tab.is_focused("Tag")
 }
 
+test "a half-typed tag is kept wherever the focus goes, and however it comes back" {
+  detours: List<Text> = ["tab", "shift+tab", "f4 escape"]
+  tab = open_tab("/")
+  for key in "2 {detours[each(0..3)]} {detours[each(0..3)]} 0 7".words() { tab.press(key) }
+  expect tab.value("Tag") == "207"
+}
+
 test "the move outlasts a reload" {
   tab = open_tab("/")
   check_in(tab, ["207"])
