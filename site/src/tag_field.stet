@@ -4,12 +4,14 @@ import ./desk
 pub view TagField() {
   <div class="entry">
     <label for="tag">"Tag"</label>
+    // Tab selects all of a field, and the next character would then replace a half-typed tag.
     <input
       id="tag"
       autofocus
       autocomplete="off"
       spellcheck="false"
       value={desk.typed}
+      on.focus={Window.place_caret("tag", desk.typed)}
       on.input={desk.set_typed(value)}
     />
     if desk.matches is some(matches) {
