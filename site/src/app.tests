@@ -71,6 +71,14 @@ test "the move outlasts a reload" {
   expect headline(tab) == "Rack A Slot 10"
 }
 
+// After a crash the page opens without its latest save, which only comes back if nothing has been
+// saved in the meantime.
+test "undo with nothing to undo doesn't save an empty move" {
+  tab = open_tab("/")
+  tab.press("left")
+  expect tab.stored(:unsent, "move") is none
+}
+
 test "the move goes on when the browser's storage is full" {
   tab = open_tab("/")
   tab.set_storage_full(true)
