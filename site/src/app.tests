@@ -79,6 +79,16 @@ test "undo with nothing to undo doesn't save an empty move" {
   expect tab.stored(:unsent, "move") is none
 }
 
+test "a missing or unreadable save is replaced only by a key that takes a step" {
+  tab = open_tab("/")
+  if each(false, true) { tab.store(:unsent, "move", "nonsense") }
+  before = tab.stored(:unsent, "move")
+  (typed, key) = (each("", "207", "07", "999"), each("enter", "right", "up", "down", "left"))
+  press_keys(tab, typed)
+  tab.press(key)
+  expect (tab.stored(:unsent, "move") != before) == (typed == "207" and key == "enter")
+}
+
 test "the move goes on when the browser's storage is full" {
   tab = open_tab("/")
   tab.set_storage_full(true)
