@@ -82,10 +82,10 @@ pub fn target_of(action: Action) -> MachineId? {
 pub fn act(action: Action) {
   now = Clock.now()
   if tags.ending_of(@typed) is some(ending) {
-    announce(@saved.change(it => it.act_on_tag(action, ending, now)))
+    try_step(it => it.act_on_tag(action, ending, now))
   } else if action != :check_in {
     match target_of(action) {
-      some(id) => announce(@saved.change(it => it.act(action, id, now)))
+      some(id) => try_step(it => it.act(action, id, now))
       none => announce(:no_machine(action))
     }
   }
@@ -96,8 +96,22 @@ pub fn act(action: Action) {
 
 // A half-typed tag is the last thing that was done, so it goes first.
 pub fn undo() {
-  if @typed.is_blank() { announce(@saved.change(it => it.undo())) }
+  if @typed.is_blank() { try_step(it => it.undo()) }
   @typed = ""
+}
+
+data Unchanged { answer: Answer }
+
+// Failing keeps a refused key from saving. It would otherwise put the sample in place of a move
+// that can't be read, or that hasn't yet come back after a crash.
+fn try_step(step: pure fn(edit Move) -> Answer) {
+  latest = @saved.change(it => {
+    outcome = step(edit it)
+    if outcome is not :done(_, _) | :undone(_, _) { fail Unchanged { answer: outcome } }
+    outcome
+  }) catch unchanged { unchanged.answer }
+
+  announce(latest)
 }
 
 fn announce(latest: Answer) {
