@@ -85,3 +85,11 @@ test "a shorter manifest from another tab replaces the answer on the sign" {
   first.press("f2")
   expect first.value("Machines").ends_with(three_machines)
 }
+
+test "a half-written manifest outlasts a reload" {
+  tab = open_tab("/")
+  paste_manifest(tab, "1,web,A,1,db")
+  tab.reload()
+  tab.press("f2")
+  expect tab.value("Machines").ends_with("1,web,A,1,db")
+}
