@@ -93,3 +93,22 @@ test "a half-written manifest outlasts a reload" {
   tab.press("f2")
   expect tab.value("Machines").ends_with("1,web,A,1,db")
 }
+
+test "the manifest's text is kept, whatever edited it last and whatever interrupts it" {
+  set_time_limit(120s)
+  var tab = open_tab("/")
+  paste_manifest(tab, "1,web,A,1,db")
+  tab.press(each("2", "backspace", "enter", "tab"))
+  written = tab.value("Machines")
+  match each("reload", "another tab", "the sample") {
+    "reload" => tab.reload()
+    "another tab" => tab = open_tab("/")
+    else => {
+      tab.click("Use the sample")
+      tab.press("escape")
+    }
+  }
+
+  tab.press("f2")
+  expect tab.value("Machines") == written
+}
