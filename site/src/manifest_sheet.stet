@@ -16,13 +16,35 @@ live last_used = storage.slot(
   "manifest-text",
   "{manifest_text.sample_text}",
   area: :unsent,
-  on.outside_change: drop_draft(),
+  on.outside_change: @text = saved_text(),
 )
 
-// This outlasts the dialog, so that a stray Escape doesn't lose what was pasted.
-var text: Text = @last_used.value
+// The field's text is saved as it's written, so that neither a stray Escape nor a reload loses it.
+live draft =
+  storage.slot("manifest-draft", "", area: :unsent, on.outside_change: @text = saved_text())
 
-fn drop_draft() { @text = @last_used.value }
+var text: Text = saved_text()
+
+fn saved_text() -> Text { @draft.found else @last_used.value }
+
+action replace_text(replacement: Text) {
+  skip if running
+
+  is_own_work = @text != @last_used.value and @text != manifest_text.sample_text
+  if is_own_work and not await may_discard() { return }
+  @text = replacement
+  @draft.set(@text)
+  Window.focus("machines")
+}
+
+fn may_discard() -> Bool {
+  await dialog.confirm(
+    "Discard what you've written?",
+    accept: "Discard it",
+    decline: "Keep it",
+    is_destructive: true,
+  )
+}
 
 pub view ManifestSheet(on.close) {
   var cart_size: CartSize? = desk.current.manifest.cart_size
@@ -74,6 +96,7 @@ pub view ManifestSheet(on.close) {
       // The text starts out selected, so that a paste replaces it. The field keeps Tab for itself,
       // so the first Escape leaves the field and not the dialog.
       <CodeField
+        id="machines"
         aria-label="Machines"
         autofocus
         on.mount={
@@ -82,6 +105,7 @@ pub view ManifestSheet(on.close) {
         }
         on.keydown.escape.prevent={Window.focus("cart-size")}
         value={edit @text}
+        on.input={@draft.set(value)}
         marks={marks(@text, @problems)}
       />
       <small>"Escape leaves the text, and a second Escape closes this."</small>
@@ -101,9 +125,14 @@ pub view ManifestSheet(on.close) {
         <label class="cart-size">
           "Machines to a cart" <input id="cart-size" inputmode="numeric" value={edit @cart_size}/>
         </label>
-        <button type="button" class="ghost" on.click={@text = manifest_text.sample_text}>
+        <button type="button" class="ghost" on.click={replace_text(manifest_text.sample_text)}>
           "Use the sample"
         </button>
+        if @text != @last_used.value {
+          <button type="button" class="ghost" on.click={replace_text(@last_used.value)}>
+            "Revert"
+          </button>
+        }
         <button type="button" class="end" on.click={on.close()}>"Close"</button>
         if not desk.current.log.is_empty() {
           <button

@@ -49,6 +49,7 @@ test "a faulty manifest can't be started, and is still there after the dialog is
   tab.press("f2")
   expect tab.value("Machines").ends_with("1,web,A,1,db")
   tab.click("Use the sample")
+  tab.click("Discard it")
   expect tab.is_visible("24 machines for 4 racks, of which 1 can go straight inside.")
 }
 
@@ -111,4 +112,17 @@ test "the manifest's text is kept, whatever edited it last and whatever interrup
 
   tab.press("f2")
   expect tab.value("Machines") == written
+}
+
+test "the move's own manifest can be brought back after a tag is typed over it" {
+  tab = open_tab("/")
+  start_move(tab, three_machines)
+  for key in ["f2", "5"] { tab.press(key) }
+  expect tab.value("Machines") == "5"
+  tab.click("Revert")
+  tab.click("Discard it")
+  expect tab.value("Machines").ends_with(three_machines) and tab.is_focused("Machines")
+  tab.reload()
+  tab.press("f2")
+  expect tab.value("Machines").ends_with(three_machines) and not tab.is_visible("Revert")
 }
