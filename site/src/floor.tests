@@ -54,3 +54,10 @@ test "a long map scrolls to the machine on the sign" {
   check_in(tab, ["t0"])
   expect tab.bounding_box(css(".is-lit")).y < 768.0 and tab.bounding_box(css("h1")).y >= 0.0
 }
+
+test "a rack is drawn from the top down, even if a machine takes several slots" {
+  tab = open_tab("/")
+  start_move(tab, "1,san,Annex,10-13\n2,dns,Annex,40\n3,ups,Annex,9\n4,a,B10,1\n5,b,B9,1")
+  expect tab.texts(css(".rack h3, .rack li")).join(", ")
+    == "Rack ANNEX, 40, 10-13, 9, Rack B9, 1, Rack B10, 1"
+}
