@@ -1,4 +1,5 @@
 // Sorts the machines into the truck, the carts and the racks, in the order that they're drawn.
+import extra/text_order
 import ./dock { Dock }
 import ./manifest { MachineId, Manifest }
 
@@ -19,7 +20,7 @@ pub fn tally(dock: Dock) -> Tally {
 pub fn on_truck(dock: Dock) -> List<MachineId> {
   dock.manifest.ids()
     .filter(id => dock.places[id] == :truck)
-    .sorted_by(id => natural_order(dock.manifest.machines[id].tag))
+    .sorted_by(id => text_order.sort_key(dock.manifest.machines[id].tag))
 }
 
 // The carts that have anything on them, each with its machines in their waiting order.
@@ -35,14 +36,12 @@ pub fn carts(dock: Dock) -> List<Cart> {
 // Each rack has the machines that belong in it, from the top slot down.
 pub fn racks(manifest: Manifest) -> List<Rack> {
   var racked = Map<Text, List<MachineId>>()
-  for id in reverse manifest.ids().sorted_by(id => natural_order(manifest.machines[id].slot)) {
+  for id in reverse manifest.ids()
+      .sorted_by(id => text_order.sort_key(manifest.machines[id].slot)) {
     racked.get_or_insert(manifest.machines[id].rack, []).push(id)
   }
 
   racked
     .map((name, machines) => Rack { name, machines })
-    .sorted_by(rack => natural_order(rack.name))
+    .sorted_by(rack => text_order.sort_key(rack.name))
 }
-
-// Shorter labels come first, so that 9 is before 10.
-fn natural_order(label: Str) -> (Int, Text) { (label.size, label) }
