@@ -109,7 +109,9 @@ fn try_step(step: pure fn(edit Move) -> Answer) {
     outcome = step(edit it)
     if outcome is not :done(_, _) | :undone(_, _) { fail Unchanged { answer: outcome } }
     outcome
-  }) catch unchanged { unchanged.answer }
+  }) catch unchanged {
+    unchanged.answer
+  }
 
   announce(latest)
 }

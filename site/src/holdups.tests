@@ -30,6 +30,10 @@ test "services count for more than machines, which only break a tie" {
   expect worst_of("3,loner,A,3,,y\n1,hub,A,1,,x\n2,spoke,A,2,hub") == "hub"
 }
 
+test "a service counts once whether its accent is a character of its own or not" {
+  expect worst_of("1,hub,A,1,,Büro\n2,spoke,A,2,hub,bu\u{308}ro\n3,loner,A,3,,y;z") == "loner"
+}
+
 test "the movers are never asked for a box that would wait for another on the truck" (seed: u32) {
   var dice = random.new(seed), dock = Dock(manifest_text.sample())
   var arrivals = dock.manifest.ids()

@@ -23,3 +23,10 @@ test "any tag can be picked out, even if it's the end of another" (tag: Text) {
     else panic("nothing needs anything")
   expect manifest.ending_with(ending) == [1]
 }
+
+test "a tag is found whether its accent is a character of its own or not" {
+  manifest = Manifest.from_ordered([tagged(each("KÖ-12", "KO\u{308}-12")), tagged("SO-12")], 4)
+    else panic("nothing needs anything")
+  ending = tags.ending_of(each("ö12", "o\u{308}12")) else panic("it has digits")
+  expect manifest.ending_with(ending) == [0]
+}

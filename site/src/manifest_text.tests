@@ -75,6 +75,12 @@ test "two needs with no semicolon between them aren't joined into a third machin
     == ["5: db needs “1 2”. Put ; between them, or write 12 if that's meant."]
 }
 
+test "a name is the same whether its accent is a character of its own or not" {
+  expect machines_in("{heading}1,bu\u{308}ro,A,1\n2,db,A,2,Büro")[1].needs == [0]
+  expect problems_in("{heading}1,bu\u{308}ro,A,1\n2,Büro,A,2")
+    == ["3: The name Büro is on line 2 too."]
+}
+
 type Few = Int where 0 <= it < 6
 
 test "putting machines in order keeps just the needs that were written" (links: List<(Few, Few)>) {
