@@ -23,19 +23,19 @@ fn held_up_by(manifest: Manifest, missing: MachineId) -> List<Bool> {
   is_held
 }
 
-// The names are in lower case, so that "Email" and "email" are one service.
+// Each name is kept as its key, so that "Email" and "email" are one service.
 fn services_on(manifest: Manifest, is_held: [Bool]) -> Set<Text> {
   require is_held.size == manifest.machines.size
   claim every name: Text {
     result.has(name) == any id, machine in manifest.machines {
-      is_held[id] and any service in machine.services { unicode.lower(service) == name }
+      is_held[id] and any service in machine.services { unicode.name_key(service) == name }
     }
   }
 
   var services = Set<Text>()
   for id, machine in manifest.machines {
     if not is_held[id] { continue }
-    for service in machine.services { services.add(unicode.lower(service)) }
+    for service in machine.services { services.add(unicode.name_key(service)) }
   }
 
   services

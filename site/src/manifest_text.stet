@@ -194,7 +194,7 @@ fn identities(machine: Machine) -> List<(Text, Text)> {
   position = "Rack {machine.rack}, slot {machine.slot}"
   [
     ("tag {tags.plain(machine.tag)}", "The tag {machine.tag}"),
-    ("name {unicode.lower(machine.name)}", "The name {machine.name}"),
+    ("name {unicode.name_key(machine.name)}", "The name {machine.name}"),
     (position, position),
   ]
 }
@@ -203,14 +203,14 @@ fn identities(machine: Machine) -> List<(Text, Text)> {
 fn look_up_needs(rows: [Row]) -> List<List<Size>> {
   var by_name = Map<Text, Size>(), by_tag = Map<Text, Size>()
   for at, row in rows {
-    by_name[unicode.lower(row.machine.name)] = at
+    by_name[unicode.name_key(row.machine.name)] = at
     by_tag[tags.plain(row.machine.tag)] = at
   }
 
   var needs = List.filled(rows.size, List<Size>()), problems = List<Problem>()
   for at, row in rows {
     for need in row.needs {
-      match (by_name.get(unicode.lower(need)), by_tag.get(tags.plain(need))) {
+      match (by_name.get(unicode.name_key(need)), by_tag.get(tags.plain(need))) {
         (none, some(found)) if may_be_a_list(need, rows[found].machine.tag, by_tag) => {
           advice = "Put ; between them, or write {rows[found].machine.tag} if that's meant."
           problems.push(Problem {

@@ -11,7 +11,7 @@ pub fn plain(text: Str) -> Text {
   claim terminates
 
   var kept = ""
-  for character in unicode.upper(text).chars {
+  for character in unicode.nfc(unicode.upper(text)).chars {
     if unicode.is_letter(character) or unicode.is_digit(character) { kept.push_char(character) }
   }
 
@@ -25,7 +25,7 @@ pub fn key_of(tag: Str) -> Text { "{whole_mark}{plain(tag)}" }
 pub fn ending_of(typed: Str) -> Text? {
   ending = plain(typed)
   if ending.is_empty() { return none }
-  if typed.trim().starts_with(whole_mark) { key_of(ending) } else { ending }
+  if typed.trim().starts_with(whole_mark) { key_of(typed) } else { ending }
 }
 
 expect key_of("at-40 7b") == "=AT407B"
