@@ -74,3 +74,8 @@ test "a saved move is refused if its needs go round in a circle, or its carts ho
   expect json.try_decode<Move>(saved.replace(`"needs":[0]`, `"needs":[4]`)) is none
   expect json.try_decode<Move>(saved.replace(`"cart_size":2`, `"cart_size":0`)) is none
 }
+
+test "a saved move is refused if two of its machines share a tag" {
+  saved = json.encode(after_typing(["54"]))
+  expect json.try_decode<Move>(saved.replace("T-21", each("T-11", "t11"))) is none
+}
