@@ -22,12 +22,10 @@ pub fn correct(move: Move, manifest: Manifest) -> Correction {
   }
 
   // The dock is as it was, and so is each earlier dock that undo can go back to.
-  claim if tags_are_distinct and result is :carried_over(fixed) {
-    has_same_history(move, manifest, fixed.log)
-  }
+  claim if result is :carried_over(fixed) { has_same_history(move, manifest, fixed.log) }
 
   // It's refused only if those steps can't give the same docks under the new manifest.
-  claim if tags_are_distinct and result is :conflict(_) { cannot_be_carried_over(move, manifest) }
+  claim if result is :conflict(_) { cannot_be_carried_over(move, manifest) }
 
   ids = Map.of(manifest.ids(), id => (tags.plain(manifest.machines[id].tag), id))
   prove every id, listed in manifest.machines {
