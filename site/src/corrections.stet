@@ -13,8 +13,6 @@ pub type Correction = carried_over(Move) | conflict(name: Text)
 // Takes the same steps under the new manifest. The boxes have really been moved, so each step has
 // to put its machine in the same place as before.
 pub fn correct(move: Move, manifest: Manifest) -> Correction {
-  spec tags_are_distinct = move.manifest.has_distinct_tags() and manifest.has_distinct_tags()
-
   // No step is lost, added or moved, and each keeps its action, its time and its tag.
   claim if result is :carried_over(fixed) {
     identical(fixed.manifest, manifest)
@@ -37,8 +35,8 @@ pub fn correct(move: Move, manifest: Manifest) -> Correction {
     invariant are_same_steps(move.manifest, move.log[..done], manifest, log)
     invariant is_replay(as_it_was, move.manifest, move.log[..done])
     invariant is_replay(corrected, manifest, log)
-    invariant if tags_are_distinct { are_alike(as_it_was, corrected) }
-    invariant if tags_are_distinct { has_same_history(move, manifest, log) }
+    invariant are_alike(as_it_was, corrected)
+    invariant has_same_history(move, manifest, log)
 
     machine = move.manifest.machines[step.machine]
     id = ids.get(tags.plain(machine.tag)) else return :conflict(machine.name)
@@ -53,8 +51,8 @@ pub fn correct(move: Move, manifest: Manifest) -> Correction {
       return :conflict(machine.name)
     }
 
-    prove if tags_are_distinct { agree_on_shared_machines(as_it_was, corrected) }
-    prove if tags_are_distinct { are_alike(as_it_was, corrected) }
+    prove agree_on_shared_machines(as_it_was, corrected)
+    prove are_alike(as_it_was, corrected)
     log.push(Step { ..step, machine: id })
   }
 

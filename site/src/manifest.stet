@@ -23,10 +23,12 @@ pub type Manifest { pub readonly machines: List<Machine>, pub readonly cart_size
   claim every id in 0..@machines.size {
     every need in @machines[id].needs { need < id }
   }
+  // If two machines shared a tag, neither could be checked in, and a correction could mix them up.
+  claim tags_are_distinct(@machines)
 
 pub Manifest is Json
 
-// Returns none unless each machine comes after all that it needs.
+// Returns none unless each machine comes after all that it needs, and has a tag of its own.
 pub fn Manifest.from_ordered(machines: List<Machine>, cart_size: CartSize) -> Manifest? {
   claim if result is some(manifest) {
     manifest.machines == machines and manifest.cart_size == cart_size
@@ -36,6 +38,7 @@ pub fn Manifest.from_ordered(machines: List<Machine>, cart_size: CartSize) -> Ma
     if machine.needs.any(need => need >= id) { return none }
   }
 
+  if not tags_are_distinct(machines) { return none }
   Manifest { machines, cart_size }
 }
 
@@ -45,11 +48,24 @@ pub spec fn Machine.has_tag_of(self, other: Machine) -> Bool {
   tags.plain(@tag) == tags.plain(other.tag)
 }
 
-// This is true of every manifest that manifest_text accepts.
-pub spec fn Manifest.has_distinct_tags(self) -> Bool {
-  every id, machine in @machines {
-    every other_id, other in @machines { id == other_id or not machine.has_tag_of(other) }
+// This runs whenever a saved move is read, so it doesn't compare every pair.
+pub fn tags_are_distinct(machines: [Machine]) -> Bool {
+  claim result == every id, machine in machines {
+    every other_id, other in machines { id == other_id or not machine.has_tag_of(other) }
   }
+
+  var seen = Set<Text>()
+  for id, machine in machines {
+    invariant every known: Text {
+      seen.has(known) == any earlier in 0..id { tags.plain(machines[earlier].tag) == known }
+    }
+
+    tag = tags.plain(machine.tag)
+    if seen.has(tag) { return false }
+    seen.add(tag)
+  }
+
+  true
 }
 
 // Returns the machines whose tags end as given.

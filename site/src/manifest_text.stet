@@ -1,7 +1,7 @@
 // Reads a manifest from CSV, or from cells that were copied out of a spreadsheet.
 import csv
 import unicode
-import ./manifest { CartSize, Machine, MachineId, Manifest }
+import ./manifest { CartSize, Machine, MachineId, Manifest, tags_are_distinct }
 import ./tags
 
 pub const sample_text: Str = embed "sample.csv"
@@ -30,9 +30,6 @@ pub fn sample() -> Manifest {
 }
 
 pub fn parse(text: Str, cart_size: CartSize) -> Reading {
-  // If two machines shared a tag, neither could be checked in, and a correction could mix them up.
-  claim if result is :usable(manifest) { manifest.has_distinct_tags() }
-
   machines = read_machines(text) catch e {
     return match e {
       Faults(faults) => :faulty(faults.problems.sorted_by(problem => problem.line))
@@ -41,10 +38,13 @@ pub fn parse(text: Str, cart_size: CartSize) -> Reading {
     }
   }
 
-  :usable(Manifest.from_ordered(machines, cart_size) else panic("they were put in order"))
+  :usable(Manifest.from_ordered(machines, cart_size) else panic("they were checked and ordered"))
 }
 
 fn read_machines(text: Str) -> List<Machine> {
+  // A shared tag is reported as a problem, so it never gets as far as Manifest.from_ordered.
+  claim if succeeds { tags_are_distinct(result) }
+
   rows = read_rows(text)
   refuse_any(rows.flat_map(blanks) + repeats(rows))
   needs = look_up_needs(rows)

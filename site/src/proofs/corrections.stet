@@ -15,9 +15,7 @@ proof fn leaving_keeps_lines_alike(
   new_id: MachineId,
 ) {
   require is_same_machine(before, id, after, new_id)
-  claim if before.has_distinct_tags()
-      and after.has_distinct_tags()
-      and are_same_machines(before, line, after, new_line) {
+  claim if are_same_machines(before, line, after, new_line) {
     are_same_machines(
       before,
       line.filter(other => other != id),
@@ -53,7 +51,5 @@ proof fn next_step_decides(
     has_same_history(move, manifest, longer)
   }
 
-  claim if not are_alike(before, after) and manifest.has_distinct_tags() {
-    cannot_be_carried_over(move, manifest)
-  }
+  claim if not are_alike(before, after) { cannot_be_carried_over(move, manifest) }
 }
