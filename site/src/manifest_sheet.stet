@@ -152,6 +152,10 @@ pub view ManifestSheet(on.close) {
 }
 
 pub fn may_erase() -> Bool {
+  claim if result {
+    old desk.current.log.is_empty() or dialog.confirm returned true
+  }
+
   if desk.current.log.is_empty() { return true }
   await dialog.confirm(
     "Erase the move that's under way?",
