@@ -19,7 +19,7 @@ pub data Line {
 pub Line is fields.Fields
 
 pub fn Line.is_missing(self) -> Bool { @received is none }
-pub fn Line.is_damaged(self) -> Bool { @damage_noted is not none }
+pub fn Line.is_damaged(self) -> Bool { @condition is some(grade) and grade != :unharmed }
 
 // A line for each machine, in the order of their tags.
 pub fn lines(move: Move) -> List<Line> {
@@ -46,7 +46,9 @@ pub fn lines(move: Move) -> List<Line> {
 }
 
 spec fn is_true_of(line: Line, dock: Dock, id: MachineId) -> Bool {
-  is_about(line, dock, id) and line.is_missing() == (dock.places[id] == :truck)
+  is_about(line, dock, id)
+    and line.is_missing() == (dock.places[id] == :truck)
+    and line.is_damaged() == (dock.places[id] != :truck and dock.damage[id] != :unharmed)
 }
 
 spec fn is_about(line: Line, dock: Dock, id: MachineId) -> Bool {
