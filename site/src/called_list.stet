@@ -15,7 +15,7 @@ pub view CalledList() {
       <ol>
         for id in desk.called {
           machine = desk.machines[id]
-          :cart(cart) = desk.dock.places[id] else continue
+          :cart(cart) = desk.dock.places[id] else panic("only a parked machine is called")
           <li class.next={desk.next_called == id}>
             <span><strong>{machine.name}</strong><small>" {machine.tag} "</small></span>
             <b>"Cart {cart}"</b>

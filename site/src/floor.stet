@@ -27,7 +27,8 @@ pub fn on_truck(dock: Dock) -> List<MachineId> {
 pub fn carts(dock: Dock) -> List<Cart> {
   var loads = Map<Int, List<MachineId>>()
   for id in dock.waiting {
-    if dock.places[id] is :cart(number) { loads.get_or_insert(number, []).push(id) }
+    :cart(number) = dock.places[id] else panic("only a parked machine waits")
+    loads.get_or_insert(number, []).push(id)
   }
 
   loads.map((number, load) => Cart { number, load }).sorted_by(cart => cart.number)
