@@ -16,7 +16,7 @@ It opens with a sample of 24 machines. Try `118`, `314` and `207`, each with Ent
 | F4 | Opens the closing report, to print or download |
 | F8 | Turns sound on or off |
 
-→, ↑ and ↓ act on the typed tag, or else on the machine on the sign. If nothing is typed and that one isn't called, → takes the one that has waited longest. The keys on the screen name the machine that they would act on. The move is saved in the browser after every step.
+→, ↑ and ↓ act on the typed tag, or else on the machine on the sign. If nothing is typed and that one isn't called, → takes the one that has waited longest. The keys on the screen name the machine that they would act on. The arrows work with Shift held too. The move is saved in the browser after every step.
 
 The page is written in Stet, whose pages are experimental. It has been tried only in Chromium.
 
@@ -25,16 +25,30 @@ The page is written in Stet, whose pages are experimental. It has been tried onl
     stet test --scripts   # needs Node 22.15 or later, and Chromium
     stet release          # writes the site to site/dist
 
+## Questions for the owner
+
+1. **What if a box never arrives?** The machines that wait for it stay on their carts. A correction that drops the need is refused if one of them would have gone straight inside. That leaves a false check-in, which the report shows as received, or a new move. A correction could instead call them forward.
+2. **Should a machine's name be refused in a column other than the needs?** The row `3,db,A,3,san, dns` has the right number of cells, so dns is read as a service, and db can go in before it. Needs under an unknown heading, such as `needs 2`, are ignored too. Refusing those would also refuse the service DNS beside a machine called dns.
+3. **Should a need that is one machine's name and another's tag be refused?** The name wins.
+4. **Are slots numbers?** They're compared as labels, so machines at 1, 01 and U1, or at 10-13 and 12, aren't refused for sharing one.
+5. **May a repeated tag change which machine → takes?** It puts its machine on the sign, so if that one is called, → takes it ahead of those that have waited longer. → could always take the first in line.
+6. **Should damage be correctable later?** A grade only comes down by undoing every step since, and there's no redo.
+7. **Should a second tab be read-only?** If two tabs take a step within about 5 ms, one can be lost. One keyboard can't do that.
+8. **Should keys wait as the page opens?** After a crash, the last minute's steps take about 70 ms to come back, and a step that's taken sooner replaces them. Stet doesn't say when that's over, so the wait would be a guess.
+9. **Should the report's CSV mark every tag as text?** A spreadsheet may read one such as DEC-01 as a date. The mark would stop that, but Excel shows it as a ' before each tag.
+
 ## The manifest
 
-Paste CSV, or cells from a spreadsheet. Rows and columns can be in any order, and `services` is optional. A need is another machine's name or whole tag.
+Paste CSV, or cells from a spreadsheet. Rows and columns can be in any order, and `services` is optional. A need is another machine's name or whole tag. A list has semicolons between its items, or in a quoted cell, commas or line breaks.
 
     tag,name,rack,slot,needs,services
     DC-65118,san-1,A,10,,
     DC-77314,dns-1,A,36,,DNS
     DC-12751,mail,D,32,san-1; dns-1,Email; Calendar
 
-It's refused, with the line, if a tag, name, rack or slot is blank, if two machines share a tag, a name or a slot, or if a need is unknown or goes round in a circle.
+It's refused, with the line, if a row has more cells than the heading, if a tag, name, rack or slot is blank, if two machines share a tag, a name or a slot, or if a need is unknown, may be two tags run together, or goes round in a circle.
+
+The text is saved as it's written, and **Revert** goes back to the one that the move uses.
 
 In the middle of a move, **Correct this move** takes a changed manifest and keeps the work so far. That's refused if a machine that has been checked in is left out, or would have been sent somewhere else.
 
@@ -58,28 +72,27 @@ Tags, the log and undo:
 
 The manifest, the quiet line and the report:
 
-- No pasted manifest is accepted if two machines share a tag.
+- No manifest has two machines that share a tag.
 - A correction keeps every step, with its tag and its time. Places, running, damage, the waiting order and the rack and slot of each machine that's inside all stay the same, and that's so after any number of undos too. A correction is refused only if they couldn't.
-- A new move is started only after the check before erasing has said yes. This rests on Stet's experimental model of a page.
+- A new move is started only if the old one had no steps, or after a yes to the question about erasing it. This covers the one function that starts a move, and rests on Stet's experimental model of a page.
 - The missing box is on the truck, no other there holds up more services, and a tie goes to the one that more machines wait for. Both counts are right.
-- The report has a line for every machine, which says truly whether it came and in what condition.
+- The report has a line for every machine, which says truly whether it came, whether it's damaged and how badly.
 
 ### Only tested
 
 The proofs stop at these:
 
-- **The keys.** Which key takes which step, and which machine it acts on when no tag is typed. Random presses are compared with a plain model.
+- **The keys.** Which key takes which step, and which machine it acts on when no tag is typed. Random presses are compared with a plain model, with and without Shift.
 - **Fast typing** loses no keystroke. test/fast-typing.mjs sends about 3,600 keys to Chromium without a pause, and checks the saved log. They include every arrow, Backspace, Escape, and ambiguous, unknown and repeated tags, and some tags are typed with the focus elsewhere or the report open.
-- **Spelling.** That a tag's case and punctuation are ignored. The proofs compare tags once that's been done.
-- **The rest of reading a manifest,** including that a good one is accepted, and which machine a refused correction names.
-- **The check before erasing** asks whenever the move has a step in it.
-- **Saving,** and the use of two tabs. If two tabs save within a few milliseconds of each other, a step can be lost.
-- **What's shown:** the sign, the map, the drawing of every list, and the report's places, times, totals, list of damaged machines and CSV. The tests can't hear the sounds.
+- **Spelling.** That a tag's case and punctuation are ignored, that `=` marks a whole tag, and that it doesn't matter how an accent is encoded. The proofs compare tags and services once that's been done.
+- **The rest of reading a manifest,** including that each machine gets the needs that were written, that a good one is accepted, and which machine a refused correction names.
+- **Saving,** and the use of two tabs. No test covers a crash. Questions 7 and 8 say when a step can be lost.
+- **What's shown:** the sign, the map, the drawing of every list, and the report's places, times, totals and CSV. The tests can't hear the sounds.
 
 ### Checked as it runs
 
 - Each pasted manifest is checked to have every machine after all that it needs, once it's been put in order. The ordering itself is only tested.
-- A saved move is checked for that too as it's read, and for its size of cart and for steps that name no machine. It isn't checked again for shared tags, so what's proved of the dock after a correction, and of its refusal, leaves out a saved move that was edited by hand to have them.
+- A saved move is checked for that too as it's read, and for shared tags, for its size of cart and for steps that name no machine.
 
 ## Where the brief was silent
 
@@ -93,7 +106,7 @@ The proofs stop at these:
 
 It's all in site/src. The rules are in tags, manifest, manifest_text, dock, move, corrections and holdups, which have no vars or views. The lemmas for a correction are in proofs/corrections. desk has the state and keyboard has the keys. signs, floor and report work out what's shown, and the views draw it.
 
-It uses Stet's look, icons, dialog, data_table, code_view's field, and the key names and key caps from shortcuts. It leaves these parts:
+It uses Stet's look, icons, dialog, data_table, text_order, code_view's field, and the key names and key caps from shortcuts. It leaves these parts:
 
 - **The listener in shortcuts** ignores the arrows in a text field, which is where they're pressed here.
 - **extra/undo** keeps its history in memory, and this one has to outlast a reload.
