@@ -31,11 +31,6 @@ The page is written in Stet, whose pages are experimental. It has been tried onl
 2. **Should a machine's name be refused in a column other than the needs?** The row `3,db,A,3,san, dns` has the right number of cells, so dns is read as a service, and db can go in before it. Needs under an unknown heading, such as `needs 2`, are ignored too. Refusing those would also refuse the service DNS beside a machine called dns.
 3. **Should a need that is one machine's name and another's tag be refused?** The name wins.
 4. **Are slots numbers?** They're compared as labels, so machines at 1, 01 and U1, or at 10-13 and 12, aren't refused for sharing one.
-5. **May a repeated tag change which machine → takes?** It puts its machine on the sign, so if that one is called, → takes it ahead of those that have waited longer. → could always take the first in line.
-6. **Should damage be correctable later?** A grade only comes down by undoing every step since, and there's no redo.
-7. **Should a second tab be read-only?** If two tabs take a step within about 5 ms, one can be lost. One keyboard can't do that.
-8. **Should keys wait as the page opens?** After a crash, the last minute's steps take about 70 ms to come back, and a step that's taken sooner replaces them. Stet doesn't say when that's over, so the wait would be a guess.
-9. **Should the report's CSV mark every tag as text?** A spreadsheet may read one such as DEC-01 as a date. The mark would stop that, but Excel shows it as a ' before each tag.
 
 ## The manifest
 
@@ -86,7 +81,7 @@ The proofs stop at these:
 - **Fast typing** loses no keystroke. test/fast-typing.mjs sends about 3,600 keys to Chromium without a pause, and checks the saved log. They include every arrow, Backspace, Escape, and ambiguous, unknown and repeated tags, and some tags are typed with the focus elsewhere or the report open.
 - **Spelling.** That a tag's case and punctuation are ignored, that `=` marks a whole tag, and that it doesn't matter how an accent is encoded. The proofs compare tags and services once that's been done.
 - **The rest of reading a manifest,** including that each machine gets the needs that were written, that a good one is accepted, and which machine a refused correction names.
-- **Saving,** and the use of two tabs. No test covers a crash. Questions 7 and 8 say when a step can be lost.
+- **Saving,** and the use of two tabs. No test covers a crash. The limits below say when a step can be lost.
 - **What's shown:** the sign, the map, the drawing of every list, and the report's places, times, totals and CSV. The tests can't hear the sounds.
 
 ### Checked as it runs
@@ -97,10 +92,18 @@ The proofs stop at these:
 ## Where the brief was silent
 
 - A machine has gone inside as soon as the sign gives its rack. One that's called stays on its cart until → is pressed.
+- → prefers the machine on the sign. A repeated tag puts its machine there, so one that's called can go ahead of the line.
 - Neither damage nor running affects who is called.
+- Damage comes down only by undo, which takes back every later step first.
 - A tag is matched against the whole manifest, and not just the truck, so a repeat can't check in a different box. If one tag is the end of another, as with 17 and 117, type `=17`.
 - A machine is parked on the lowest cart that has room, and there are as many carts as it takes.
 - A box holds up its own services, and those of every machine that needs it, directly or not. Each service counts once, and a tie goes to the box that more machines wait for.
+
+## Limits
+
+- A second tab may take steps. If two tabs take one within about 5 ms, one can be lost.
+- Keys don't wait as the page opens. After a crash, the last minute's steps take about 70 ms to come back, and a step that's taken sooner replaces them.
+- The report's CSV doesn't mark tags as text, so a spreadsheet may read one such as DEC-01 as a date.
 
 ## The code
 
