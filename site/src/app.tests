@@ -103,6 +103,25 @@ test "a saved move that can't be read isn't passed over in silence" {
   expect tab.is_visible("The saved move couldn't be read, so this is the sample.")
 }
 
+// The page wrote this before it compared rack units, or kept a correction's machines parked.
+const earlier_save = `{"manifest":{"machines":[`
+  + `{"tag":"1","name":"san","rack":"A","slot":"10-13","needs":[],"services":[]},`
+  + `{"tag":"2","name":"db","rack":"A","slot":"12","needs":[0],"services":[]}],"cart_size":4},`
+  + `"log":[{"action":"check_in","machine":1,"at":"2027-03-01T09:00:00.000252Z"},`
+  + `{"action":"check_in","machine":0,"at":"2027-03-01T09:00:00.000252Z"}]}`
+
+test "a move that an earlier version saved opens and undoes, even if its slots overlap" {
+  tab = open_tab("/")
+  tab.store(:unsent, "move", earlier_save)
+  tab.reload()
+  expect tab.texts(css(".rack .label")) == ["san"]
+  expect tab.texts(css(".called li")) == ["db 2 Cart 1"]
+  tab.press("left")
+  expect tab.texts(css(".truck li")) == ["1"]
+  expect tab.texts(css(".cart h3, .cart .label")) == ["Cart 1", "db"]
+  expect tab.count(css(".called li")) == 0
+}
+
 test "two tabs that have the same tag typed check it in once" {
   (first, second) = (open_tab("/"), open_tab("/"))
   press_keys(first, "207")
