@@ -1,8 +1,8 @@
-import test_tabs { css, open_tab }
+import test_tabs { BrowserTab, css, open_tab }
 import ./dock { Action }
 import ./manifest { CartSize }
 import ./manifest_text
-import ./page_helpers { called_names, check_in, paste_manifest, start_move }
+import ./page_helpers { called_names, check_in, headline, paste_manifest, start_move }
 import ./report { Line }
 
 fn manifest_of(rows: Str, cart_size: CartSize = 4) -> Manifest {
@@ -136,4 +136,59 @@ test "after a correction and a reload, undo puts a machine back where it stood" 
   tab.reload()
   tab.press("left")
   expect called_names(tab) == ["mail", "web", "wiki"]
+}
+
+fn expect_mail_and_db_called(tab: BrowserTab) {
+  expect tab.count(css(".rack .box")) == 0
+  expect tab.texts(css(".cart h3, .cart .label")) == ["Cart 1", "mail", "web", "Cart 2", "db"]
+  expect tab.texts(css(".called li")) == ["mail 4 Cart 1", "db 2 Cart 2"]
+}
+
+test "dropping a need calls the machines that were parked for it" with test_tabs {
+  set_time_limit(120s)
+  tab = open_tab("/")
+  paste_manifest(tab, "1,san,A,1,,\n2,db,A,2,san,\n3,web,A,3,db,\n4,mail,A,4,san,")
+  tab.type("Machines to a cart", "2")
+  tab.press("enter")
+  check_in(tab, ["4", "3", "2"])
+  paste_manifest(tab, "1,san,A,1,,\n2,db,A,2,,\n3,web,A,3,db,\n4,mail,A,4,,")
+  tab.click("Correct this move")
+  expect_mail_and_db_called(tab)
+  tab.reload()
+  expect_mail_and_db_called(tab)
+
+  for name in ["mail", "db", "web"] {
+    tab.press("right")
+    expect tab.texts(css(".tone-go .subject strong")) == [name]
+  }
+
+  tab.press("f4")
+  expect tab.has_text(css("dialog tr", showing: "san"), "Not received")
+  tab.press("escape")
+
+  for _ in 0..3 { tab.press("left") }
+  expect_mail_and_db_called(tab)
+  tab.press("left")
+  expect tab.texts(css(".truck li")) == ["1", "2"]
+  check_in(tab, ["2"])
+  expect headline(tab) == "Rack A Slot 2"
+}
+
+test "a parked machine's need can be changed to one that's already inside" with test_tabs {
+  set_time_limit(120s)
+  tab = open_tab("/")
+  check_in(tab, ["207", "945", "433"])
+  text = manifest_text.sample_text.replace("ldap,B,30,dns-1", "ldap,B,30,dns-2")
+  tab.press("f2")
+  tab.type("Machines", text)
+  tab.click("Correct this move")
+  expect tab.texts(css(".called li")) == ["ldap DC-19433 Cart 1"]
+
+  saved = tab.stored(:unsent, "move")
+  tab.press("f2")
+  tab.type("Machines", text.replace("dns-2,A,34,switch-1", "dns-2,A,34,firewall"))
+  expect tab.is_disabled("Correct this move")
+  expect tab.has_text(css(".verdict"), "where dns-2 has gone")
+  tab.click("Close")
+  expect called_names(tab) == ["ldap"] and tab.stored(:unsent, "move") == saved
 }
