@@ -192,3 +192,78 @@ test "a parked machine's need can be changed to one that's already inside" with 
   tab.click("Close")
   expect called_names(tab) == ["ldap"] and tab.stored(:unsent, "move") == saved
 }
+
+type Few = Int where 0 <= it < 4
+
+// Says which of the machines m0 to m3 need which. The needs all point one way, so there's no
+// circle.
+data Wiring { links: List<(Few, Few)>, points_up: Bool }
+
+fn Wiring.needs_of(self, name: Str) -> List<Text> {
+  @links
+    .filter(((from, to)) => "m{from}" == name and from != to and (to > from) == @points_up)
+    .map(((_, to)) => "m{to}")
+}
+
+fn Wiring.manifest(self) -> Manifest {
+  rows = List.filled_by(4, n => "{n},m{n},A,{n},{@needs_of("m{n}").join(";")}")
+  manifest_of(rows.join("\n"), cart_size: 2)
+}
+
+// What someone in the loading bay would see, by name.
+data Scene { places: Map<Text, Place>, line: List<Text> }
+
+fn scene_of(move: Move) -> Scene {
+  dock = move.dock()
+  places = Map.of(move.manifest.ids(), id => (move.manifest.machines[id].name, dock.places[id]))
+  Scene { places, line: waiting_names(move) }
+}
+
+fn Scene.has_needs_of(self, name: Str, wiring: Wiring) -> Bool {
+  wiring.needs_of(name).all(need => @places[need] == :inside)
+}
+
+fn Scene.respects(self, wiring: Wiring) -> Bool {
+  @places.all((name, place) => place != :inside or @has_needs_of(name, wiring))
+}
+
+fn expect_scene(move: Move, scene: Scene, wiring: Wiring) {
+  expect scene_of(move) == scene
+  expect move.dock().called().map(id => move.manifest.machines[id].name)
+    == scene.line.filter(name => scene.has_needs_of(name, wiring))
+}
+
+// Some machines are checked in or sent in, the needs are corrected, and some steps are undone.
+data Round { moved: List<Few>, wiring: Wiring, undos: Few }
+
+test "needs can be corrected unless a machine went in too soon" (first: Wiring, rounds: [Round]) {
+  var wiring = copy first, move = Move(first.manifest())
+  var scenes: List<Scene> = [scene_of(move)]
+  for round in rounds {
+    for tag in round.moved {
+      action = if scene_of(move).places["m{tag}"] == :truck { Action.check_in } else { :send_in }
+      if move.act_on_tag(action, "{tag}", Clock.now()) is :done(_, _) {
+        scenes.push(scene_of(move))
+      }
+    }
+
+    correction = correct(move, round.wiring.manifest())
+    expect (correction is :carried_over(_)) == scenes.all(scene => scene.respects(round.wiring))
+    if correction is :carried_over(corrected) {
+      move = copy corrected
+      wiring = copy round.wiring
+    }
+
+    expect_scene(move, scenes[scenes.size - 1], wiring)
+    for _ in 0..min(round.undos, move.log.size) {
+      _ = move.undo()
+      _ = scenes.pop()
+      expect_scene(move, scenes[scenes.size - 1], wiring)
+    }
+  }
+
+  for scene in reverse scenes {
+    expect_scene(move, scene, wiring)
+    _ = move.undo()
+  }
+}
