@@ -27,7 +27,6 @@ The page is written in Stet, whose pages are experimental. It has been tried onl
 
 ## Questions for the owner
 
-1. **What if a box never arrives?** The machines that wait for it stay on their carts. A correction that drops the need is refused if one of them would have gone straight inside. That leaves a false check-in, which the report shows as received, or a new move. A correction could instead call them forward.
 2. **Should a machine's name be refused in a column other than the needs?** The row `3,db,A,3,san, dns` has the right number of cells, so dns is read as a service, and db can go in before it. Needs under an unknown heading, such as `needs 2`, are ignored too. Refusing those would also refuse the service DNS beside a machine called dns.
 3. **Should a need that is one machine's name and another's tag be refused?** The name wins.
 4. **Are slots numbers?** They're compared as labels, so machines at 1, 01 and U1, or at 10-13 and 12, aren't refused for sharing one.
@@ -45,7 +44,9 @@ It's refused, with the line, if a row has more cells than the heading, if a tag,
 
 The text is saved as it's written, and **Revert** goes back to the one that the move uses.
 
-In the middle of a move, **Correct this move** takes a changed manifest and keeps the work so far. That's refused if a machine that has been checked in is left out, or would have been sent somewhere else.
+In the middle of a move, **Correct this move** takes a changed manifest and keeps the work so far. A parked machine keeps its cart and its place in line, and is called once all that it now needs is inside. So if a box never comes, drop it from the needs. Undo doesn't take back a correction: it restores the places, carts and line as they really were, and calls by the corrected needs.
+
+A correction is refused if a machine that has been checked in is left out, went inside before something that it now needs, is inside and has its rack or slot rewritten, or would have been on another cart with the new size of cart.
 
 ## The rules
 
@@ -54,7 +55,7 @@ In the middle of a move, **Correct this move** takes a changed manifest and keep
 The dock:
 
 - A parked machine is called forward exactly when everything that it depends on has gone inside. Those that are called are listed once each, in their waiting order, and only they can be sent in.
-- No machine is ever inside without all that it depends on. One that has it all at check-in goes straight in, and any other joins the back of the waiting line, on the lowest cart that has room. No cart is overloaded.
+- No machine is ever inside without all that it depends on. One that has it all when its tag is entered goes straight in, and any other joins the back of the waiting line, on the lowest cart that has room. No cart is overloaded.
 - Every machine is in exactly one place. The line has each parked machine once, and keeps its order when one leaves. A step for one machine moves no other.
 - A machine's damage changes only when damage is recorded for it, and then by one grade.
 - Nothing is stranded: once the truck is empty, some machine is called for as long as any is parked.
@@ -68,7 +69,7 @@ Tags, the log and undo:
 The manifest, the quiet line and the report:
 
 - No manifest has two machines that share a tag.
-- A correction keeps every step, with its tag and its time. Places, running, damage, the waiting order and the rack and slot of each machine that's inside all stay the same, and that's so after any number of undos too. A correction is refused only if they couldn't.
+- A correction keeps every step, with its tag and its time. Places, running, damage, the waiting order and the rack and slot of each machine that's inside all stay the same, and that's so after any number of undos too. A correction is refused only if they couldn't, even with each parked machine parked again.
 - A new move is started only if the old one had no steps, or after a yes to the question about erasing it. This covers the one function that starts a move, and rests on Stet's experimental model of a page.
 - The missing box is on the truck, no other there holds up more services, and a tie goes to the one that more machines wait for. Both counts are right.
 - The report has a line for every machine, which says truly whether it came, whether it's damaged and how badly.
@@ -80,6 +81,7 @@ The proofs stop at these:
 - **The keys.** Which key takes which step, and which machine it acts on when no tag is typed. Random presses are compared with a plain model, with and without Shift.
 - **Fast typing** loses no keystroke. test/fast-typing.mjs sends about 3,600 keys to Chromium without a pause, and checks the saved log. They include every arrow, Backspace, Escape, and ambiguous, unknown and repeated tags, and some tags are typed with the focus elsewhere or the report open.
 - **Spelling.** That a tag's case and punctuation are ignored, that `=` marks a whole tag, and that it doesn't matter how an accent is encoded. The proofs compare tags and services once that's been done.
+- **The reasons for refusing a correction,** as they're listed above. Random steps, changes of needs and undos are checked against what had really happened.
 - **The rest of reading a manifest,** including that each machine gets the needs that were written, that a good one is accepted, and which machine a refused correction names.
 - **Saving,** and the use of two tabs. No test covers a crash. The limits below say when a step can be lost.
 - **What's shown:** the sign, the map, the drawing of every list, and the report's places, times, totals and CSV. The tests can't hear the sounds.

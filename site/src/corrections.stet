@@ -6,12 +6,13 @@ import ./tags
 
 part proofs/corrections
 
-// `conflict` has the name of a machine that the new manifest leaves out, or would have sent
-// somewhere else.
+// `conflict` has the name of a machine that the new manifest leaves out, would have kept from
+// going inside when it did, or would have sent to another slot or cart.
 pub type Correction = carried_over(Move) | conflict(name: Text)
 
 // Takes the same steps under the new manifest. The boxes have really been moved, so each step has
-// to put its machine in the same place as before.
+// to put its machine in the same place as before. One that was parked is parked again, whatever it
+// now needs.
 pub fn correct(move: Move, manifest: Manifest) -> Correction {
   // No step is lost, added or moved, and each keeps its action, its time and its tag.
   claim if result is :carried_over(fixed) {
@@ -22,7 +23,8 @@ pub fn correct(move: Move, manifest: Manifest) -> Correction {
   // The dock is as it was, and so is each earlier dock that undo can go back to.
   claim if result is :carried_over(fixed) { has_same_history(move, manifest, fixed.log) }
 
-  // It's refused only if those steps can't give the same docks under the new manifest.
+  // It's refused only if those steps can't give the same docks under the new manifest, even with
+  // each parked machine parked again.
   claim if result is :conflict(_) { cannot_be_carried_over(move, manifest) }
 
   ids = Map.of(manifest.ids(), id => (tags.plain(manifest.machines[id].tag), id))
@@ -33,6 +35,7 @@ pub fn correct(move: Move, manifest: Manifest) -> Correction {
   var as_it_was = Dock(move.manifest), corrected = Dock(manifest), log = List<Step>()
   for done, step in move.log {
     invariant are_same_steps(move.manifest, move.log[..done], manifest, log)
+    invariant parks_the_same_machines(move, log)
     invariant is_replay(as_it_was, move.manifest, move.log[..done])
     invariant is_replay(corrected, manifest, log)
     invariant are_alike(as_it_was, corrected)
@@ -43,9 +46,11 @@ pub fn correct(move: Move, manifest: Manifest) -> Correction {
     proof leaving_keeps_lines_alike(
       move.manifest, as_it_was.waiting, step.machine, manifest, corrected.waiting, id,
     )
-    as_it_was.apply(step.action, step.machine)
-    corrected.apply(step.action, id)
-    proof next_step_decides(move, manifest, log, Step { ..step, machine: id }, as_it_was, corrected)
+    as_it_was.apply(step.action, step.machine, must_park: step.must_park)
+    must_park = step.action == :check_in and as_it_was.places[step.machine].is_parked()
+    again = Step { ..step, machine: id, must_park }
+    corrected.apply(step.action, id, must_park: must_park)
+    proof next_step_decides(move, manifest, log, again, as_it_was, corrected)
     if position(corrected, id) != position(as_it_was, step.machine) {
       prove not are_alike(as_it_was, corrected)
       return :conflict(machine.name)
@@ -53,7 +58,7 @@ pub fn correct(move: Move, manifest: Manifest) -> Correction {
 
     prove agree_on_shared_machines(as_it_was, corrected)
     prove are_alike(as_it_was, corrected)
-    log.push(Step { ..step, machine: id })
+    log.push(again)
   }
 
   :carried_over(Move(manifest, log: log))
@@ -86,9 +91,18 @@ spec fn are_same_steps(before: Manifest, log: [Step], after: Manifest, new_log: 
   }
 }
 
+spec fn parks_the_same_machines(move: Move, log: [Step]) -> Bool {
+  log.size <= move.log.size and every index, step in log {
+    places = replayed(move.manifest, move.log[..index + 1]).places
+    step.must_park
+      == (step.action == :check_in and places.get(move.log[index].machine) is some(:cart(_)))
+  }
+}
+
 spec fn cannot_be_carried_over(move: Move, manifest: Manifest) -> Bool {
   every log: List<Step> {
-    if are_same_steps(move.manifest, move.log, manifest, log) {
+    if are_same_steps(move.manifest, move.log, manifest, log)
+        and parks_the_same_machines(move, log) {
       not has_same_history(move, manifest, log)
     }
   }

@@ -28,7 +28,13 @@ test "a correction can't change where a machine has gone" {
   expect corrected_to("2,disk,A,2\n3,web,A,3,disk") == :conflict("dns")
   expect corrected_to("1,dns,A,9\n2,disk,A,2\n3,web,A,3,disk") == :conflict("dns")
   expect corrected_to("1,dns,A,1,disk\n2,disk,A,2\n3,web,A,3,disk") == :conflict("dns")
-  expect corrected_to("1,dns,A,1\n2,disk,A,2\n3,web,A,3") == :conflict("web")
+  expect corrected_to("1,dns,A,1\n2,disk,A,2") == :conflict("web")
+}
+
+test "a parked machine stays on its cart when its need is dropped, with or without that box" {
+  :carried_over(move) =
+    corrected_to("1,dns,A,1\n3,web,A,3{each("", "\n2,disk,A,2")}") else panic("nothing conflicts")
+  expect move.dock().places[..2] == [:inside, :cart(1)] and move.dock().called() == [1]
 }
 
 test "a box that nobody listed is added without losing the day's work" with test_tabs {

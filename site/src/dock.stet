@@ -107,8 +107,9 @@ pub fn Dock.allows(self, action: Action, id: MachineId) -> Bool {
   }
 }
 
-// Does nothing unless the dock allows the action.
-pub fn Dock.apply(edit self, action: Action, id: MachineId) {
+// Does nothing unless the dock allows the action. With `must_park`, a check-in parks its machine
+// even if all that it needs is inside.
+pub fn Dock.apply(edit self, action: Action, id: MachineId, must_park: Bool = false) {
   claim if not old @allows(action, id) { identical(self, old self) }
   claim identical(@manifest, old @manifest)
   claim never panics
@@ -124,7 +125,7 @@ pub fn Dock.apply(edit self, action: Action, id: MachineId) {
 
   claim if old @allows(action, id) {
     match action {
-      :check_in if old @is_ready(id) => @places[id] == :inside
+      :check_in if old @is_ready(id) and not must_park => @places[id] == :inside
       :check_in => @waiting.last() == id
         and @places[id] is :cart(cart)
         and (old self).is_lowest_with_room(cart)
@@ -143,7 +144,7 @@ pub fn Dock.apply(edit self, action: Action, id: MachineId) {
 
   if not @allows(action, id) { return }
   match action {
-    :check_in if @is_ready(id) => @places[id] = :inside
+    :check_in if @is_ready(id) and not must_park => @places[id] = :inside
     :check_in => {
       @places[id] = :cart(@first_cart_with_room())
       @waiting.push(id)

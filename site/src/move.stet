@@ -4,7 +4,9 @@ import json { Json }
 import ./dock { Action, Dock, Place }
 import ./manifest { MachineId, Manifest }
 
-pub data Step { action: Action, machine: MachineId, at: Moment }
+// A correction sets `must_park` on each check-in that parked its machine, since the corrected needs
+// may no longer explain why it's on a cart.
+pub data Step { action: Action, machine: MachineId, at: Moment, must_park: Bool = false }
 pub Step is Json
 
 pub type Move { pub readonly manifest: Manifest, pub readonly log: List<Step> }
@@ -49,14 +51,18 @@ pub fn Move.dock(self) -> Dock {
   claim terminates
 
   var dock = Dock(@manifest)
-  for step in @log { dock.apply(step.action, step.machine) }
+  for step in @log {
+    dock.apply(step.action, step.machine, must_park: step.must_park)
+  }
+
   dock
 }
 
 // The dock that a log stands for: it starts with a full truck, and each step is applied in turn.
 pub spec fn replayed(manifest: Manifest, log: [Step]) -> Dock {
   last = log.last() else return Dock(manifest)
-  applied(replayed(manifest, log[..log.size - 1]), last.action, last.machine)
+  before = replayed(manifest, log[..log.size - 1])
+  applied(before, last.action, last.machine, must_park: last.must_park)
 }
 
 pub spec fn has_check_in(log: [Step], id: MachineId) -> Bool {
@@ -64,8 +70,8 @@ pub spec fn has_check_in(log: [Step], id: MachineId) -> Bool {
 }
 
 // Dock.apply, in a form that a claim can call.
-fn applied(take dock: Dock, action: Action, id: MachineId) -> Dock {
-  dock.apply(action, id)
+fn applied(take dock: Dock, action: Action, id: MachineId, must_park: Bool = false) -> Dock {
+  dock.apply(action, id, must_park: must_park)
   dock
 }
 

@@ -44,6 +44,7 @@ proof fn next_step_decides(
 
   require longer.size <= move.log.size
   require are_same_steps(move.manifest, move.log[..longer.size], manifest, longer)
+  require parks_the_same_machines(move, longer)
   require is_replay(before, move.manifest, move.log[..longer.size])
   require is_replay(after, manifest, longer)
 
