@@ -136,3 +136,25 @@ test "whatever is between two tags, they mean those two machines or are refused"
   // The third machine can still be named by its tag, with or without its own punctuation.
   expect needs_of_db("{rows}{first}{each("·", "")}{second}") == ["wiki"]
 }
+
+const san_and_dns = "1,san,A,1,,\n2,dns,A,2,,dns\n"
+
+test "a machine's name in the cell after the needs is refused, with both ways to mend it" {
+  last = each("services", "notes")
+  expect problems_in("tag,name,rack,slot,needs,{last}\n{san_and_dns}3,db,A,3,san, dns") == [
+    "4: “dns” is a machine, but it's in the cell after db's needs. If it's a need, move it into "
+      + "the needs, as in \"san; dns\". If it isn't, reword it, as in \"dns service\", "
+      + "or move its column away from the needs.",
+  ]
+}
+
+test "a service may have its own machine's name, or another's in other capitals" {
+  expect needs_of_db("{heading}{san_and_dns}3,db,A,3,san,DNS") == ["san"]
+}
+
+test "a second column of needs is refused" {
+  expect problems_in("tag,name,rack,slot,needs,Needs 2\n{san_and_dns}") == [
+    "1: The headings “needs” and “Needs 2” both look like needs. "
+      + "Put all the needs in one column, and remove or rename the other.",
+  ]
+}
