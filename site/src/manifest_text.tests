@@ -158,3 +158,54 @@ test "a second column of needs is refused" {
       + "Put all the needs in one column, and remove or rename the other.",
   ]
 }
+
+fn refused_lines(text: Str) -> List<Size> {
+  :faulty(problems) = parse(text, 4) else return []
+  problems.map(problem => problem.line)
+}
+
+test "a row is refused just when a free cell after its needs is exactly another machine" {
+  (separator, after) = (each(",", ";", "\t", "|"), each("services", "Service", "Owner", ""))
+  (written, is_another) = each(
+    ("büro", true),
+    ("bu\u{308}ro", true),
+    ("T-3", true),
+    ("san", true),
+    ("Büro", false),
+    ("t-3", false),
+    ("T3", false),
+    ("büro service", false),
+    ("db", false),
+    ("T-2", false),
+  )
+  (needs, space) = (each("san", ""), each("", " ", "\u{a0}"))
+  rows = "tag_name_needs_{after}_rack_slot\nT-1_san___A_1\n"
+    + "T-2_db_{needs}_{space}{written}{space}_A_2\nT-3_büro___A_3"
+  lines = refused_lines(rows.replace("_", separator))
+  if is_another { expect lines == [3] } else { expect lines == [] }
+}
+
+test "a machine's tag is no slip under another known heading, or further from the needs" {
+  text = each(
+    "tag,name,rack,needs,slot\n1,san,A,,2\n2,db,A,san,1",
+    "tag,name,slot,needs,rack\n1,san,1,,2\n2,db,1,san,1",
+    "tag,name,rack,slot,needs,services,notes\n1,san,A,1,,,2\n2,db,A,2,san",
+    "tag,name,rack,slot,services,needs\n1,san,A,1,2\n2,db,A,2,,san",
+  )
+  expect needs_of_db(text) == ["san"]
+}
+
+test "any two headings that begin like needs are refused, and no others" {
+  (other, is_like_needs) = each(
+    ("need", true),
+    (" NEEDS (more)", true),
+    ("Depends on", true),
+    ("dependents", true),
+    ("Special needs", false),
+    ("Dep. end date", false),
+  )
+  needs = each("needs", "Depends on", "DEPENDENCIES", "*Needs")
+  (first, last) = if each(true, false) { (needs, other) } else { (other, needs) }
+  lines = refused_lines("{first},tag,name,rack,slot,{last}\n,1,san,A,1")
+  if is_like_needs { expect lines == [1] } else { expect lines == [] }
+}
