@@ -27,7 +27,6 @@ The page is written in Stet, whose pages are experimental. It has been tried onl
 
 ## Questions for the owner
 
-2. **Should a machine's name be refused in a column other than the needs?** The row `3,db,A,3,san, dns` has the right number of cells, so dns is read as a service, and db can go in before it. Needs under an unknown heading, such as `needs 2`, are ignored too. Refusing those would also refuse the service DNS beside a machine called dns.
 3. **Should a need that is one machine's name and another's tag be refused?** The name wins.
 4. **Are slots numbers?** They're compared as labels, so machines at 1, 01 and U1, or at 10-13 and 12, aren't refused for sharing one.
 
@@ -40,7 +39,14 @@ Paste CSV, or cells from a spreadsheet. Rows and columns can be in any order, an
     DC-77314,dns-1,A,36,,DNS
     DC-12751,mail,D,32,san-1; dns-1,Email; Calendar
 
-It's refused, with the line, if a row has more cells than the heading, if a tag, name, rack or slot is blank, if two machines share a tag, a name or a slot, or if a need is unknown, may be two tags run together, or goes round in a circle.
+It's refused, with the line, if:
+
+- two headings begin with "need" or "depend", in any case
+- a row has more cells than the heading
+- a tag, name, rack or slot is blank
+- two machines share a tag, a name or a slot
+- the cell right after a row's needs is under services or an unknown heading, and is exactly another machine's name or tag, capitals included
+- a need is unknown, may be two tags run together, or goes round in a circle
 
 The text is saved as it's written, and **Revert** goes back to the one that the move uses.
 
@@ -103,6 +109,7 @@ The proofs stop at these:
 
 ## Limits
 
+- Not every need in the wrong column is caught. It's read as a service, or ignored, if it's spelled differently from its machine (`DNS` for dns), shares its cell with something else (`dns; ldap`), or isn't in the cell right after the needs. A second column of needs with a heading such as `requires` is just an unknown column.
 - A second tab may take steps. If two tabs take one within about 5 ms, one can be lost.
 - Keys don't wait as the page opens. After a crash, the last minute's steps take about 70 ms to come back, and a step that's taken sooner replaces them.
 - The report's CSV doesn't mark tags as text, so a spreadsheet may read one such as DEC-01 as a date.

@@ -12,8 +12,9 @@ pub type Reading = usable(Manifest) | faulty(List<Problem>)
 
 data Faults { problems: List<Problem> }
 
-// A machine as it was written, before the names of its needs have been looked up.
-data Row { line: Size, machine: Machine, needs: List<Text> }
+// A machine as it was written, before the names of its needs have been looked up. `after_needs` is
+// the next cell, if a need could have slipped into it unnoticed.
+data Row { line: Size, machine: Machine, needs: List<Text>, after_needs: Text? }
 
 table Column | is_required: Bool | headings: Str {
   tag        | true              | "TAG ASSETTAG ASSET"
@@ -46,7 +47,7 @@ fn read_machines(text: Str) -> List<Machine> {
   claim if succeeds { tags_are_distinct(result) }
 
   rows = read_rows(text)
-  refuse_any(rows.flat_map(blanks) + repeats(rows))
+  refuse_any(rows.flat_map(blanks) + repeats(rows) + slipped_needs(rows))
   needs = look_up_needs(rows)
   ids = number_in_order(rows, needs)
   ids.map((at, _) => Machine {
@@ -97,6 +98,12 @@ fn read_rows(text: Str) -> List<Row> {
 // The needs column is required even if it's empty, since a misspelled heading would otherwise send
 // every machine straight inside.
 fn find_columns(headings: [Text], line: Size) -> Map<Column, Size> {
+  if headings.filter(heading => looks_like_needs(heading)) is [first, second, ..] {
+    both = "“{unicode.trim(first)}” and “{unicode.trim(second)}”"
+    advice = "Put all the needs in one column, and remove or rename the other."
+    fail fault(line, "The headings {both} both look like needs. {advice}")
+  }
+
   var columns = Map<Column, Size>()
   for column in Column.all {
     if headings.count(heading => column.is_headed(heading)) > 1 {
@@ -111,6 +118,11 @@ fn find_columns(headings: [Text], line: Size) -> Map<Column, Size> {
   }
 
   columns
+}
+
+fn looks_like_needs(heading: Str) -> Bool {
+  words = unicode.trim(heading).lower_ascii()
+  Column.needs.is_headed(heading) or words.starts_with("need") or words.starts_with("depend")
 }
 
 fn Column.title(self) -> Text { @headings.cut(' ').0.lower_ascii() }
@@ -128,7 +140,16 @@ fn row_from(cells: [Text], columns: Map<Column, Size>, line: Size) -> Row {
     services: items(cell(cells, columns, :services)),
   }
 
-  Row { line, machine, needs: items(cell(cells, columns, :needs)) }
+  needs = items(cell(cells, columns, :needs))
+  Row { line, machine, needs, after_needs: free_cell_after_needs(cells, columns) }
+}
+
+// Returns none if that cell is blank, or is the machine's tag, name, rack or slot.
+fn free_cell_after_needs(cells: [Text], columns: Map<Column, Size>) -> Text? {
+  next = columns[:needs] + 1
+  if columns.any((column, at) => at == next and column != :services) { return none }
+  written = unicode.trim(try cells.get(next))
+  if written.is_empty() { none } else { written }
 }
 
 // A row may leave off its last cells.
@@ -197,6 +218,28 @@ fn identities(machine: Machine) -> List<(Text, Text)> {
     ("name {unicode.name_key(machine.name)}", "The name {machine.name}"),
     (position, position),
   ]
+}
+
+// Capitals count here, so that the service DNS can run beside a machine called dns.
+fn slipped_needs(rows: [Row]) -> List<Problem> {
+  var lines_with = Map<Text, List<Size>>()
+  for row in rows {
+    lines_with.get_or_insert(unicode.nfc(row.machine.name), []).push(row.line)
+    lines_with.get_or_insert(unicode.nfc(row.machine.tag), []).push(row.line)
+  }
+
+  rows.filter_map(row => {
+    written = try row.after_needs
+    lines = try lines_with.get(unicode.nfc(written))
+    if lines.all(line => line == row.line) { return none }
+
+    all_needs = (row.needs + [written]).join("; ")
+    message = "“{written}” is a machine, but it's in the cell after {row.machine.name}'s needs. "
+      + "If it's a need, move it into the needs, as in \"{all_needs}\". "
+      + "If it isn't, reword it, as in \"{written} service\", "
+      + "or move its column away from the needs."
+    Problem { line: row.line, message }
+  })
 }
 
 // Returns the rows that each row needs. A need may be a name or a whole tag, and a name wins.
