@@ -209,3 +209,20 @@ test "any two headings that begin like needs are refused, and no others" {
   lines = refused_lines("{first},tag,name,rack,slot,{last}\n,1,san,A,1")
   if is_like_needs { expect lines == [1] } else { expect lines == [] }
 }
+
+fn in_one_rack(slot: Str, other: Str) -> Text { "{heading}1,a,A,{slot}\n2,b,A,{other}" }
+
+test "two machines that share a rack unit are refused, with both lines" {
+  expect problems_in(in_one_rack("4", "U04")) == ["3: Rack A, slot U04 overlaps slot 4 on line 2."]
+  expect problems_in(in_one_rack("10-13", "12"))
+    == ["3: Rack A, slot 12 overlaps slot 10-13 on line 2."]
+  expect problems_in(in_one_rack("u13 - u10", "13-14"))
+    == ["3: Rack A, slot 13-14 overlaps slot U13 - U10 on line 2."]
+}
+
+test "neighboring units, different labels and different racks are accepted" {
+  expect problems_in(in_one_rack("10-13", "14")) == []
+  expect problems_in(in_one_rack("12a", "12b")) == []
+  expect problems_in("{heading}1,a,A,10-13\n2,b,B,12") == []
+  expect machines_in(in_one_rack("u04", "13 - 10")).map(it => it.slot) == ["U04", "13 - 10"]
+}
