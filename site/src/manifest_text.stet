@@ -2,6 +2,7 @@
 import csv
 import unicode
 import ./manifest { CartSize, Machine, MachineId, Manifest, tags_are_distinct }
+import ./slots
 import ./tags
 
 pub const sample_text: Str = embed "sample.csv"
@@ -31,6 +32,9 @@ pub fn sample() -> Manifest {
 }
 
 pub fn parse(text: Str, cart_size: CartSize) -> Reading {
+  // This isn't a rule of every Manifest, since an older save that breaks it still has to open.
+  claim if result is :usable(manifest) { have_their_own_units(manifest.machines) }
+
   machines = read_machines(text) catch e {
     return match e {
       Faults(faults) => :faulty(faults.problems.sorted_by(problem => problem.line))
@@ -40,6 +44,16 @@ pub fn parse(text: Str, cart_size: CartSize) -> Reading {
   }
 
   :usable(Manifest.from_ordered(machines, cart_size) else panic("they were checked and ordered"))
+}
+
+spec fn have_their_own_units(machines: [Machine]) -> Bool {
+  every id, machine in machines {
+    every other_id, other in machines { id == other_id or not collide(machine, other) }
+  }
+}
+
+spec fn collide(machine: Machine, other: Machine) -> Bool {
+  machine.rack == other.rack and slots.share_a_unit(machine.slot, other.slot)
 }
 
 fn read_machines(text: Str) -> List<Machine> {

@@ -226,3 +226,44 @@ test "neighboring units, different labels and different racks are accepted" {
   expect problems_in("{heading}1,a,A,10-13\n2,b,B,12") == []
   expect machines_in(in_one_rack("u04", "13 - 10")).map(it => it.slot) == ["U04", "13 - 10"]
 }
+
+// These have one digit or two, so comparing them as text would go wrong.
+type RackUnit = Int where 0 <= it <= 12
+
+data DrawnSlot { from: RackUnit, to: RackUnit?, prefixes: (Few, Few), hyphen: Few }
+
+fn DrawnSlot.units(self) -> List<Int> {
+  to = @to else @from
+  List.filled_by((to - @from).abs() + 1, step => min(@from, to) + step)
+}
+
+fn DrawnSlot.written(self) -> Text {
+  prefixes: List<Text> = ["", "0", "000", "U", "u", "U0"]
+  hyphens: List<Text> = ["-", " -", "- ", " - ", "  -  ", "\u{a0}-\u{a0}"]
+  start = "{prefixes[@prefixes.0]}{@from}"
+  "{start}{hyphens[@hyphen]}{prefixes[@prefixes.1]}{@to else return start}"
+}
+
+test "a row is refused just when an earlier one has one of its units" (drawn: [(Bool, DrawnSlot)]) {
+  var text = "{heading}x,x,C,1\n", taken = Set<(Bool, Int)>(), clashing = List<Size>()
+  for at, (is_in_a, slot) in drawn {
+    text.add("{at},m{at},{if is_in_a { "A" } else { "B" }},{slot.written()}\n")
+    if slot.units().any(unit => taken.has((is_in_a, unit))) { clashing.push(at + 3) }
+    for unit in slot.units() { taken.add((is_in_a, unit)) }
+  }
+
+  expect refused_lines(text) == clashing
+}
+
+test "any other slot is a label, which only clashes with itself" {
+  label = each("12a", "12u", "uu12", "u 12", "u", "-12", "12-", "+12", "1.5", "1-2-3", "1 2", "1–2")
+  expect problems_in(in_one_rack("0-99", label)) == []
+  expect problems_in(in_one_rack(label, label.upper_ascii()))
+    == ["3: Rack A, slot {label.upper_ascii()} is on line 2 too."]
+}
+
+test "a unit's number can be of any length" {
+  huge = "9".repeat(30)
+  expect refused_lines(in_one_rack("1-{huge}", each("42", "U0{huge}"))) == [3]
+  expect refused_lines(in_one_rack("1-{huge}", "1{huge}")) == []
+}
