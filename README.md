@@ -28,7 +28,6 @@ The page is written in Stet, whose pages are experimental. It has been tried onl
 ## Questions for the owner
 
 3. **Should a need that is one machine's name and another's tag be refused?** The name wins.
-4. **Are slots numbers?** They're compared as labels, so machines at 1, 01 and U1, or at 10-13 and 12, aren't refused for sharing one.
 
 ## The manifest
 
@@ -39,14 +38,19 @@ Paste CSV, or cells from a spreadsheet. Rows and columns can be in any order, an
     DC-77314,dns-1,A,36,,DNS
     DC-12751,mail,D,32,san-1; dns-1,Email; Calendar
 
-It's refused, with the line, if:
+A slot that's a whole number is that rack unit, and two numbers joined by a hyphen, in either order, are every unit from one to the other. Leading zeros, a U before either number and spaces around the hyphen make no difference. Any other slot, such as `12a`, `4U` or `U 4`, is a label, and only clashes with the same label.
+
+A manifest is refused, with the line, if:
 
 - two headings begin with "need" or "depend", in any case
 - a row has more cells than the heading
 - a tag, name, rack or slot is blank
-- two machines share a tag, a name or a slot
+- two machines share a tag or a name
+- two machines in one rack share a unit or a label
 - the cell right after a row's needs is under services or an unknown heading, and is exactly another machine's name or tag, capitals included
 - a need is unknown, may be two tags run together, or goes round in a circle
+
+A move that's already saved still opens, even if its manifest would now be refused. A correction to it has to pass these checks.
 
 The text is saved as it's written, and **Revert** goes back to the one that the move uses.
 
@@ -75,6 +79,7 @@ Tags, the log and undo:
 The manifest, the quiet line and the report:
 
 - No manifest has two machines that share a tag.
+- No newly accepted manifest gives two machines the same unit of one rack. Reading a slot's text as units is only tested.
 - A correction keeps every step, with its tag and its time. Places, running, damage, the waiting order and the rack and slot of each machine that's inside all stay the same, and that's so after any number of undos too. A correction is refused only if they couldn't, even with each parked machine parked again.
 - A new move is started only if the old one had no steps, or after a yes to the question about erasing it. This covers the one function that starts a move, and rests on Stet's experimental model of a page.
 - The missing box is on the truck, no other there holds up more services, and a tie goes to the one that more machines wait for. Both counts are right.

@@ -2,7 +2,7 @@
 import csv
 import unicode
 import ./manifest { CartSize, Machine, MachineId, Manifest, tags_are_distinct }
-import ./slots
+import ./slots { Span }
 import ./tags
 
 pub const sample_text: Str = embed "sample.csv"
@@ -59,9 +59,10 @@ spec fn collide(machine: Machine, other: Machine) -> Bool {
 fn read_machines(text: Str) -> List<Machine> {
   // A shared tag is reported as a problem, so it never gets as far as Manifest.from_ordered.
   claim if succeeds { tags_are_distinct(result) }
+  claim if succeeds { have_their_own_units(result) }
 
   rows = read_rows(text)
-  refuse_any(rows.flat_map(blanks) + repeats(rows) + slipped_needs(rows))
+  refuse_any(rows.flat_map(blanks) + repeats(rows) + shared_slots(rows) + slipped_needs(rows))
   needs = look_up_needs(rows)
   ids = number_in_order(rows, needs)
   ids.map((at, _) => Machine {
@@ -226,12 +227,61 @@ spec fn own_their_tags(rows: [Row], first_rows: Map<Text, Size>) -> Bool {
 
 // What no two machines may share, each as it's compared and as it's worded.
 fn identities(machine: Machine) -> List<(Text, Text)> {
-  position = "Rack {machine.rack}, slot {machine.slot}"
   [
     ("tag {tags.plain(machine.tag)}", "The tag {machine.tag}"),
     ("name {unicode.name_key(machine.name)}", "The name {machine.name}"),
-    (position, position),
   ]
+}
+
+fn shared_slots(rows: [Row]) -> List<Problem> {
+  spec are_filled = every row in rows { blanks(row).is_empty() }
+  claim if are_filled and result.is_empty() { are_apart(rows) }
+
+  spans = rows.map(row => slots.span_of(row.machine.slot))
+  var problems = List<Problem>()
+  for at, row in rows {
+    invariant if are_filled and problems.is_empty() { are_apart(rows[..at]) }
+
+    if not blanks(row).is_empty() { continue }
+    earlier = rows[first_clash(rows, spans, at) else continue]
+    clash = if earlier.machine.slot == row.machine.slot {
+      "is on line {earlier.line} too"
+    } else {
+      "overlaps slot {earlier.machine.slot} on line {earlier.line}"
+    }
+
+    position = "Rack {row.machine.rack}, slot {row.machine.slot}"
+    problems.push(Problem { line: row.line, message: "{position} {clash}." })
+  }
+
+  problems
+}
+
+// Finds the first row before `at` that has its label, or one of its units, in the same rack.
+fn first_clash(rows: [Row], spans: [Span?], at: Size) -> Size? {
+  require at < rows.size and spans.size == rows.size
+  proved require every index, row in rows { spans[index] == slots.span_of(row.machine.slot) }
+  claim if result is none {
+    every earlier in 0..at { not collide(rows[at].machine, rows[earlier].machine) }
+  }
+
+  machine = rows[at].machine
+  for earlier in 0..at {
+    other = rows[earlier].machine
+    if other.rack != machine.rack { continue }
+    if other.slot == machine.slot { return earlier }
+    if spans[at] is some(span) and spans[earlier] is some(taken) and span.overlaps(taken) {
+      return earlier
+    }
+  }
+
+  none
+}
+
+spec fn are_apart(rows: [Row]) -> Bool {
+  every at, row in rows {
+    every other_at, other in rows { at == other_at or not collide(row.machine, other.machine) }
+  }
 }
 
 // Capitals count here, so that the service DNS can run beside a machine called dns.

@@ -8,7 +8,13 @@ Unit is Ordered
 // Every unit from one end to the other, in either order.
 pub data Span { from: Unit, to: Unit }
 
-pub spec fn Span.has(self, unit: Unit) -> Bool { @from <= unit <= @to or @to <= unit <= @from }
+fn Span.has(self, unit: Unit) -> Bool { @from <= unit <= @to or @to <= unit <= @from }
+
+pub fn Span.overlaps(self, other: Span) -> Bool {
+  claim result == any unit: Unit { @has(unit) and other.has(unit) }
+
+  @has(other.from) or @has(other.to) or other.has(@from)
+}
 
 // Reads a slot such as 4, U04 or 10-13, in capitals. Returns none for a label, such as 12A.
 pub fn span_of(slot: Str) -> Span? {
