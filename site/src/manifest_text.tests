@@ -267,3 +267,14 @@ test "a unit's number can be of any length" {
   expect refused_lines(in_one_rack("1-{huge}", each("42", "U0{huge}"))) == [3]
   expect refused_lines(in_one_rack("1-{huge}", "1{huge}")) == []
 }
+
+test "a need that's one machine's name and another's tag is refused, naming both" {
+  rows = "{heading}S1,san,A,1,,\nT2,s1,A,2,,\nT3,db,A,3,"
+  expect needs_of_db("{rows}T2,") == ["s1"]
+  expect needs_of_db("{rows}san,") == ["san"]
+  expect needs_of_db("{heading}S1,s1,A,1,,\nT3,db,A,3,s1,") == ["s1"]
+  expect problems_in("{rows}s1,") == [
+    "4: db needs “s1”, which is the name of s1 (T2) and the tag of san (S1). "
+      + "Write T2 or san, whichever is meant, or rename s1.",
+  ]
+}
