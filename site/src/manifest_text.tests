@@ -278,3 +278,23 @@ test "a need that's one machine's name and another's tag is refused, naming both
       + "Write T2 or san, whichever is meant, or rename s1.",
   ]
 }
+
+test "a need is accepted just when it can mean one machine, and then means that one" {
+  words: List<Text> = ["a1", "b2", "c3"]
+  (first_tag, first_name) = (words[each(0..3)], words[each(0..3)])
+  (second_tag, second_name) = (words[each(0..3)], words[each(0..3)])
+  if first_tag == second_tag or first_name == second_name { return }
+
+  var meant = List<Text>()
+  if first_tag == "a1" or first_name == "a1" { meant.push(first_name) }
+  if second_tag == "a1" or second_name == "a1" { meant.push(second_name) }
+
+  mark = each("", "#")
+  text = "{heading}{mark}{first_tag},{first_name},A,1\n9,db,A,2,{each("a1", "A1")}\n"
+    + "{mark}{second_tag},{second_name},A,3"
+  if meant.size == 1 {
+    expect needs_of_db(text) == meant
+  } else {
+    expect refused_lines(text) == [3]
+  }
+}
