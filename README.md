@@ -25,10 +25,6 @@ The page is written in Stet, whose pages are experimental. It has been tried onl
     stet test --scripts   # needs Node 22.15 or later, and Chromium
     stet release          # writes the site to site/dist
 
-## Questions for the owner
-
-3. **Should a need that is one machine's name and another's tag be refused?** The name wins.
-
 ## The manifest
 
 Paste CSV, or cells from a spreadsheet. Rows and columns can be in any order, and `services` is optional. A need is another machine's name or whole tag. A list has semicolons between its items, or in a quoted cell, commas or line breaks.
@@ -48,7 +44,7 @@ A manifest is refused, with the line, if:
 - two machines share a tag or a name
 - two machines in one rack share a unit or a label
 - the cell right after a row's needs is under services or an unknown heading, and is exactly another machine's name or tag, capitals included
-- a need is unknown, may be two tags run together, or goes round in a circle
+- a need is unknown, is one machine's name and another's tag, may be two tags run together, or goes round in a circle
 
 A move that's already saved still opens, even if its manifest would now be refused. A correction to it has to pass these checks.
 

@@ -306,7 +306,7 @@ fn slipped_needs(rows: [Row]) -> List<Problem> {
   })
 }
 
-// Returns the rows that each row needs. A need may be a name or a whole tag, and a name wins.
+// Returns the rows that each row needs. A need may be a name or a whole tag.
 fn look_up_needs(rows: [Row]) -> List<List<Size>> {
   var by_name = Map<Text, Size>(), by_tag = Map<Text, Size>()
   for at, row in rows {
@@ -318,6 +318,8 @@ fn look_up_needs(rows: [Row]) -> List<List<Size>> {
   for at, row in rows {
     for need in row.needs {
       match (by_name.get(unicode.name_key(need)), by_tag.get(tags.plain(need))) {
+        (some(named), some(tagged)) if named != tagged =>
+          problems.push(ambiguous_need(row, need, rows[named].machine, rows[tagged].machine))
         (none, some(found)) if may_be_a_list(need, rows[found].machine.tag, by_tag) => {
           advice = "Put ; between them, or write {rows[found].machine.tag} if that's meant."
           problems.push(Problem {
@@ -338,6 +340,13 @@ fn look_up_needs(rows: [Row]) -> List<List<Size>> {
 
   refuse_any(problems)
   needs
+}
+
+fn ambiguous_need(row: Row, need: Str, named: Machine, tagged: Machine) -> Problem {
+  message = "{row.machine.name} needs “{need}”, which is the name of {named.name} ({named.tag}) "
+    + "and the tag of {tagged.name} ({tagged.tag}). "
+    + "Write {named.tag} or {tagged.name}, whichever is meant, or rename {named.name}."
+  Problem { line: row.line, message }
 }
 
 // Punctuation is ignored in a tag, so “1 2” matches 12 even if it's meant as the tags 1 and 2.
