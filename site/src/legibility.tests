@@ -1,0 +1,57 @@
+// Measures the page in Chromium, since a text that's read back may be cut short on the screen.
+import test_tabs { BoundingBox, BrowserTab, css, open_tab }
+import ./page_helpers { called_names, check_in, start_move }
+
+with test_tabs
+
+// Layout rounds to fractions of a pixel.
+const slack = 0.5
+
+fn is_within(inner: BoundingBox, outer: BoundingBox) -> Bool {
+  inner.x >= outer.x - slack
+    and inner.y >= outer.y - slack
+    and inner.x + inner.width <= outer.x + outer.width + slack
+    and inner.y + inner.height <= outer.y + outer.height + slack
+}
+
+fn are_whole(tab: BrowserTab, target: Str, frame: Str) -> Bool {
+  (boxes, outer) = (tab.bounding_boxes(css(target)), tab.bounding_box(css(frame)))
+  not boxes.is_empty()
+    and boxes.all(box => is_within(box, outer))
+    and not tab.overflows_horizontally(css(target))
+}
+
+// Leaves one web server in slot 1 of rack B, five called from the carts and six on the truck.
+fn open_with_servers(tag_start: Str, name_start: Str, name_end: Str) -> BrowserTab {
+  tab = open_tab("/")
+  tab.resize(1366, 768)
+  var rows = "AT-90001,prod-east-san-001.corp,A,1"
+  for n in 1..=12 {
+    rows.add("\n{tag_start}{40000 + n},{name_start}{n.zero_pad(3)}{name_end},B,{n},AT-90001")
+  }
+
+  start_move(tab, rows)
+  check_in(tab, ["40001", "40002", "40003", "40004", "40005", "40006", "90001"])
+  tab.press("right")
+  tab
+}
+
+test "machines whose names begin alike can be told apart on a laptop" {
+  set_time_limit(120s)
+  tab = open_with_servers("AT-", "prod-east-web-", ".corp")
+  expect called_names(tab)[0] == "prod-east-web-002.corp"
+  expect are_whole(tab, ".called .next strong", ".called")
+
+  expect tab.texts(css(".key-send_in .tag, .key-record_damage .tag")) == ["AT-40002", "AT-40001"]
+  expect are_whole(tab, ".keys .tag", ".keys")
+
+  expect tab.texts(css(".cart .tag")) == List.filled_by(5, n => "AT-{40002 + n}")
+  expect are_whole(tab, ".cart .tag", ".contents:has(.carts)")
+
+  expect tab.texts(css(".rack .is-lit small, .rack .is-lit .tag")) == ["1", "AT-40001"]
+  expect are_whole(tab, ".is-lit .tag", ".is-lit")
+  expect are_whole(tab, ".is-lit, .rack h3", ".contents:has(.racks)")
+
+  sign = tab.bounding_box(css(".sign"))
+  expect sign.width >= 953.0 and sign.height >= 383.0
+}
