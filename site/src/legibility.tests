@@ -55,3 +55,48 @@ test "machines whose names begin alike can be told apart on a laptop" {
   sign = tab.bounding_box(css(".sign"))
   expect sign.width >= 953.0 and sign.height >= 383.0
 }
+
+// The width in pixels of an ellipsis and three characters.
+const shortest_tag = 30.0
+
+fn expect_tags_to_keep_their_ends(tab: BrowserTab, holders: Str) {
+  frames = tab.bounding_boxes(css(holders))
+  windows = tab.bounding_boxes(css("{holders} .tag"))
+  texts = tab.bounding_boxes(css("{holders} .tag bdi"))
+  expect not frames.is_empty() and windows.size == frames.size
+  for at, window in windows {
+    text = texts[at]
+    ending = BoundingBox { ..window, x: text.x + text.width - shortest_tag, width: shortest_tag }
+    expect is_within(ending, window) and is_within(window, frames[at])
+  }
+}
+
+test "a machine can be read wherever it's shown, however long its name and its tag are" {
+  set_time_limit(5m)
+  (name_start, fits_in_rack) =
+    each(("w", true), ("WWWWWWW", false), ("WWWWWWWWWWWWWWWWWWWWW", false))
+  tab = open_with_servers(each("", "#2027/WAREHOUSE-EAST/DATA-CENTER/SERVERS/"), name_start, "")
+
+  // The marks for running and damage take some of the room.
+  for key in ["up", "down"] { tab.press(key) }
+  for holders in [".truck li", ".cart li", ".called li", ".keys .is-live"] {
+    expect_tags_to_keep_their_ends(tab, holders)
+  }
+
+  expect not tab.overflows_horizontally(css(".called li, .called strong"))
+  expect are_whole(tab, ".is-lit .label", ".is-lit .name-or-tag") == fits_in_rack
+  if not fits_in_rack { expect_tags_to_keep_their_ends(tab, ".is-lit .name-or-tag") }
+}
+
+test "a rack's heading stays in view above whichever slot the map scrolls to" {
+  set_time_limit(120s)
+  tab = open_tab("/")
+  tab.resize(1366, 768)
+  start_move(tab, List.filled_by(120, n => "{100 + n},m{n},{n / 20},{n % 20}").join("\n"))
+  for tag in ["100", "112", "200", "214", "219", "105", "119"] {
+    check_in(tab, [tag])
+    expect are_whole(tab, ".is-lit, .rack:has(.is-lit) h3", ".contents:has(.racks)")
+    heading = tab.bounding_box(css(".rack:has(.is-lit) h3"))
+    expect heading.y + heading.height <= tab.bounding_box(css(".is-lit")).y + slack
+  }
+}
