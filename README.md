@@ -16,7 +16,9 @@ It opens with a sample of 24 machines. Try `118`, `314` and `207`, each with Ent
 | F4 | Opens the closing report, to print or download |
 | F8 | Turns sound on or off |
 
-→, ↑ and ↓ act on the typed tag, or else on the machine on the sign. If nothing is typed and that one isn't called, → takes the one that has waited longest. The keys on the screen name the machine that they would act on. The arrows work with Shift held too. The move is saved in the browser after every step.
+→, ↑ and ↓ act on the typed tag, or else on the machine on the sign. If nothing is typed and that one isn't called, → takes the one that has waited longest. The keys on the screen give the name and tag of the machine that they would act on. The arrows work with Shift held too. The move is saved in the browser after every step.
+
+A cart shows each machine's name and tag. A rack shows the name, or the tag if the name doesn't fit, and its heading stays in view as its slots scroll. A tag that doesn't fit keeps its end. The called list never cuts a name short.
 
 The page is written in Stet, whose pages are experimental. It has been tried only in Chromium.
 
@@ -91,7 +93,7 @@ The proofs stop at these:
 - **The reasons for refusing a correction,** as they're listed above. Random steps, changes of needs and undos are checked against what had really happened.
 - **The rest of reading a manifest,** including that each machine gets the needs that were written, that a good one is accepted, and which machine a refused correction names.
 - **Saving,** and the use of two tabs. No test covers a crash. The limits below say when a step can be lost.
-- **What's shown:** the sign, the map, the drawing of every list, and the report's places, times, totals and CSV. The tests can't hear the sounds.
+- **What's shown:** the sign, the map, the drawing of every list, and the report's places, times, totals and CSV. Whether names and tags can be read is measured in Chromium at 1366 by 768. The tests can't hear the sounds.
 
 ### Checked as it runs
 

@@ -1,6 +1,10 @@
 // The parked machines whose turn has come.
 import icons { Icon }
+import ./asset_tag { AssetTag }
 import ./desk
+
+// A longer name has a line to itself, above its tag and its cart.
+const most_letters_beside_cart = 10
 
 pub view CalledList() {
   <section class="called" class.has-calls={not desk.called.is_empty()} aria-labelledby="called">
@@ -16,8 +20,12 @@ pub view CalledList() {
         for id in desk.called {
           machine = desk.machines[id]
           :cart(cart) = desk.dock.places[id] else panic("only a parked machine is called")
-          <li class.next={desk.next_called == id}>
-            <span><strong>{machine.name}</strong><small>" {machine.tag} "</small></span>
+          <li
+            class.next={desk.next_called == id}
+            class.has-long-name={machine.name.char_count() > most_letters_beside_cart}
+          >
+            <strong>{machine.name}</strong>
+            <small>" "<AssetTag tag={machine.tag}/>" "</small>
             <b>"Cart {cart}"</b>
           </li>
         }

@@ -48,7 +48,7 @@ test "a box that nobody listed is added without losing the day's work" with test
   tab.click("Correct this move")
   check_in(tab, ["3", "1"])
   expect called_names(tab) == ["web"]
-  expect tab.texts(css(".rack .box")) == ["1 disk", "1 extra"]
+  expect tab.texts(css(".rack .box")) == ["1 disk 1", "1 extra 3"]
 }
 
 const morning_rows = "1,dns,A,1\n2,disk,A,2\n3,web,A,3,disk\n4,mail,A,4,disk\n5,wiki,A,5,disk"

@@ -17,9 +17,10 @@ test "the map shows each machine in its one place" {
   expect tab.count(css(".box")) == 24
   expect tab.texts(css(".truck li"))[..3] == ["DC-20945", "DC-25398", "DC-28476"]
   expect tab.texts(css(".cart h3, .cart li")).join(", ")
-    == "Cart 1, wiki, san-1 called, db-main, ldap, Cart 2, mail scuffed"
+    == "Cart 1, wiki DC-34887, san-1 DC-65118 called, db-main DC-52081, ldap DC-19433, "
+      + "Cart 2, mail DC-12751 scuffed"
   expect tab.texts(css(".rack h3, .rack li"))[..8].join(", ")
-    == "Rack A, 42 switch-1 running, 40, 36, 34, 10, 4 san-2, Rack B"
+    == "Rack A, 42 switch-1 DC-48207 running, 40, 36, 34, 10, 4 san-2 DC-65872, Rack B"
 }
 
 test "the map picks out the machines that match, and then the one on the sign" {
@@ -29,7 +30,7 @@ test "the map picks out the machines that match, and then the one on the sign" {
   tab.press("enter")
   expect tab.texts(css(".is-lit")) == ["DC-48207", "DC-90507"]
   check_in(tab, ["507"])
-  expect tab.texts(css(".is-lit")) == ["backup"]
+  expect tab.texts(css(".is-lit")) == ["backup DC-90507"]
 }
 
 test "the sample fits a small laptop's window, even with every cart in use" {

@@ -31,12 +31,12 @@ li :global(svg) { display: block; flex: none; width: 0.85rem; height: 0.85rem; s
 
 .truck { display: flex; flex-wrap: wrap; gap: 0.3rem; }
 .truck .box {
+  justify-content: center;
   min-width: 5.35rem;
   height: 1.5rem;
   border: 1px solid #a3875a;
   background: #ecdcbc;
-  font: 700 0.85rem var(--font-tags);
-  text-align: center;
+  font-size: 0.85rem;
 }
 
 .carts { grid-template-columns: repeat(auto-fill, minmax(5.6rem, 1fr)); gap: 0.5rem; }
@@ -67,14 +67,22 @@ li :global(svg) { display: block; flex: none; width: 0.85rem; height: 0.85rem; s
 
 .cart::before { left: 0.4rem; }
 .cart::after { right: 0.5rem; }
-.cart .box { background: var(--park); }
+.cart .box { flex-wrap: wrap; align-content: center; row-gap: 0; height: 1.9rem; background: var(--park); line-height: 1.1; }
+.cart :global(.tag) { order: 1; width: 100%; font-size: 0.85rem; line-height: 1; }
 .cart .is-called { background: var(--ink); color: white; }
 
 .racks { grid-template-columns: repeat(auto-fill, minmax(7.4rem, 1fr)); gap: 0.5rem; }
 .rack { padding: 0 0.25rem 0.25rem; border: 0.15rem solid var(--ink); border-radius: 0.35rem; background: white; }
-.rack .box { background: var(--go); color: white; }
+.rack h3 { position: sticky; top: -0.3rem; z-index: 2; background: white; }
+.rack .box { flex-wrap: wrap; row-gap: 0; height: auto; background: var(--go); color: white; }
 .rack .is-running { background: var(--running); }
 .gap { background: #eeece5; color: var(--quiet); }
+
+/* Only the last line shows. A name that fits fills it, and leaves the tag no width. A wider name
+   pushes the tag on to a line of its own. */
+.name-or-tag { display: flex; flex: 1 1 2.4rem; flex-wrap: wrap; align-content: flex-end; height: 1.35rem; overflow: hidden; line-height: 1.35rem; }
+.name-or-tag .label { flex: none; min-width: 100%; }
+.name-or-tag :global(.tag) { flex: 1 1 0; font-size: 0.8rem; }
 
 .is-lit { scroll-margin: 1.5rem; z-index: 1; box-shadow: 0 0 0 1px white, 0 0 0 0.25rem var(--ink); }
 

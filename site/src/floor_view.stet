@@ -1,5 +1,6 @@
 // A map of where every machine is: the truck, the carts and the racks.
 import icons { Icon }
+import ./asset_tag { AssetTag }
 import ./desk
 import ./floor
 import ./manifest { MachineId }
@@ -37,7 +38,9 @@ view Truck() {
 
   if @ids.is_empty() { <p>"The truck is empty."</p> }
   <ul class="truck">
-    for id in @ids { <MachineBox id={id} label={desk.machines[id].tag}/> }
+    for id in @ids {
+      <MachineBox id={id}><AssetTag tag={desk.machines[id].tag}/></MachineBox>
+    }
   </ul>
 }
 
@@ -48,7 +51,9 @@ view Carts() {
       <div class="cart">
         <h3>"Cart {cart.number}"</h3>
         <ul>
-          for id in cart.load { <MachineBox id={id} label={desk.machines[id].name}/> }
+          for id in cart.load {
+            <MachineBox id={id}><NameAndTag id={id}/></MachineBox>
+          }
         </ul>
       </div>
     }
@@ -64,7 +69,10 @@ view Racks() {
           for id in rack.machines {
             machine = desk.machines[id]
             if desk.dock.places[id].has_gone_inside() {
-              <MachineBox id={id} label={machine.name} slot={machine.slot}/>
+              <MachineBox id={id}>
+                <small>"{machine.slot} "</small>
+                <span class="name-or-tag"><NameAndTag id={id}/></span>
+              </MachineBox>
             } else {
               <li class="gap"><small>{machine.slot}</small></li>
             }
@@ -75,7 +83,11 @@ view Racks() {
   </div>
 }
 
-view MachineBox(id: MachineId, label: Str, slot: Str = "") {
+view NameAndTag(id: MachineId) {
+  <span class="label">{desk.machines[id].name}</span>" "<AssetTag tag={desk.machines[id].tag}/>
+}
+
+view MachineBox(id: MachineId, children: view()) {
   live is_called = desk.called.has(id)
   live is_running = desk.dock.places[id] == :running
 
@@ -86,8 +98,7 @@ view MachineBox(id: MachineId, label: Str, slot: Str = "") {
     class.is-called={@is_called}
     class.is-lit={desk.highlighted.has(id)}
   >
-    if not slot.is_empty() { <small>"{slot} "</small> }
-    <span class="label">{label}</span>
+    children()
     if desk.dock.damage[id] != :unharmed {
       <span class="harm"><Icon name={icons.triangle_alert}/></span>
       <span class="sr-only">" {desk.dock.damage[id].name}"</span>

@@ -5,17 +5,19 @@ button {
   align-items: center;
   justify-content: start;
   gap: 0.7rem;
-  padding: 0.4rem 0.6rem;
+  min-height: 3.55rem;
+  padding: 0 0.6rem;
   border: 1px solid var(--faint);
   border-radius: 0.7rem;
   color: var(--quiet);
   font-size: 1.2rem;
-  line-height: 1.15;
+  line-height: 1;
   text-align: left;
 }
 
 span { min-width: 0; }
-small { display: block; overflow: hidden; color: inherit; font-size: 1rem; text-overflow: ellipsis; white-space: nowrap; }
+small { display: block; overflow: hidden; color: inherit; font-size: 1rem; line-height: 1.15; text-overflow: ellipsis; white-space: nowrap; }
+b { display: block; font-size: 1rem; }
 
 button :global(kbd kbd) {
   display: grid;

@@ -1,8 +1,12 @@
 // The four arrows, each with what it would act on if it were pressed now.
 import widgets/shortcuts { KeyCaps }
+import ./asset_tag { AssetTag }
 import ./desk
 import ./dock { Action }
 import ./keyboard { Command }
+import ./manifest { MachineId }
+
+type Target = machine(MachineId) | typing
 
 pub view KeyRow() {
   <div class="keys">
@@ -14,7 +18,7 @@ pub view KeyRow() {
 }
 
 // A key with no target can still be pressed, and the sign then says why nothing happened.
-view Key(command: Command, target: Text?) {
+view Key(command: Command, target: Target?) {
   <button
     class="plain key-{command.name}"
     class.is-live={target is not none}
@@ -24,17 +28,27 @@ view Key(command: Command, target: Text?) {
     }
   >
     <KeyCaps keys={command.keys}/>
-    <span><strong>{command.label}</strong><small>" {target else "—"}"</small></span>
+    <span>
+      <strong>{command.label}</strong>
+      match target {
+        some(:machine(id)) => {
+          <small>" {desk.machines[id].name} "</small>
+          <b><AssetTag tag={desk.machines[id].tag}/></b>
+        }
+        some(:typing) => <small>" typing"</small>
+        none => <small>" —"</small>
+      }
+    </span>
   </button>
 }
 
-fn allowed_target(action: Action) -> Text? {
+fn allowed_target(action: Action) -> Target? {
   id = try desk.target_of(action)
   if not desk.dock.allows(action, id) { return none }
-  desk.machines[id].name
+  Target.machine(id)
 }
 
-fn undo_target() -> Text? {
-  if not desk.typed.is_blank() { return "typing" }
-  desk.machines[(try desk.current.log.last()).machine].name
+fn undo_target() -> Target? {
+  if not desk.typed.is_blank() { return Target.typing }
+  Target.machine((try desk.current.log.last()).machine)
 }

@@ -82,11 +82,13 @@ fn Model.press(edit self, key: Str) {
   }
 }
 
+fn name_and_tag(id: Int) -> Text { "{listed[id].name} {listed[id].tag}" }
+
 fn Model.caption_of(self, key: Str) -> Text {
   if key == "left" and not @typed.is_empty() { return "typing" }
   match (key, @history.last(), @target_of(key)) {
-    ("left", some((_, id)), _) => listed[id].name
-    (_, _, some(id)) if @bay.effect_of(key, id) is not none => listed[id].name
+    ("left", some((_, id)), _) => name_and_tag(id)
+    (_, _, some(id)) if @bay.effect_of(key, id) is not none => name_and_tag(id)
     else => "—"
   }
 }
@@ -95,7 +97,7 @@ fn Bay.label_of(self, id: Int) -> Text {
   arrival = @arrivals[id]
   slot = if arrival.cart is none { "{listed[id].slot} " } else { "" }
   state = if arrival.is_running { " running" } else if @called().has(id) { " called" } else { "" }
-  "{slot}{listed[id].name}{grades[arrival.knocks]}{state}"
+  "{slot}{name_and_tag(id)}{grades[arrival.knocks]}{state}"
 }
 
 fn Bay.labels_on(self, cart: Int) -> List<Text> {
@@ -108,8 +110,10 @@ fn compare(tab: BrowserTab, model: Model) {
   bay = model.bay
   expect tab.value("Tag") == model.typed
   expect tab.texts(css(".subject strong")).first() == model.on_sign.map(id => listed[id].name)
-  expect tab.texts(css(".keys small"))
-    == ["right", "up", "down", "left"].map(key => model.caption_of(key))
+  expect tab.texts(css(".keys button > span"))
+    == [("Send in", "right"), ("Running", "up"), ("Damage", "down"), ("Undo", "left")].map(
+      ((label, key)) => "{label} {model.caption_of(key)}"
+    )
   expect called_names(tab) == bay.called().map(id => listed[id].name)
   expect tab.count(css(".truck li")) == listed.size - bay.arrivals.size
   expect tab.texts(css(".cart h3, .cart li")) == bay.labels_on(1) + bay.labels_on(2)

@@ -110,7 +110,7 @@ test "the keys for redo don't undo" {
 test "a key on the screen does what its arrow does, and hands the focus back" {
   tab = open_tab("/")
   check_in(tab, ["118", "207"])
-  tab.click("→ Send in san-1")
+  tab.click("→ Send in san-1 DC-65118")
   expect headline(tab) == "Rack A Slot 10" and tab.is_focused("Tag")
   press_keys(tab, "118")
   tab.press("right")
