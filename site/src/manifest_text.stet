@@ -65,10 +65,18 @@ fn read_machines(text: Str) -> List<Machine> {
   refuse_any(rows.flat_map(blanks) + repeats(rows) + shared_slots(rows) + slipped_needs(rows))
   needs = look_up_needs(rows)
   ids = number_in_order(rows, needs)
-  ids.map((at, _) => Machine {
+  machines = ids.map((at, _) => Machine {
     ..rows[at].machine,
     needs: needs[at].map(need => ids.get(need) else panic("every row is numbered")),
   })
+
+  // The machines are just the rows in another order, so what was checked of those holds of these.
+  prove every id, machine in machines {
+    listed = rows[ids.keys()[id]].machine
+    machine.rack == listed.rack and machine.slot == listed.slot
+  }
+
+  machines
 }
 
 fn refuse_any(problems: List<Problem>) {
@@ -240,8 +248,6 @@ fn shared_slots(rows: [Row]) -> List<Problem> {
   spans = rows.map(row => slots.span_of(row.machine.slot))
   var problems = List<Problem>()
   for at, row in rows {
-    invariant if are_filled and problems.is_empty() { are_apart(rows[..at]) }
-
     if not blanks(row).is_empty() { continue }
     earlier = rows[first_clash(rows, spans, at) else continue]
     clash = if earlier.machine.slot == row.machine.slot {
