@@ -5,7 +5,8 @@
 import assert from "node:assert/strict";
 import { spawn } from "node:child_process";
 import { once } from "node:events";
-import { mkdtempSync, readFile, rmSync } from "node:fs";
+import { mkdtempSync, readFile } from "node:fs";
+import { rm } from "node:fs/promises";
 import { createServer } from "node:http";
 import { tmpdir } from "node:os";
 import { join } from "node:path";
@@ -167,5 +168,6 @@ try {
   browser.kill();
   await exited;
   server.close();
-  rmSync(profile, { recursive: true, force: true, maxRetries: 10 });
+  // Chromium's helpers may still be writing here. Unlike rmSync, rm looks again when it retries.
+  await rm(profile, { recursive: true, force: true, maxRetries: 10 });
 }
