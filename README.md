@@ -54,7 +54,7 @@ The text is saved as it's written, and **Revert** goes back to the one that the 
 
 In the middle of a move, **Correct this move** takes a changed manifest and keeps the work so far. A parked machine keeps its cart and its place in line, and is called once all that it now needs is inside. So if a box never comes, drop it from the needs. Undo doesn't take back a correction: it restores the places, carts and line as they really were, and calls by the corrected needs.
 
-A correction is refused if a machine that has been checked in is left out, went inside before something that it now needs, is inside and has its rack or slot rewritten, or would have been on another cart with the new size of cart.
+A correction is refused if a machine that has been checked in is left out, went inside before something that it now needs, is inside and has its rack or slot rewritten (even from `4` to `U04`), or would have been on another cart with the new size of cart.
 
 ## The rules
 
@@ -113,13 +113,14 @@ The proofs stop at these:
 ## Limits
 
 - Not every need in the wrong column is caught. It's read as a service, or ignored, if it's spelled differently from its machine (`DNS` for dns), shares its cell with something else (`dns; ldap`), or isn't in the cell right after the needs. A second column of needs with a heading such as `requires` is just an unknown column.
+- Racks are the same only if they're written alike, apart from capitals. So `A1` and `A-1` are two racks, and may use the same units.
 - A second tab may take steps. If two tabs take one within about 5 ms, one can be lost.
 - Keys don't wait as the page opens. After a crash, the last minute's steps take about 70 ms to come back, and a step that's taken sooner replaces them.
 - The report's CSV doesn't mark tags as text, so a spreadsheet may read one such as DEC-01 as a date.
 
 ## The code
 
-It's all in site/src. The rules are in tags, manifest, manifest_text, dock, move, corrections and holdups, which have no vars or views. The lemmas for a correction are in proofs/corrections. desk has the state and keyboard has the keys. signs, floor and report work out what's shown, and the views draw it.
+It's all in site/src. The rules are in tags, slots, manifest, manifest_text, dock, move, corrections and holdups, which have no vars or views. The lemmas for a correction are in proofs/corrections. desk has the state and keyboard has the keys. signs, floor and report work out what's shown, and the views draw it.
 
 It uses Stet's look, icons, dialog, data_table, text_order, code_view's field, and the key names and key caps from shortcuts. It leaves these parts:
 
