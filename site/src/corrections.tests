@@ -186,13 +186,13 @@ test "a parked machine's need can be changed to one that's already inside" with 
   check_in(tab, ["207", "945", "433"])
   text = manifest_text.sample_text.replace("ldap,B,30,dns-1", "ldap,B,30,dns-2")
   tab.press("f2")
-  tab.type("Machines", text)
+  tab.paste("Machines", text)
   tab.click("Correct this move")
   expect tab.texts(css(".called li")) == ["ldap DC-19433 Cart 1"]
 
   saved = tab.stored(:unsent, "move")
   tab.press("f2")
-  tab.type("Machines", text.replace("dns-2,A,34,switch-1", "dns-2,A,34,firewall"))
+  tab.paste("Machines", text.replace("dns-2,A,34,switch-1", "dns-2,A,34,firewall"))
   expect tab.is_disabled("Correct this move")
   expect tab.has_text(css(".verdict"), "where dns-2 has gone")
   tab.click("Close")
