@@ -10,15 +10,16 @@ It opens with a sample of 24 machines. Try `118`, `314` and `207`, each with Ent
 | → | Sends in a machine that's called forward |
 | ↑ | Marks a machine as running |
 | ↓ | Records damage, a grade worse each time: scuffed, dented, broken |
+| F9 | Writes a machine off, as lost or set aside |
 | ← or Ctrl+Z | Drops a half-typed tag, or else undoes the last step |
 | Escape | Drops a half-typed tag |
 | F2 | Opens the manifest, to paste another, correct this one or start over |
 | F4 | Opens the closing report, to print or download |
 | F8 | Turns sound on or off |
 
-→, ↑ and ↓ act on the typed tag, or else on the machine on the sign. If nothing is typed and that one isn't called, → takes the one that has waited longest. The keys on the screen give the name and tag of the machine that they would act on. The arrows work with Shift held too. The move is saved in the browser after every step.
+→, ↑, ↓ and F9 act on the typed tag, or else on the machine on the sign. If nothing is typed and that one isn't called, → takes the one that has waited longest. The keys on the screen give the name and tag of the machine that they would act on. The arrows and F9 work with Shift held too. The move is saved in the browser after every step.
 
-A cart shows each machine's name and tag. A rack shows the name, or the tag if the name doesn't fit, and its heading stays in view as its slots scroll. A tag that doesn't fit keeps its end. The called list never cuts a name short.
+A cart shows each machine's name and tag. A rack and the tag field's preview show the name, or the tag if the name doesn't fit. A rack's heading counts its machines that are inside, and stays in view as its slots scroll. A tag that doesn't fit keeps its end. The called list never cuts a name short.
 
 The page is written in Stet, whose pages are experimental. It has been tried only in Chromium.
 
@@ -34,7 +35,10 @@ Paste CSV, or cells from a spreadsheet. Rows and columns can be in any order, an
     tag,name,rack,slot,needs,services
     DC-65118,san-1,A,10,,
     DC-77314,dns-1,A,36,,DNS
-    DC-12751,mail,D,32,san-1; dns-1,Email; Calendar
+    DC-20945,dns-2,A,34,,DNS
+    DC-12751,mail,D,32,san-1; dns-1 | dns-2,Email; Calendar
+
+A need may list choices with `|`, and is met while any one of them is inside. An ordinary need has one choice.
 
 A slot that's a whole number is that rack unit, and two numbers joined by a hyphen, in either order, are every unit from one to the other. Leading zeros, a U before either number and spaces around the hyphen make no difference. Any other slot, such as `12a`, `4U` or `U 4`, is a label, and only clashes with the same label.
 
@@ -45,16 +49,31 @@ A manifest is refused, with the line, if:
 - a tag, name, rack or slot is blank
 - two machines share a tag or a name
 - two machines in one rack share a unit or a label
-- the cell right after a row's needs is under services or an unknown heading, and is exactly another machine's name or tag, capitals included
-- a need is unknown, is one machine's name and another's tag, may be two tags run together, or goes round in a circle
+- the cell right after a row's needs is under services or an unknown heading, and is exactly another machine's name or tag, capitals included, or a choice of such machines
+- a choice is blank or unknown, is one machine's name and another's tag, or may be two tags run together
+- needs go round in a circle, through any choice
 
 A move that's already saved still opens, even if its manifest would now be refused. A correction to it has to pass these checks.
 
 The text is saved as it's written, and **Revert** goes back to the one that the move uses.
 
-In the middle of a move, **Correct this move** takes a changed manifest and keeps the work so far. A parked machine keeps its cart and its place in line, and is called once all that it now needs is inside. So if a box never comes, drop it from the needs. Undo doesn't take back a correction: it restores the places, carts and line as they really were, and calls by the corrected needs.
+In the middle of a move, **Correct this move** takes a changed manifest and keeps the work so far, including every write-off. A parked machine keeps its cart and its place in line, and is called once its new needs are met. So if a box never comes, add another choice or drop it from the needs. Undo doesn't take back a correction: it restores the places, carts and line as they really were, and calls by the corrected needs.
 
-A correction is refused if a machine that has been checked in is left out, went inside before something that it now needs, is inside and has its rack or slot rewritten (even from `4` to `U04`), or would have been on another cart with the new size of cart.
+A correction is refused if a machine that has been checked in or written off is left out, would at any step have been inside with an unmet need, is inside or was set aside from a rack and has its rack or slot rewritten (even from `4` to `U04`), or would have been on another cart with the new size of cart.
+
+## Writing a machine off
+
+F9 is one step, which is saved and undone like any other. Damage alone changes no calls.
+
+- A machine on the truck becomes **lost**. If it turns up, Enter checks it in as usual.
+- One on a cart or inside is **set aside**. It leaves its cart and the line, or its rack, and is no longer running. It keeps its damage, and ↓ still works. Enter on it is a repeated tag, → and ↑ are refused, and only undo brings it back.
+- F9 is refused for a machine that's already written off, or if one that's inside would be left with an unmet need. The sign then names that one.
+
+A machine that isn't written off is **stuck** if it has a need whose every choice is written off or stuck. A service is **cut off** if every machine that gives it is written off or stuck. After F9 the sign gives both totals. The map marks the stuck machines, and has places for the lost and the set-aside ones while there are any. A stuck machine is parked as usual, and the sign names a written-off box that's to blame.
+
+The quiet line never names a lost box, and once the truck is empty it says how many there are. With the truck empty and nobody called, the idle sign points to the report, and says All inside only if that's true.
+
+The report and its CSV give Lost or Set aside as the place. A lost box is not received, and a set-aside one is. The report also lists what's set aside, what's stuck and the services that are cut off.
 
 ## The rules
 
@@ -108,7 +127,7 @@ The proofs stop at these:
 - Damage comes down only by undo, which takes back every later step first.
 - A tag is matched against the whole manifest, and not just the truck, so a repeat can't check in a different box. If one tag is the end of another, as with 17 and 117, type `=17`.
 - A machine is parked on the lowest cart that has room, and there are as many carts as it takes.
-- A box holds up its own services, and those of every machine that needs it, directly or not. Each service counts once, and a tie goes to the box that more machines wait for.
+- A box holds up itself, and each machine with an unmet need that has a held-up machine among its choices. Stuck and written-off machines are never held up. Each service of a held-up machine counts once, and a tie goes to the box that more machines wait for.
 
 ## Limits
 
