@@ -122,6 +122,26 @@ test "a move that an earlier version saved opens and undoes, even if its slots o
   expect tab.count(css(".called li")) == 0
 }
 
+// The page wrote this before a need could have choices. A correction has freed web.
+const save_without_choices = `{"manifest":{"machines":[`
+  + `{"tag":"1","name":"san","rack":"A","slot":"1","needs":[],"services":[]},`
+  + `{"tag":"2","name":"dns","rack":"A","slot":"2","needs":[],"services":[]},`
+  + `{"tag":"3","name":"db","rack":"A","slot":"3","needs":[0,1],"services":[]},`
+  + `{"tag":"4","name":"web","rack":"A","slot":"4","needs":[],"services":[]}],"cart_size":4},"log":[`
+  + `{"action":"check_in","machine":2,"at":"2027-03-01T09:00:00.000252Z","must_park":true},`
+  + `{"action":"check_in","machine":3,"at":"2027-03-01T09:00:00.000252Z","must_park":true},`
+  + `{"action":"check_in","machine":1,"at":"2027-03-01T09:00:00.000252Z","must_park":false}]}`
+
+test "a machine in a save from before choices still waits for all of its needs" {
+  tab = open_tab("/")
+  tab.store(:unsent, "move", save_without_choices)
+  tab.reload()
+  expect tab.texts(css(".called li strong")) == ["web"]
+  check_in(tab, ["1"])
+  tab.reload()
+  expect tab.texts(css(".called li strong")) == ["db", "web"]
+}
+
 test "two tabs that have the same tag typed check it in once" {
   (first, second) = (open_tab("/"), open_tab("/"))
   press_keys(first, "207")
