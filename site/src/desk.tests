@@ -8,7 +8,9 @@ with test_tabs
 
 data Model { parked: List<MachineId> = [], inside: List<MachineId> = [] }
 
-fn Model.is_ready(self, machine: Machine) -> Bool { machine.needs.all(need => @inside.has(need)) }
+fn Model.is_ready(self, machine: Machine) -> Bool {
+  machine.needs.all(need => need.any(choice => @inside.has(choice)))
+}
 
 fn Model.after_tag(self, id: MachineId, listed: [Machine]) -> Model {
   if @parked.has(id) or @inside.has(id) { return self }

@@ -1,6 +1,6 @@
 // The rules of the loading dock: where each machine is, and what may happen to it next.
 import json { Json }
-import ./manifest { MachineId, Manifest }
+import ./manifest { MachineId, Manifest, Need }
 
 // A machine that is running is inside too.
 pub type Place = truck | cart(number: Int) | inside | running
@@ -34,10 +34,12 @@ pub type Dock {
   claim every later in 0..@waiting.size {
     every earlier in 0..later { @waiting[earlier] != @waiting[later] }
   }
-  // No machine is ever inside without everything that it needs.
+  // No machine is ever inside with an unmet need.
   claim every id in 0..@places.size {
     if @places[id].has_gone_inside() {
-      every need in @manifest.machines[id].needs { @places[need].has_gone_inside() }
+      every need in @manifest.machines[id].needs {
+        any choice in need { @places[choice].has_gone_inside() }
+      }
     }
   }
   // No cart is overloaded.
@@ -59,13 +61,27 @@ pub fn Dock.new(manifest: Manifest) -> Dock {
   }
 }
 
-// Whether everything that the machine needs has gone inside.
+pub fn Dock.meets(self, need: Need) -> Bool {
+  need.any(choice => @places[choice].has_gone_inside())
+}
+
+// Whether all of the machine's needs are met.
 fn Dock.is_ready(self, id: MachineId) -> Bool {
   require id < @places.size
   claim never panics
-  claim result == every need in @manifest.machines[id].needs { @places[need] is :inside | :running }
+  claim result == every need in @manifest.machines[id].needs {
+    any choice in need { @places[choice] is :inside | :running }
+  }
 
-  @manifest.machines[id].needs.all(need => @places[need].has_gone_inside())
+  @manifest.machines[id].needs.all(need => @meets(need))
+}
+
+// Whether the machine has a need that no choice but `provider` meets.
+pub fn Dock.relies_on(self, id: MachineId, provider: MachineId) -> Bool {
+  @manifest.machines[id].needs.any(
+    need => need.has(provider)
+      and need.all(choice => choice == provider or not @places[choice].has_gone_inside())
+  )
 }
 
 // The parked machines whose turn has come, starting with the one that has waited longest. This is
@@ -73,8 +89,9 @@ fn Dock.is_ready(self, id: MachineId) -> Bool {
 pub fn Dock.called(self) -> List<MachineId> {
   claim every id in 0..@places.size {
     result.has(id)
-      == (@places[id] is :cart(_)
-        and every need in @manifest.machines[id].needs { @places[need] is :inside | :running })
+      == (@places[id] is :cart(_) and every need in @manifest.machines[id].needs {
+        any choice in need { @places[choice] is :inside | :running }
+      })
   }
 
   // Each is listed once, and none is listed ahead of one that has waited longer.
@@ -108,7 +125,7 @@ pub fn Dock.allows(self, action: Action, id: MachineId) -> Bool {
 }
 
 // Does nothing unless the dock allows the action. With `must_park`, a check-in parks its machine
-// even if all that it needs is inside.
+// even if all of its needs are met.
 pub fn Dock.apply(edit self, action: Action, id: MachineId, must_park: Bool = false) {
   claim if not old @allows(action, id) { identical(self, old self) }
   claim identical(@manifest, old @manifest)
@@ -197,8 +214,7 @@ pub proof fn nothing_is_stranded(dock: Dock, parked: MachineId) {
   claim not dock.called().is_empty()
   decreases parked
 
-  needs = dock.manifest.machines[parked].needs
-  if needs.first_where(need => dock.places[need].is_parked()) is some(earlier) {
-    nothing_is_stranded(dock, earlier)
+  if dock.manifest.machines[parked].needs.first_where(need => not dock.meets(need)) is some(unmet) {
+    nothing_is_stranded(dock, unmet[0])
   }
 }

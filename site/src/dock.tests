@@ -22,6 +22,20 @@ test "a machine is called when the last thing it needs goes inside, and not when
   expect dock.called() == [web, mail]
 }
 
+test "a need with choices is met by whichever goes inside, but not by one that's parked" {
+  var dock = Dock(small_manifest(mail_needs: [[names, database]]))
+  for id in [mail, database] { dock.apply(:check_in, id) }
+  expect dock.called() == []
+  if each(true, false) {
+    dock.apply(:check_in, names)
+  } else {
+    dock.apply(:check_in, storage)
+    dock.apply(:send_in, database)
+  }
+
+  expect dock.called() == [mail]
+}
+
 test "a machine that is running still counts as inside" {
   var dock = after_checking_in([database, storage])
   dock.apply(:mark_running, storage)

@@ -4,20 +4,27 @@ import ./dock { Dock, Place }
 import ./manifest { MachineId, Manifest }
 
 // `services` counts those on the machine itself too, and each just once. `dependents` counts the
-// other machines that can't go inside without it.
+// other machines that it holds up.
 pub data Holdup { machine: MachineId, services: Size, dependents: Int }
 
-// Says for each machine whether it's the missing one or needs it, directly or through others.
-fn held_up_by(manifest: Manifest, missing: MachineId) -> List<Bool> {
-  claim result.size == manifest.machines.size
+// Says for each machine whether it's the missing one, or has an unmet need with a held-up choice.
+fn held_up_by(dock: Dock, missing: MachineId) -> List<Bool> {
+  claim result.size == dock.places.size
   claim every id in 0..result.size {
-    result[id] == (id == missing or any need in manifest.machines[id].needs { result[need] })
+    result[id]
+      == (id == missing or any need in dock.manifest.machines[id].needs {
+        (any choice in need { result[choice] })
+          and every choice in need { dock.places[choice] is not :inside | :running }
+      })
   }
 
-  // One pass is enough, since each machine comes after all that it needs.
+  // One pass is enough, since each machine comes after all of its choices.
   var is_held = List<Bool>()
-  for id, machine in manifest.machines {
-    is_held.push(id == missing or machine.needs.any(need => is_held[need]))
+  for id, machine in dock.manifest.machines {
+    is_held.push(
+      id == missing
+        or machine.needs.any(need => need.any(choice => is_held[choice]) and not dock.meets(need))
+    )
   }
 
   is_held
@@ -41,15 +48,15 @@ fn services_on(manifest: Manifest, is_held: [Bool]) -> Set<Text> {
   services
 }
 
-fn holdup_of(manifest: Manifest, missing: MachineId) -> Holdup {
-  require missing < manifest.machines.size
+fn holdup_of(dock: Dock, missing: MachineId) -> Holdup {
+  require missing < dock.places.size
 
-  spec held = held_up_by(manifest, missing)
-  claim result.machine == missing and result.services == services_on(manifest, held).size
+  spec held = held_up_by(dock, missing)
+  claim result.machine == missing and result.services == services_on(dock.manifest, held).size
   claim result.dependents == range_list(0, held.size).count(id => held[id] and id != missing)
 
-  is_held = held_up_by(manifest, missing)
-  services = services_on(manifest, is_held)
+  is_held = held_up_by(dock, missing)
+  services = services_on(dock.manifest, is_held)
   Holdup { machine: missing, services: services.size, dependents: is_held.count(it => it) - 1 }
 }
 
@@ -57,16 +64,16 @@ pub fn worst(dock: Dock) -> Holdup? {
   claim (result is none) == (every place in dock.places { place != :truck })
   claim if result is some(found) {
     dock.places.get(found.machine) == some(Place.truck)
-      and found == holdup_of(dock.manifest, found.machine)
+      and found == holdup_of(dock, found.machine)
       and every id in 0..dock.places.size {
-        dock.places[id] != :truck or holdup_of(dock.manifest, id).services <= found.services
+        dock.places[id] != :truck or holdup_of(dock, id).services <= found.services
       }
   }
 
   // A tie goes to the machine with more dependents.
   claim if result is some(found) {
     every id in 0..dock.places.size {
-      rival = holdup_of(dock.manifest, id)
+      rival = holdup_of(dock, id)
       if dock.places[id] == :truck and rival.services == found.services {
         rival.dependents <= found.dependents
       }
@@ -76,7 +83,7 @@ pub fn worst(dock: Dock) -> Holdup? {
   var worst_yet: Holdup? = none
   for id, place in dock.places {
     if place != :truck { continue }
-    holdup = holdup_of(dock.manifest, id)
+    holdup = holdup_of(dock, id)
     if worst_yet is some(other) and other.weight() >= holdup.weight() { continue }
     worst_yet = holdup
   }

@@ -19,6 +19,13 @@ test "a parked machine isn't missing" {
   expect worst(dock) is none
 }
 
+test "a box holds up a machine that could use it, until another choice is inside" {
+  var dock = Dock(small_manifest(mail_needs: [[storage, names]]))
+  expect worst(dock) == Holdup { machine: storage, services: 3, dependents: 3 }
+  dock.apply(:check_in, names)
+  expect worst(dock) == Holdup { machine: storage, services: 2, dependents: 2 }
+}
+
 fn worst_of(rows: Str) -> Text? {
   :usable(manifest) =
     manifest_text.parse("tag,name,rack,slot,needs,services\n{rows}", 4) else return none
@@ -40,7 +47,7 @@ test "the movers are never asked for a box that would wait for another on the tr
   dice.shuffle(edit arrivals)
   for id in arrivals {
     missing = (worst(dock) else panic("the truck isn't empty")).machine
-    expect dock.manifest.machines[missing].needs.all(need => dock.places[need] != :truck)
+    expect dock.manifest.machines[missing].needs.all(need => dock.places[need[0]] != :truck)
     dock.apply(:check_in, id)
   }
 }

@@ -28,7 +28,9 @@ fn Bay.on(self, cart: Int?) -> List<Int> {
   @arrivals.filter((_, arrival) => arrival.cart == cart).keys()
 }
 
-fn Bay.has_needs_of(self, id: Int) -> Bool { listed[id].needs.all(need => @on(none).has(need)) }
+fn Bay.has_needs_of(self, id: Int) -> Bool {
+  listed[id].needs.all(need => need.any(choice => @on(none).has(choice)))
+}
 
 fn Bay.called(self) -> List<Int> {
   @arrivals.filter((id, arrival) => arrival.cart is not none and @has_needs_of(id)).keys()

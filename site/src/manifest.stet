@@ -7,7 +7,29 @@ pub type MachineId = Size
 
 pub type CartSize = Int where 1 <= it, "A cart holds at least one machine."
 
+// A need is met while any one of these choices is inside. An ordinary need has just one.
+pub type Need = List<MachineId>
+
 pub data Machine {
+  tag: Text,
+  name: Text,
+  rack: Text,
+  slot: Text,
+  needs: List<Need> = [],
+  services: List<Text> = [],
+}
+
+pub Machine is Json {
+  version = 2
+
+  fn upgrade(take old: MachineV1) -> Machine {
+    MachineV1 { tag, name, rack, slot, needs, services } = take old
+    Machine { tag, name, rack, slot, needs: needs.map(only => [only]), services }
+  }
+}
+
+// A machine as it was saved before a need could have choices.
+data MachineV1 {
   tag: Text,
   name: Text,
   rack: Text,
@@ -16,26 +38,31 @@ pub data Machine {
   services: List<Text> = [],
 }
 
-pub Machine is Json
+pub MachineV1 is Json
 
 pub type Manifest { pub readonly machines: List<Machine>, pub readonly cart_size: CartSize }
-  // Each machine comes after all that it needs, so no machines wait for each other in a circle.
+  // Each machine comes after all of its choices, so no machines wait for each other in a circle.
   claim every id in 0..@machines.size {
-    every need in @machines[id].needs { need < id }
+    every need in @machines[id].needs {
+      not need.is_empty() and every choice in need { choice < id }
+    }
   }
   // If two machines shared a tag, neither could be checked in, and a correction could mix them up.
   claim tags_are_distinct(@machines)
 
 pub Manifest is Json
 
-// Returns none unless each machine comes after all that it needs, and has a tag of its own.
+// Returns none unless each need has a choice, and each machine comes after all of its choices and
+// has a tag of its own.
 pub fn Manifest.from_ordered(machines: List<Machine>, cart_size: CartSize) -> Manifest? {
   claim if result is some(manifest) {
     manifest.machines == machines and manifest.cart_size == cart_size
   }
 
   for id, machine in machines {
-    if machine.needs.any(need => need >= id) { return none }
+    if machine.needs.any(need => need.is_empty() or need.any(choice => choice >= id)) {
+      return none
+    }
   }
 
   if not tags_are_distinct(machines) { return none }

@@ -1,11 +1,16 @@
-fn tagged(tag: Str, needs: List<MachineId> = []) -> Machine {
+fn tagged(tag: Str, needs: List<Need> = []) -> Machine {
   Machine { tag, name: tag, rack: "A", slot: tag, needs }
 }
 
 test "a machine has to come after all that it needs" {
-  expect Manifest.from_ordered([tagged("1"), tagged("2", needs: [0])], 4) is not none
-  expect Manifest.from_ordered([tagged("1", needs: [1]), tagged("2")], 4) is none
-  expect Manifest.from_ordered([tagged("1", needs: [0])], 4) is none
+  expect Manifest.from_ordered([tagged("1"), tagged("2", needs: [[0]])], 4) is not none
+  expect Manifest.from_ordered([tagged("1", needs: [[1]]), tagged("2")], 4) is none
+  expect Manifest.from_ordered([tagged("1", needs: [[0]])], 4) is none
+}
+
+test "a need has to have a choice, and a machine has to come after every one" {
+  expect Manifest.from_ordered([tagged("1", needs: [[]])], 4) is none
+  expect Manifest.from_ordered([tagged("1"), tagged("2", needs: [[0, 2]]), tagged("3")], 4) is none
 }
 
 test "a tag is found by its end, and not by its start or middle" {

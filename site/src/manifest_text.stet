@@ -67,7 +67,7 @@ fn read_machines(text: Str) -> List<Machine> {
   ids = number_in_order(rows, needs)
   machines = ids.map((at, _) => Machine {
     ..rows[at].machine,
-    needs: needs[at].map(need => ids.get(need) else panic("every row is numbered")),
+    needs: needs[at].map(need => [ids.get(need) else panic("every row is numbered")]),
   })
 
   // The machines are just the rows in another order, so what was checked of those holds of these.

@@ -10,6 +10,10 @@ fn problems_in(text: Str) -> List<Text> {
   problems.map(problem => "{problem.line}: {problem.message}")
 }
 
+fn wording(need: [MachineId], machines: [Machine]) -> Text {
+  need.map(choice => machines[choice].name).join(" or ")
+}
+
 expect sample().machines.size == 24
 
 test "cells from a spreadsheet are read, with their own headings and in any order" {
@@ -22,7 +26,7 @@ test "cells from a spreadsheet are read, with their own headings and in any orde
       name: "web",
       rack: "B",
       slot: "7",
-      needs: [0],
+      needs: [[0]],
       services: ["Shop", "Blog"],
     },
   ]
@@ -66,7 +70,7 @@ test "needs that could never be met are refused" {
 test "a spreadsheet's cell can list its needs or services a line at a time" {
   machines =
     machines_in("{heading}1,san,A,1\n2,dns,A,2\n12,wiki,A,3\n4,db,A,4,\"1\n2\",\"Orders\r\nStock\"")
-  expect machines[3].needs == [0, 1]
+  expect machines[3].needs == [[0], [1]]
   expect machines[3].services == ["Orders", "Stock"]
 }
 
@@ -76,7 +80,7 @@ test "two needs with no semicolon between them aren't joined into a third machin
 }
 
 test "a name is the same whether its accent is a character of its own or not" {
-  expect machines_in("{heading}1,bu\u{308}ro,A,1\n2,db,A,2,Büro")[1].needs == [0]
+  expect machines_in("{heading}1,bu\u{308}ro,A,1\n2,db,A,2,Büro")[1].needs == [[0]]
   expect problems_in("{heading}1,bu\u{308}ro,A,1\n2,Büro,A,2")
     == ["3: The name Büro is on line 2 too."]
 }
@@ -100,7 +104,7 @@ test "putting machines in order keeps just the needs that were written" (links: 
   expect machines.size == 6
   for at, needs in wanted {
     machine = machines.first_where(it => it.name == "m{at}") else panic("it was lost")
-    expect Set.of(machine.needs.map(need => "{machines[need].name}")) == needs
+    expect Set.of(machine.needs.map(need => wording(need, machines))) == needs
   }
 }
 
@@ -108,7 +112,7 @@ test "putting machines in order keeps just the needs that were written" (links: 
 fn needs_of_db(text: Str) -> List<Text>? {
   :usable(manifest) = parse(text, 4) else return none
   db = manifest.machines.first_where(it => it.name == "db") else panic("it was lost")
-  db.needs.map(need => manifest.machines[need].name)
+  db.needs.map(need => wording(need, manifest.machines))
 }
 
 test "however a full row lists its needs, all of them are read or it's refused" {

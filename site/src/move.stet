@@ -12,7 +12,7 @@ pub Step is Json
 pub type Move { pub readonly manifest: Manifest, pub readonly log: List<Step> }
   claim every step in @log { step.machine < @manifest.machines.size }
 
-pub Move is Json
+pub Move is Json { is_saved = true }
 
 // What came of a key.
 pub type Answer =

@@ -71,7 +71,7 @@ test "a saved move reads back, unless it names a machine that isn't there" {
 
 test "a saved move is refused if its needs go round in a circle, or its carts hold nothing" {
   saved = json.encode(after_typing(["54"]))
-  expect json.try_decode<Move>(saved.replace(`"needs":[0]`, `"needs":[4]`)) is none
+  expect json.try_decode<Move>(saved.replace(`"needs":[[0]]`, `"needs":[[4]]`)) is none
   expect json.try_decode<Move>(saved.replace(`"cart_size":2`, `"cart_size":0`)) is none
 }
 

@@ -85,8 +85,8 @@ fn effect_of_entry(id: MachineId, dock: Dock) -> Text {
     return "That's the last one. Press F4 for the closing report."
   }
 
-  freed = dock.called().filter(other => dock.manifest.machines[other].needs.has(id))
-  if freed.is_empty() { "" } else { "That calls forward {names_of(freed, dock)}." }
+  freed = dock.called().filter(other => dock.relies_on(other, id))
+  if freed.is_empty() { "" } else { "That calls forward {listed(names_of(freed, dock))}." }
 }
 
 fn refused(action: Action, id: MachineId, dock: Dock) -> Sign {
@@ -134,20 +134,24 @@ fn whereabouts(id: MachineId, dock: Dock) -> Text {
 }
 
 fn awaited(id: MachineId, dock: Dock) -> Text {
-  needs = dock.manifest.machines[id].needs
-  names_of(needs.filter(need => not dock.places[need].has_gone_inside()), dock)
+  unmet = dock.manifest.machines[id].needs.filter(need => not dock.meets(need))
+  wordings = unmet.map(need => listed(names_of(need, dock), between: " or ", before_last: " or "))
+  if unmet.all(need => need.size == 1) { return listed(wordings) }
+
+  // Nobody could tell what "a and b or c" means.
+  listed(wordings, between: ", for ", before_last: ", and for ")
 }
 
-fn names_of(ids: [MachineId], dock: Dock) -> Text {
-  listed(ids.map(id => dock.manifest.machines[id].name))
+fn names_of(ids: [MachineId], dock: Dock) -> List<Text> {
+  ids.map(id => dock.manifest.machines[id].name)
 }
 
 // A long list is cut short, so that it fits on the sign.
-fn listed(items: [Text]) -> Text {
+fn listed(items: [Text], between: Str = ", ", before_last: Str = " and ") -> Text {
   if items.size <= 1 { return items.join("") }
   last = min(items.size, most_listed) - 1
   ending = if items.size > most_listed { "{items.size - last} more" } else { "{items[last]}" }
-  "{items[..last].join(", ")} and {ending}"
+  "{items[..last].join(between)}{before_last}{ending}"
 }
 
 expect listed(["a", "b", "c", "d"]) == "a, b, c and d"
