@@ -6,6 +6,16 @@ pub const database: MachineId = 2
 pub const mail: MachineId = 3
 pub const web: MachineId = 4
 
+// Rows of a manifest, in which either name server will do.
+pub const two_name_servers = """
+  11,dns-1,A,1,,DNS
+  12,dns-2,A,2,,DNS
+  13,san,A,3,,
+  14,db,B,1,san; dns-1 | dns-2,Orders
+  15,web,B,2,db,Shop
+  16,mail,B,3,dns-1|dns-2,Email
+  """
+
 // Five machines, with two to a cart. Two of the tags end in 1.
 pub fn small_manifest(mail_needs: List<Need> = [[storage], [names]]) -> Manifest {
   machines: List<Machine> = [

@@ -19,6 +19,12 @@ test "a pasted manifest is used, with its own size of cart" {
   expect tab.value("Machines").ends_with(three_machines)
 }
 
+test "the help explains choices" {
+  tab = open_tab("/")
+  tab.press("f2")
+  expect tab.has_text(css("form"), "list those choices with a bar, as in san; dns-1 | dns-2.")
+}
+
 test "a paste replaces the text that was there" {
   tab = open_tab("/")
   tab.press("f2")

@@ -17,6 +17,9 @@ data Faults { problems: List<Problem> }
 // the next cell, if a need could have slipped into it unnoticed.
 data Row { line: Size, machine: Machine, needs: List<Text>, after_needs: Text? }
 
+// The rows that are a need's choices.
+type Choices = List<Size>
+
 table Column | is_required: Bool | headings: Str {
   tag        | true              | "TAG ASSETTAG ASSET"
   host       | true              | "NAME HOSTNAME HOST"
@@ -67,7 +70,7 @@ fn read_machines(text: Str) -> List<Machine> {
   ids = number_in_order(rows, needs)
   machines = ids.map((at, _) => Machine {
     ..rows[at].machine,
-    needs: needs[at].map(need => [ids.get(need) else panic("every row is numbered")]),
+    needs: needs[at].map(need => need.map(choice => ids.get(choice) else panic("it's numbered"))),
   })
 
   // The machines are just the rows in another order, so what was checked of those holds of these.
@@ -186,6 +189,11 @@ fn items(list: Str) -> List<Text> {
   joined.split(';').list().map(item => "{unicode.trim(item)}").filter(item => not item.is_empty())
 }
 
+// A blank choice is kept, so that it can be refused.
+fn choices_in(need: Str) -> List<Text> {
+  need.split('|').list().map(choice => "{unicode.trim(choice)}")
+}
+
 fn blanks(row: Row) -> List<Problem> {
   machine = row.machine
   cells: List<(Text, Text)> = [
@@ -300,11 +308,15 @@ fn slipped_needs(rows: [Row]) -> List<Problem> {
 
   rows.filter_map(row => {
     written = try row.after_needs
-    lines = try lines_with.get(unicode.nfc(written))
+    is_one_machine = lines_with.has(unicode.nfc(written))
+    choices: List<Text> = if is_one_machine { [written] } else { choices_in(written) }
+    var lines = List<Size>()
+    for choice in choices { lines.extend(try lines_with.get(unicode.nfc(choice))) }
     if lines.all(line => line == row.line) { return none }
 
     all_needs = (row.needs + [written]).join("; ")
-    message = "“{written}” is a machine, but it's in the cell after {row.machine.name}'s needs. "
+    kind = if is_one_machine { "a machine" } else { "a choice of machines" }
+    message = "“{written}” is {kind}, but it's in the cell after {row.machine.name}'s needs. "
       + "If it's a need, move it into the needs, as in \"{all_needs}\". "
       + "If it isn't, reword it, as in \"{written} service\", "
       + "or move its column away from the needs."
@@ -312,40 +324,60 @@ fn slipped_needs(rows: [Row]) -> List<Problem> {
   })
 }
 
-// Returns the rows that each row needs. A need may be a name or a whole tag.
-fn look_up_needs(rows: [Row]) -> List<List<Size>> {
+// Returns the needs of each row. A choice may be a name or a whole tag.
+fn look_up_needs(rows: [Row]) -> List<List<Choices>> {
   var by_name = Map<Text, Size>(), by_tag = Map<Text, Size>()
   for at, row in rows {
     by_name[unicode.name_key(row.machine.name)] = at
     by_tag[tags.plain(row.machine.tag)] = at
   }
 
-  var needs = List.filled(rows.size, List<Size>()), problems = List<Problem>()
+  var needs = List.filled(rows.size, List<Choices>()), problems = List<Problem>()
   for at, row in rows {
     for need in row.needs {
-      match (by_name.get(unicode.name_key(need)), by_tag.get(tags.plain(need))) {
-        (some(named), some(tagged)) if named != tagged =>
-          problems.push(ambiguous_need(row, need, rows[named].machine, rows[tagged].machine))
-        (none, some(found)) if may_be_a_list(need, rows[found].machine.tag, by_tag) => {
-          advice = "Put ; between them, or write {rows[found].machine.tag} if that's meant."
-          problems.push(Problem {
+      written = choices_in(need)
+      if written.has("") { problems.push(blank_choice(row, need)) }
+
+      var choices: Choices = []
+      for choice in written.filter(it => not it.is_empty()) {
+        match (by_name.get(unicode.name_key(choice)), by_tag.get(tags.plain(choice))) {
+          (some(named), some(tagged)) if named != tagged =>
+            problems.push(ambiguous_need(row, choice, rows[named].machine, rows[tagged].machine))
+          (none, some(found)) if may_be_a_list(choice, rows[found].machine.tag, by_tag) => {
+            advice = "Put ; between them, or write {rows[found].machine.tag} if that's meant."
+            problems.push(Problem {
+              line: row.line,
+              message: "{row.machine.name} needs “{choice}”. {advice}",
+            })
+          }
+          (some(found), _) | (none, some(found)) => if not choices.has(found) {
+            choices.push(found)
+          }
+          (none, none) => problems.push(Problem {
             line: row.line,
-            message: "{row.machine.name} needs “{need}”. {advice}",
+            message: "{row.machine.name} needs “{choice}”, which isn't on the manifest.",
           })
         }
-        (some(found), _) | (none, some(found)) => if not needs[at].has(found) {
-          needs[at].push(found)
-        }
-        (none, none) => problems.push(Problem {
-          line: row.line,
-          message: "{row.machine.name} needs “{need}”, which isn't on the manifest.",
-        })
       }
+
+      if not needs[at].any(other => are_same_choices(other, choices)) { needs[at].push(choices) }
     }
   }
 
   refuse_any(problems)
   needs
+}
+
+fn are_same_choices(one: Choices, other: Choices) -> Bool {
+  one.size == other.size and one.all(choice => other.has(choice))
+}
+
+fn blank_choice(row: Row, need: Str) -> Problem {
+  advice = "Put a machine on each side of the |, or remove it."
+  Problem {
+    line: row.line,
+    message: "{row.machine.name} needs “{need}”, with a blank choice. {advice}",
+  }
 }
 
 fn ambiguous_need(row: Row, need: Str, named: Machine, tagged: Machine) -> Problem {
@@ -366,15 +398,15 @@ fn may_be_a_list(need: Str, matched_tag: Str, by_tag: Map<Text, Size>) -> Bool {
   false
 }
 
-// Gives each row an id that's higher than those of all that it needs. The map is in order of id.
-fn number_in_order(rows: [Row], needs: [List<Size>]) -> Map<Size, MachineId> {
+// Gives each row an id that's higher than those of all its choices. The map is in order of id.
+fn number_in_order(rows: [Row], needs: [List<Choices>]) -> Map<Size, MachineId> {
   var ids = Map<Size, MachineId>()
   loop {
     numbered = ids.size
     var stuck: Size? = none
     for at, row_needs in needs {
       if ids.has(at) { continue }
-      if row_needs.all(need => ids.has(need)) { ids[at] = ids.size } else { stuck = at }
+      if first_unnumbered(row_needs, ids) is none { ids[at] = ids.size } else { stuck = at }
     }
 
     start = stuck else return ids
@@ -382,20 +414,35 @@ fn number_in_order(rows: [Row], needs: [List<Size>]) -> Map<Size, MachineId> {
   }
 }
 
+fn first_unnumbered(needs: [Choices], ids: Map<Size, MachineId>) -> Size? {
+  for need in needs {
+    if need.first_where(choice => not ids.has(choice)) is some(choice) { return choice }
+  }
+
+  none
+}
+
 // Every row that's left needs another that's left, so following them has to come round.
 fn circle_fault(
   rows: [Row],
-  needs: [List<Size>],
+  needs: [List<Choices>],
   ids: Map<Size, MachineId>,
   start: Size,
 ) -> Faults {
   var path = List<Size>(), at = start
   while not path.has(at) {
     path.push(at)
-    at = needs[at].first_where(need => not ids.has(need)) else panic("it would have an id")
+    at = first_unnumbered(needs[at], ids) else panic("it would have an id")
   }
 
   circle = path[path.find(at) else panic("the loop found it")..]
   names = circle.map(row => "{rows[row].machine.name} needs ").join("")
-  fault(rows[at].line, "{names}{rows[at].machine.name}, so it could never go inside.")
+  var verdict = "so it could never go inside"
+  for step, row in circle {
+    if not needs[row].has([circle[(step + 1) % circle.size]]) {
+      verdict = "which is a circle. No choice may lead round in one"
+    }
+  }
+
+  fault(rows[at].line, "{names}{rows[at].machine.name}, {verdict}.")
 }

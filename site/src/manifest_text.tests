@@ -1,3 +1,5 @@
+import ./helpers { two_name_servers }
+
 const heading = "tag,name,rack,slot,needs,services\n"
 
 fn machines_in(text: Str) -> List<Machine> {
@@ -124,7 +126,11 @@ test "however a full row lists its needs, all of them are read or it's refused" 
 
   is_one_cell = not quote.is_empty() or not between.contains(separator)
   is_well_formed = is_one_cell and between.trim() is "," | ";"
-  if is_well_formed or needs is not none { expect needs == ["san", "dns"] }
+  if is_one_cell and between == "|" {
+    expect needs == ["san or dns"]
+  } else if is_well_formed or needs is not none {
+    expect needs == ["san", "dns"]
+  }
 }
 
 test "whatever is between two tags, they mean those two machines or are refused" {
@@ -134,7 +140,7 @@ test "whatever is between two tags, they mean those two machines or are refused"
 
   rows = "{heading}{first},san,A,1\n{second},dns,A,2\n{first}·{second},wiki,A,3\nX,db,A,4,"
   if needs_of_db("{rows}\"{first}{between}{second}\"") is some(needs) {
-    expect needs == ["san", "dns"]
+    expect needs.join("; ") == if between.trim() == "|" { "san or dns" } else { "san; dns" }
   }
 
   // The third machine can still be named by its tag, with or without its own punctuation.
@@ -300,5 +306,73 @@ test "a need is accepted just when it can mean one machine, and then means that 
     expect needs_of_db(text) == meant
   } else {
     expect refused_lines(text) == [3]
+  }
+}
+
+fn with_mail_needing(needs: Str) -> Text {
+  "{heading}{two_name_servers.replace("dns-1|dns-2", needs)}"
+}
+
+test "choices are read by name or by tag, and one that's repeated counts once" {
+  machines = machines_in(
+    with_mail_needing(
+      each(
+        "dns-1|dns-2",
+        "11 | 12",
+        "DNS-1\u{a0}|\u{a0}12",
+        "dns-1 | 11 | dns-2",
+        "11 | 12; 12 | 11",
+      )
+    )
+  )
+  expect machines[3].needs == [[2], [0, 1]] and machines[5].needs == [[0, 1]]
+}
+
+test "a blank choice is refused" {
+  need = each("dns-1 |", "| dns-1", "dns-1 || dns-2", "dns-1 | | dns-2", "|")
+  expect problems_in(with_mail_needing("{need}{each("", "; san")}")) == [
+    "7: mail needs “{need}”, with a blank choice. Put a machine on each side of the |, or remove it.",
+  ]
+}
+
+test "each choice is checked as a need is" {
+  rows = "{heading}1,san,A,1\n2,dns,A,2\n12,wiki,A,3\nT4,1,A,4\n5,db,A,5,"
+  faulty = each("dns-3", "1 2", "1")
+  alone = problems_in("{rows}{faulty}")
+  expect alone.size == 1
+  expect problems_in(rows + each("dns | {faulty}", "{faulty} | dns")) == alone
+  expect problems_in(with_mail_needing("dns-1 | dns-3"))
+    == ["7: mail needs “dns-3”, which isn't on the manifest."]
+}
+
+test "a circle through any choice is refused" {
+  server = each("dns-1,A,1,", "dns-2,A,2,")
+  problems = problems_in("{heading}{two_name_servers.replace(server, "{server}mail")}")
+  expect problems == [
+    "7: mail needs {server[..5]} needs mail, which is a circle. No choice may lead round in one.",
+  ]
+  expect refused_lines(with_mail_needing("dns-1 | mail")) == [7]
+}
+
+test "choices that a comma has pushed into the next column aren't read as a service" {
+  rows = "{heading}1,san,A,1\n2,dns-1,A,2\n3,dns-2,A,3\n4,db,A,4,san, "
+  expect problems_in("{rows}dns-1 | 3") is [problem]
+    and problem.starts_with("5: “dns-1 | 3” is a choice of machines, but it's in the cell after")
+  expect needs_of_db("{rows}Orders | Stock") == ["san"]
+}
+
+test "putting machines in order keeps the choices that were written" (drawn: [(Few, List<Few>)]) {
+  var wanted = List.filled(6, List<Text>())
+  for (from, choices) in drawn {
+    names = Set.of(choices).keys().filter(to => to > from).sorted().map(to => "m{to}")
+    need = names.join(" or ")
+    if not names.is_empty() and not wanted[from].has(need) { wanted[from].push(need) }
+  }
+
+  rows = List.filled_by(6, at => "{at},m{at},A,{at},{wanted[at].join(";").replace("or", "|")}")
+  machines = machines_in(heading + rows.join("\n"))
+  for at, needs in wanted {
+    machine = machines.first_where(it => it.name == "m{at}") else panic("it was lost")
+    expect machine.needs.map(need => wording(need, machines)) == needs
   }
 }

@@ -1,4 +1,5 @@
-import test_tabs { BrowserTab, css }
+import test_tabs { BrowserTab, css, open_tab }
+import ./helpers { two_name_servers }
 
 // Presses a key for each character, wherever the focus is.
 pub fn press_keys(tab: BrowserTab, text: Str) {
@@ -19,6 +20,8 @@ pub fn headline(tab: BrowserTab) -> Text { tab.texts(css(".headline")).join("") 
 
 pub fn called_names(tab: BrowserTab) -> List<Text> { tab.texts(css(".called li strong")) }
 
+pub fn quiet_line(tab: BrowserTab) -> Text { tab.texts(css(".quiet-line")).join("") }
+
 pub fn paste_manifest(tab: BrowserTab, rows: Str) {
   tab.press("f2")
   tab.paste("Machines", "tag,name,rack,slot,needs,services\n{rows}")
@@ -27,4 +30,13 @@ pub fn paste_manifest(tab: BrowserTab, rows: Str) {
 pub fn start_move(tab: BrowserTab, rows: Str) {
   paste_manifest(tab, rows)
   tab.press("ctrl+enter")
+}
+
+// Starts a move with two machines to a cart.
+pub fn open_small_move(rows: Str = two_name_servers) -> BrowserTab {
+  tab = open_tab("/")
+  paste_manifest(tab, rows)
+  tab.type("Machines to a cart", "2")
+  tab.press("enter")
+  tab
 }

@@ -1,0 +1,27 @@
+import test_tabs { css, open_tab }
+import ./helpers { two_name_servers }
+import ./page_helpers { called_names, check_in, open_small_move, quiet_line, sign }
+
+test "either name server calls mail forward, and the second calls nobody" with test_tabs {
+  set_time_limit(120s)
+  tab = open_small_move(
+    rows: two_name_servers.replace("dns-1|dns-2", each("dns-1|dns-2", "11 | 12"))
+  )
+  check_in(tab, ["16"])
+  expect sign(tab) == "Park it | mail 16 | Cart 1 | It waits for dns-1 or dns-2."
+  check_in(tab, ["14"])
+  expect sign(tab).ends_with("It waits for san, and for dns-1 or dns-2.")
+  check_in(tab, ["15"])
+  expect quiet_line(tab)
+    == "Still missing: dns-1 (11), which holds up 4 services and 3 other machines."
+
+  check_in(tab, ["12"])
+  expect sign(tab).ends_with("That calls forward mail.") and called_names(tab) == ["mail"]
+  expect quiet_line(tab)
+    == "Still missing: san (13), which holds up 2 services and 2 other machines."
+  tab.reload()
+  check_in(tab, ["11"])
+  expect sign(tab) == "Send it inside | dns-1 11 | Rack A Slot 1 |"
+  check_in(tab, ["14"])
+  expect sign(tab).ends_with("It's on cart 1, waiting for san.")
+}
