@@ -13,6 +13,7 @@
   --stop: #b8121b;
   --running: #0b46b3;
   --damage: #ff8a2b;
+  --loss: #6a2391;
   --font-size: 1rem;
   --font-sans: "Helvetica Neue", Helvetica, Arial, sans-serif;
   --font-tags: ui-monospace, Menlo, Consolas, "DejaVu Sans Mono", monospace;

@@ -2,16 +2,18 @@
 import json { Json }
 import ./manifest { MachineId, Manifest, Need }
 
-// A machine that is running is inside too.
-pub type Place = truck | cart(number: Int) | inside | running
+// A machine that is running is inside too. One that's lost or set aside has been written off.
+pub type Place = truck | cart(number: Int) | inside | running | lost | set_aside
 
 pub type Damage = unharmed | scuffed | dented | broken
 
-pub type Action = check_in | send_in | mark_running | record_damage
+pub type Action = check_in | send_in | mark_running | record_damage | write_off
 pub Action is Json
 
 pub fn Place.is_parked(self) -> Bool { self is :cart(_) }
 pub fn Place.has_gone_inside(self) -> Bool { self is :inside | :running }
+pub fn Place.is_received(self) -> Bool { self is not :truck | :lost }
+pub fn Place.is_written_off(self) -> Bool { self is :lost | :set_aside }
 
 pub table worse(damage: Damage) -> Damage {
   :unharmed          => :scuffed
@@ -84,6 +86,33 @@ pub fn Dock.relies_on(self, id: MachineId, provider: MachineId) -> Bool {
   )
 }
 
+// Finds a machine that's inside, and would have an unmet need without this one.
+pub fn Dock.first_relying_on(self, provider: MachineId) -> MachineId? {
+  claim never panics
+  claim (result is none) == @can_do_without(provider)
+  claim if result is some(id) {
+    @places.get(id) is some(:inside | :running) and not @is_ready_without(id, provider)
+  }
+
+  for id, place in @places {
+    if place.has_gone_inside() and @relies_on(id, provider) { return id }
+  }
+
+  none
+}
+
+spec fn Dock.can_do_without(self, provider: MachineId) -> Bool {
+  every id, place in @places {
+    place is not :inside | :running or @is_ready_without(id, provider)
+  }
+}
+
+spec fn Dock.is_ready_without(self, id: MachineId, provider: MachineId) -> Bool {
+  every need in @manifest.machines[id].needs {
+    any choice in need { choice != provider and @places[choice] is :inside | :running }
+  }
+}
+
 // The parked machines whose turn has come, starting with the one that has waited longest. This is
 // worked out and never stored, so it can't fall out of step with the places.
 pub fn Dock.called(self) -> List<MachineId> {
@@ -109,18 +138,21 @@ spec fn Dock.has_waited_longer(self, id: MachineId, other: MachineId) -> Bool {
 
 pub fn Dock.allows(self, action: Action, id: MachineId) -> Bool {
   claim result == match (action, @places.get(id)) {
-    (:check_in, some(:truck)) | (:mark_running, some(:inside)) => true
+    (:check_in, some(:truck | :lost)) | (:mark_running, some(:inside)) => true
     (:send_in, some(:cart(_))) => @called().has(id)
-    (:record_damage, some(:cart(_) | :inside | :running)) => @damage[id] != :broken
+    (:record_damage, some(:cart(_) | :inside | :running | :set_aside)) => @damage[id] != :broken
+    (:write_off, some(:truck | :cart(_))) => true
+    (:write_off, some(:inside | :running)) => @can_do_without(id)
     else => false
   }
 
   place = @places.get(id) else return false
   match action {
-    :check_in => place == :truck
+    :check_in => not place.is_received()
     :send_in => place.is_parked() and @is_ready(id)
     :mark_running => place == :inside
-    :record_damage => place != :truck and @damage[id] != :broken
+    :record_damage => place.is_received() and @damage[id] != :broken
+    :write_off => not place.is_written_off() and @first_relying_on(id) is none
   }
 }
 
@@ -137,7 +169,7 @@ pub fn Dock.apply(edit self, action: Action, id: MachineId, must_park: Bool = fa
     other == id or (@places[other] == old @places[other] and @damage[other] == old @damage[other])
   }
 
-  // Moving a machine or marking it as running neither adds damage nor wipes it out.
+  // Moving a machine, marking it as running or writing it off neither adds damage nor wipes it out.
   claim action == :record_damage or @damage == old @damage
 
   claim if old @allows(action, id) {
@@ -149,13 +181,14 @@ pub fn Dock.apply(edit self, action: Action, id: MachineId, must_park: Bool = fa
       :send_in => @places[id] == :inside
       :mark_running => @places[id] == :running
       :record_damage => @places == old @places and Int(@damage[id]) == Int(old @damage[id]) + 1
+      :write_off => @places[id] == if old @places[id] == :truck { :lost } else { :set_aside }
     }
   }
 
   // A machine joins the line at its back, and the others keep their order when one leaves.
   claim @waiting == match (old @places.get(id), @places.get(id)) {
-    (some(:truck), some(:cart(_))) => old @waiting + [id]
-    (some(:cart(_)), some(:inside)) => (old @waiting).filter(other => other != id)
+    (some(:truck | :lost), some(:cart(_))) => old @waiting + [id]
+    (some(:cart(_)), some(:inside | :set_aside)) => (old @waiting).filter(other => other != id)
     else => old @waiting
   }
 
@@ -172,6 +205,11 @@ pub fn Dock.apply(edit self, action: Action, id: MachineId, must_park: Bool = fa
     }
     :mark_running => @places[id] = :running
     :record_damage => @damage[id] = worse(@damage[id])
+    :write_off if @places[id] == :truck => @places[id] = :lost
+    :write_off => {
+      @places[id] = :set_aside
+      @waiting.retain(other => other != id)
+    }
   }
 }
 

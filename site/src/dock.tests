@@ -80,3 +80,39 @@ test "damage stays with a machine as it goes inside and starts running" {
   expect dock.places[database] == :running
   expect dock.damage == [:unharmed, :unharmed, :scuffed, :unharmed, :unharmed]
 }
+
+test "a box that's written off the truck is lost, until it's checked in as usual" {
+  var dock = after_checking_in([database])
+  for id in [storage, mail] { dock.apply(:write_off, id) }
+  expect dock.places == [:lost, :truck, :cart(1), :lost, :truck] and dock.called() == []
+  for id in [mail, storage] { dock.apply(:check_in, id) }
+  expect dock.places == [:inside, :truck, :cart(1), :cart(1), :truck]
+  expect dock.waiting == [database, mail] and dock.called() == [database]
+}
+
+test "a machine that's set aside leaves its cart and the line, and keeps its damage" {
+  var dock = after_checking_in([mail, database])
+  for action in [Action.record_damage, :write_off, :record_damage] { dock.apply(action, mail) }
+  dock.apply(:check_in, web)
+  expect dock.places == [:truck, :truck, :cart(1), :set_aside, :cart(1)]
+  expect dock.waiting == [database, web] and dock.damage[mail] == :dented
+}
+
+test "a written-off machine can't be written off again, sent in or run" {
+  var dock = after_checking_in([storage])
+  for id in [storage, names] { dock.apply(:write_off, id) }
+  expect Action.all.filter(action => dock.allows(action, storage)) == [:record_damage]
+  expect Action.all.filter(action => dock.allows(action, names)) == [:check_in]
+}
+
+test "a machine can't be written off while it alone meets a need of one that's inside" {
+  var dock = Dock(small_manifest(mail_needs: [[storage, names]]))
+  for id in [storage, mail] { dock.apply(:check_in, id) }
+  if each(false, true) { dock.apply(:mark_running, mail) }
+  expect dock.first_relying_on(storage) == mail and not dock.allows(:write_off, storage)
+  dock.apply(:check_in, names)
+  dock.apply(:write_off, storage)
+  expect dock.places[storage] == :set_aside and not dock.allows(:write_off, names)
+  dock.apply(:write_off, mail)
+  expect dock.allows(:write_off, names)
+}

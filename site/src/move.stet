@@ -43,8 +43,8 @@ pub fn Move.dock(self) -> Dock {
   claim identical(result, replayed(@manifest, @log))
   claim identical(result.manifest, @manifest)
 
-  // A machine has left the truck exactly when its check-in is in the log.
-  claim every id, place in result.places { (place != :truck) == has_check_in(@log, id) }
+  // A machine has been received exactly when its check-in is in the log.
+  claim every id, place in result.places { (place is not :truck | :lost) == has_check_in(@log, id) }
 
   // No saved log can make the replay crash or hang.
   claim never panics
@@ -120,9 +120,10 @@ pub fn Move.act_on_tag(edit self, action: Action, ending: Str, now: Moment) -> A
 
   claim if found is [id] { identical(@dock(), applied(old @dock(), action, id)) }
 
-  // A machine that is on the truck is always checked in, and a repeated tag changes nothing.
+  // A machine that is on the truck or lost is always checked in, and a repeated tag changes
+  // nothing.
   claim if found.size == 1 and action == :check_in {
-    if old @dock().places[found[0]] == :truck {
+    if old @dock().places[found[0]] is :truck | :lost {
       result == :done(:check_in, found[0])
     } else {
       identical(self, old self)

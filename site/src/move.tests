@@ -45,6 +45,14 @@ test "undo puts a machine back in the middle of the line" {
   expect move.dock().waiting == [web, database, mail]
 }
 
+test "undoing a write-off puts a machine back in the middle of the line" {
+  var move = after_typing(["54", "32", "43"])
+  before = move.dock()
+  expect move.act_on_tag(:write_off, "32", Clock.now()) == :done(:write_off, database)
+  expect move.dock().waiting == [web, mail]
+  expect move.undo() == :undone(:write_off, database) and move.dock() == before
+}
+
 type SmallId = MachineId where it < 5
 
 test "undo goes back through every dock that there has been" (steps: List<(Action, SmallId)>) {

@@ -47,21 +47,25 @@ pub fn lines(move: Move) -> List<Line> {
 
 spec fn is_true_of(line: Line, dock: Dock, id: MachineId) -> Bool {
   is_about(line, dock, id)
-    and line.is_missing() == (dock.places[id] == :truck)
-    and line.is_damaged() == (dock.places[id] != :truck and dock.damage[id] != :unharmed)
+    and line.is_missing() == (dock.places[id] is :truck | :lost)
+    and line.is_damaged()
+      == (dock.places[id] is not :truck | :lost and dock.damage[id] != :unharmed)
 }
 
 spec fn is_about(line: Line, dock: Dock, id: MachineId) -> Bool {
   machine = dock.manifest.machines.get(id) else return false
   line.tag == machine.tag
     and line.name == machine.name
-    and line.condition == if dock.places[id] == :truck { none } else { some(dock.damage[id]) }
+    and line.condition
+      == if dock.places[id] is :truck | :lost { none } else { some(dock.damage[id]) }
 }
 
 fn untimed_line(dock: Dock, id: MachineId) -> Line {
   machine = dock.manifest.machines[id]
   place = match dock.places[id] {
     :truck => return Line { tag: machine.tag, name: machine.name, place: "Not received" }
+    :lost => return Line { tag: machine.tag, name: machine.name, place: "Lost" }
+    :set_aside => "Set aside"
     :cart(number) => "Cart {number}"
     :inside => "Rack {machine.rack} slot {machine.slot}"
     :running => "Rack {machine.rack} slot {machine.slot} (running)"

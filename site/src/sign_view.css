@@ -14,6 +14,7 @@
 .tone-stop { background: var(--stop); color: white; }
 .tone-running { background: var(--running); color: white; }
 .tone-damage { background: var(--damage); color: var(--ink); }
+.tone-loss { background: var(--loss); color: white; }
 
 header {
   display: flex;

@@ -46,5 +46,6 @@ view ToneIcon(tone: Tone) {
     :stop => <Icon name={icons.octagon_x}/>
     :running => <Icon name={icons.power}/>
     :damage => <Icon name={icons.triangle_alert}/>
+    :loss => <Icon name={icons.package_x}/>
   }
 }

@@ -6,7 +6,7 @@ import ./tags
 
 const most_listed = 4
 
-pub type Tone = plain | go | park | stop | running | damage
+pub type Tone = plain | go | park | stop | running | damage | loss
 
 pub type Headline = rack(rack: Text, slot: Text) | cart(Int) | words(Text)
 
@@ -61,6 +61,12 @@ fn done(action: Action, id: MachineId, move: Move, dock: Dock) -> Sign {
       note: whereabouts(id, dock)
         + if dock.allows(:record_damage, id) { " Press ↓ again if it's worse." } else { "" },
     }
+    (:write_off, place) => Sign {
+      tone: :loss,
+      lead: "Written off",
+      headline: :words(if place == :lost { "Lost" } else { "Set aside" }),
+      note: "",
+    }
     (_, :cart(number)) => Sign {
       tone: :park,
       lead: "Park it",
@@ -90,10 +96,16 @@ fn effect_of_entry(id: MachineId, dock: Dock) -> Text {
 }
 
 fn refused(action: Action, id: MachineId, dock: Dock) -> Sign {
+  if action == :write_off and dock.first_relying_on(id) is some(other) {
+    return stop("Still needed", "{dock.manifest.machines[other].name} is inside, and needs it.")
+  }
+
   words = match (action, dock.places[id]) {
     (:check_in, _) => "Repeated tag"
-    (_, :truck) => "Not checked in"
+    (:write_off, _) => "Already written off"
+    (_, :truck | :lost) => "Not checked in"
     (:record_damage, _) => "Already broken"
+    (_, :set_aside) => "Written off"
     (:send_in, :cart(_)) => "Not its turn"
     (:send_in, _) => "Already inside"
     (:mark_running, :cart(_)) => "Not inside yet"
@@ -109,6 +121,7 @@ fn undone(action: Action, id: MachineId, dock: Dock) -> Sign {
     :send_in => ("Sending inside", whereabouts(id, dock))
     :mark_running => ("Marking as running", whereabouts(id, dock))
     :record_damage => ("Damage", "It's now recorded as {dock.damage[id].name}.")
+    :write_off => ("Writing off", whereabouts(id, dock))
   }
 
   Sign { tone: :plain, lead, headline: :words("Undone"), note }
@@ -127,6 +140,8 @@ fn whereabouts(id: MachineId, dock: Dock) -> Text {
   machine = dock.manifest.machines[id]
   match dock.places[id] {
     :truck => "It's on the truck."
+    :lost => "It's lost."
+    :set_aside => "It's set aside."
     :cart(number) if dock.called().has(id) => "It's on cart {number}, and is called forward."
     :cart(number) => "It's on cart {number}, waiting for {awaited(id, dock)}."
     :inside | :running => "It's in rack {machine.rack}, slot {machine.slot}."

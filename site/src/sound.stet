@@ -23,6 +23,7 @@ fn pitches(tone: Tone) -> List<F64> {
     :stop => [200.0, 200.0, 200.0]
     :running => [660.0, 830.0, 990.0]
     :damage => [440.0, 310.0]
+    :loss => [390.0, 290.0, 195.0]
     :plain => [350.0]
   }
 }
