@@ -46,6 +46,9 @@ function waysToCheckIn(tag, previous) {
     turn([..."1000", "Enter", left, ...typed], checkedIn),
     turn([...typed, down, down, left], checkedIn, `record_damage ${tag}`),
     turn([...typed, ...previous, down], checkedIn, `record_damage ${previous}`),
+    // A box is given up for lost and turns up, or is set aside by mistake.
+    turn([...tag, "F9", ...typed], `write_off ${tag}`, checkedIn),
+    turn([...typed, "F9", down, left, left], checkedIn),
     // An ambiguous or unknown tag clears the sign, and a repeated one puts its machine there.
     turn([...typed, ..."07", "Enter", down], checkedIn),
     turn([...typed, ..."999", "Enter", down], checkedIn),

@@ -9,7 +9,7 @@ main { display: flex; flex: 1; flex-direction: column; gap: 0.6rem; padding: 0 1
 
 .stage, .controls { display: grid; gap: 0.8rem; }
 .stage { flex: 1; grid-template-columns: minmax(0, 1fr) 23rem; min-height: 19rem; }
-.controls { grid-template-columns: minmax(0, 2fr) minmax(0, 3fr); }
+.controls { grid-template-columns: minmax(0, 1fr) minmax(0, 2fr); }
 
 @media (max-width: 56rem) {
   .stage, .controls { grid-template-columns: minmax(0, 1fr); }

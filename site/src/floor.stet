@@ -1,9 +1,9 @@
-// Sorts the machines into the truck, the carts and the racks, in the order that they're drawn.
+// Sorts the machines into their places on the map, in the order that they're drawn.
 import extra/text_order
-import ./dock { Dock }
+import ./dock { Dock, Place }
 import ./manifest { MachineId, Manifest }
 
-pub data Tally { on_truck: Size, parked: Size, inside: Size, running: Size }
+pub data Tally { on_truck: Size, parked: Size, inside: Size, running: Size, written_off: Size }
 pub data Cart { key number: Int, load: List<MachineId> }
 pub data Rack { key name: Text, machines: List<MachineId> }
 
@@ -14,12 +14,14 @@ pub fn tally(dock: Dock) -> Tally {
     parked: dock.places.count(place => place.is_parked()),
     inside: dock.places.count(place => place.has_gone_inside()),
     running: dock.places.count(place => place == :running),
+    written_off: dock.places.count(place => place.is_written_off()),
   }
 }
 
-pub fn on_truck(dock: Dock) -> List<MachineId> {
+// The machines in one place, in the order of their tags.
+pub fn machines_at(dock: Dock, place: Place) -> List<MachineId> {
   dock.manifest.ids()
-    .filter(id => dock.places[id] == :truck)
+    .filter(id => dock.places[id] == place)
     .sorted_by(id => text_order.sort_key(dock.manifest.machines[id].tag))
 }
 

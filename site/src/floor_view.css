@@ -1,5 +1,7 @@
 .floor { display: grid; grid-template-columns: minmax(0, 24fr) minmax(0, 27fr) minmax(0, 34fr); gap: 1.4rem; }
 .mostly-parked { grid-template-columns: minmax(0, 12fr) minmax(0, 39fr) minmax(0, 34fr); }
+.has-write-offs { grid-template-columns: minmax(0, 23fr) minmax(0, 18.5fr) minmax(0, 31.5fr) 7.4rem; gap: 1rem; }
+.has-write-offs.mostly-parked { grid-template-columns: minmax(0, 11.3fr) minmax(0, 30.2fr) minmax(0, 31.5fr) 7.4rem; }
 
 .zone { display: flex; flex-direction: column; height: 13.4rem; border-top: 0.15rem solid var(--ink); }
 h2 { display: flex; align-items: baseline; gap: 0.5rem; padding: 0.25rem 0; font-size: 1.1rem; font-weight: 500; }
@@ -67,8 +69,9 @@ li :global(svg) { display: block; flex: none; width: 0.85rem; height: 0.85rem; s
 
 .cart::before { left: 0.4rem; }
 .cart::after { right: 0.5rem; }
-.cart .box { flex-wrap: wrap; align-content: center; row-gap: 0; height: 1.9rem; background: var(--park); line-height: 1.1; }
-.cart :global(.tag) { order: 1; width: 100%; font-size: 0.85rem; line-height: 1; }
+:is(.cart, .write-offs) .box { flex-wrap: wrap; align-content: center; row-gap: 0; height: 1.9rem; line-height: 1.1; }
+:is(.cart, .write-offs) :global(.tag) { order: 1; width: 100%; font-size: 0.85rem; line-height: 1; }
+.cart .box { background: var(--park); }
 .cart .is-called { background: var(--ink); color: white; }
 
 .racks { grid-template-columns: repeat(auto-fill, minmax(7.4rem, 1fr)); gap: 0.5rem; }
@@ -84,10 +87,15 @@ li :global(svg) { display: block; flex: none; width: 0.85rem; height: 0.85rem; s
 .name-or-tag .label { flex: none; min-width: 100%; }
 .name-or-tag :global(.tag) { flex: 1 1 0; font-size: 0.8rem; }
 
+.write-offs { display: flex; flex-direction: column; height: 13.4rem; }
+.write-offs .zone { flex: 1; height: auto; min-height: 0; }
+.lost .box { outline: 0.1rem dashed var(--loss); outline-offset: -0.1rem; background: white; color: var(--loss); }
+.set-aside .box { background: var(--loss); color: white; }
+
 .is-lit { scroll-margin: 1.5rem; z-index: 1; box-shadow: 0 0 0 1px white, 0 0 0 0.25rem var(--ink); }
 
 @media (max-width: 56rem) {
-  .floor { grid-template-columns: minmax(0, 1fr); }
-  .zone { height: auto; }
+  .floor, .has-write-offs, .has-write-offs.mostly-parked { grid-template-columns: minmax(0, 1fr); }
+  .zone, .write-offs { height: auto; }
   p { padding: 0.5rem; }
 }

@@ -1,7 +1,8 @@
-// A map of where every machine is: the truck, the carts and the racks.
+// A map of where every machine is: the truck, the carts, the racks and what's written off.
 import icons { Icon }
 import ./asset_tag { AssetTag }
 import ./desk
+import ./dock { Place }
 import ./floor
 import ./manifest { MachineId }
 
@@ -18,10 +19,16 @@ pub view Floor() {
     }
   }
 
-  <div class="floor" class.mostly-parked={@tally.parked > @tally.on_truck}>
+  <div class="floor" class.mostly-parked={@tally.parked > @tally.on_truck} class.has-write-offs={@tally.written_off > 0}>
     <Zone title="On the truck" count={@tally.on_truck}><Truck/></Zone>
     <Zone title="On carts" count={@tally.parked}><Carts/></Zone>
     <Zone title="Inside" count={@tally.inside} aside="{@tally.running} running"><Racks/></Zone>
+    if @tally.written_off > 0 {
+      <div class="write-offs">
+        <WrittenOff title="Lost" place={:lost}/>
+        <WrittenOff title="Set aside" place={:set_aside}/>
+      </div>
+    }
   </div>
 }
 
@@ -34,7 +41,7 @@ view Zone(title: Str, count: Int, aside: Str = "", children: view()) {
 }
 
 view Truck() {
-  live ids = floor.on_truck(desk.dock)
+  live ids = floor.machines_at(desk.dock, :truck)
 
   if @ids.is_empty() { <p>"The truck is empty."</p> }
   <ul class="truck">
@@ -81,6 +88,19 @@ view Racks() {
       </div>
     }
   </div>
+}
+
+view WrittenOff(title: Str, place: Place) {
+  live ids = floor.machines_at(desk.dock, place)
+
+  if @ids.is_empty() { return }
+  <Zone title={title} count={@ids.size}>
+    <ul class={if place == :lost { "lost" } else { "set-aside" }}>
+      for id in @ids {
+        <MachineBox id={id}><NameAndTag id={id}/></MachineBox>
+      }
+    </ul>
+  </Zone>
 }
 
 view NameAndTag(id: MachineId) {

@@ -1,12 +1,12 @@
-.keys { display: grid; grid-template-columns: repeat(auto-fit, minmax(9rem, 1fr)); gap: 0.5rem; }
+.keys { display: grid; grid-template-columns: repeat(auto-fit, minmax(8rem, 1fr)); gap: 0.4rem; }
 
 button {
   display: flex;
   align-items: center;
   justify-content: start;
-  gap: 0.7rem;
+  gap: 0.45rem;
   min-height: 3.55rem;
-  padding: 0 0.6rem;
+  padding: 0 0.2rem 0 0.45rem;
   border: 1px solid var(--faint);
   border-radius: 0.7rem;
   color: var(--quiet);
@@ -22,7 +22,7 @@ b { display: block; font-size: 1rem; }
 button :global(kbd kbd) {
   display: grid;
   place-content: center;
-  width: 2.6rem;
+  width: 2.3rem;
   height: 2.6rem;
   border: 0;
   border-radius: 0.45rem;
@@ -37,3 +37,5 @@ button :global(kbd kbd) {
 .key-send_in { --cap: var(--go); }
 .key-mark_running { --cap: var(--running); }
 .key-record_damage { --cap: var(--damage); --on-cap: var(--ink); }
+.key-write_off { --cap: var(--loss); }
+.key-write_off :global(kbd kbd) { font-size: 1.2rem; }

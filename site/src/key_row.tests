@@ -11,11 +11,11 @@ import ./page_helpers { called_names }
 const listed: List<Machine> = small_manifest().machines
 const grades: List<Text> = ["", " scuffed", " dented", " broken"]
 
-// A machine that has come off the truck. One that has no cart is inside.
-data Arrival { cart: Int?, is_running: Bool = false, knocks: Int = 0 }
+// A machine that has come off the truck. One that has no cart is inside, unless it's set aside.
+data Arrival { cart: Int?, is_running: Bool = false, knocks: Int = 0, is_set_aside: Bool = false }
 
-// The map is in order of arrival.
-data Bay { arrivals: Map<Int, Arrival> = Map() }
+// The map is in order of arrival. A box that has turned up stays in `given_up`.
+data Bay { arrivals: Map<Int, Arrival> = Map(), given_up: List<Int> = [] }
 
 data Model {
   bay: Bay = Bay {},
@@ -25,8 +25,11 @@ data Model {
 }
 
 fn Bay.on(self, cart: Int?) -> List<Int> {
-  @arrivals.filter((_, arrival) => arrival.cart == cart).keys()
+  @arrivals.filter((_, arrival) => arrival.cart == cart and not arrival.is_set_aside).keys()
 }
+
+fn Bay.lost(self) -> List<Int> { @given_up.filter(id => not @arrivals.has(id)) }
+fn Bay.set_aside(self) -> List<Int> { @arrivals.filter((_, it) => it.is_set_aside).keys() }
 
 fn Bay.has_needs_of(self, id: Int) -> Bool {
   listed[id].needs.all(need => need.any(choice => @on(none).has(choice)))
@@ -37,13 +40,32 @@ fn Bay.called(self) -> List<Int> {
 }
 
 // Returns none if the key does nothing to this machine.
-fn Bay.effect_of(self, key: Str, id: Int) -> Arrival? {
+fn Bay.effect_of(self, key: Str, id: Int) -> Bay? {
+  var after = copy self
+  if key == "f9" and not @arrivals.has(id) and not @given_up.has(id) {
+    after.given_up.push(id)
+  } else {
+    after.arrivals[id] = try @arrival_after(key, id)
+  }
+
+  if after.on(none).all(inside => after.has_needs_of(inside)) { after } else { none }
+}
+
+fn Bay.arrival_after(self, key: Str, id: Int) -> Arrival? {
   match (key, @arrivals.get(id)) {
     ("enter", none) if @has_needs_of(id) => Arrival { cart: none }
     ("enter", none) => Arrival { cart: if @on(1).size < 2 { 1 } else { 2 } }
     ("right", some(it)) if @called().has(id) => Arrival { ..it, cart: none }
-    ("up", some(it)) if it.cart is none and not it.is_running => Arrival { ..it, is_running: true }
+    ("up", some(it)) if @on(none).has(id) and not it.is_running => Arrival {
+      ..it,
+      is_running: true,
+    }
     ("down", some(it)) if it.knocks < 3 => Arrival { ..it, knocks: it.knocks + 1 }
+    ("f9", some(it)) if not it.is_set_aside => Arrival {
+      cart: none,
+      knocks: it.knocks,
+      is_set_aside: true,
+    }
     else => none
   }
 }
@@ -62,9 +84,9 @@ fn Model.act(edit self, key: Str) {
   @on_sign = @target_of(key)
   @typed = ""
   id = @on_sign else return
-  arrival = @bay.effect_of(key, id) else return
+  after = @bay.effect_of(key, id) else return
   @history.push((@bay, id))
-  @bay.arrivals[id] = arrival
+  @bay = after
 }
 
 fn Model.undo(edit self) {
@@ -77,7 +99,7 @@ fn Model.undo(edit self) {
 fn Model.press(edit self, key: Str) {
   match key {
     "enter" if @typed.is_empty() => {}
-    "enter" | "right" | "up" | "down" => @act(key)
+    "enter" | "right" | "up" | "down" | "f9" => @act(key)
     "left" if @typed.is_empty() => @undo()
     "left" | "escape" => @typed = ""
     else => @typed.add(key)
@@ -97,7 +119,7 @@ fn Model.caption_of(self, key: Str) -> Text {
 
 fn Bay.label_of(self, id: Int) -> Text {
   arrival = @arrivals[id]
-  slot = if arrival.cart is none { "{listed[id].slot} " } else { "" }
+  slot = if @on(none).has(id) { "{listed[id].slot} " } else { "" }
   state = if arrival.is_running { " running" } else if @called().has(id) { " called" } else { "" }
   "{slot}{name_and_tag(id)}{grades[arrival.knocks]}{state}"
 }
@@ -113,11 +135,14 @@ fn compare(tab: BrowserTab, model: Model) {
   expect tab.value("Tag") == model.typed
   expect tab.texts(css(".subject strong")).first() == model.on_sign.map(id => listed[id].name)
   expect tab.texts(css(".keys button > span"))
-    == [("Send in", "right"), ("Running", "up"), ("Damage", "down"), ("Undo", "left")].map(
-      ((label, key)) => "{label} {model.caption_of(key)}"
-    )
+    == [
+      ("Send in", "right"), ("Running", "up"), ("Damage", "down"), ("Undo", "left"),
+      ("Write off", "f9"),
+    ].map(((label, key)) => "{label} {model.caption_of(key)}")
   expect called_names(tab) == bay.called().map(id => listed[id].name)
-  expect tab.count(css(".truck li")) == listed.size - bay.arrivals.size
+  expect tab.count(css(".truck li")) == listed.size - bay.arrivals.size - bay.lost().size
+  expect tab.texts(css(".lost li")) == bay.lost().sorted().map(id => name_and_tag(id))
+  expect tab.texts(css(".set-aside li")) == bay.set_aside().sorted().map(id => bay.label_of(id))
   expect tab.texts(css(".cart h3, .cart li")) == bay.labels_on(1) + bay.labels_on(2)
   expect tab.texts(css(".rack .box"))
     == bay.on(none).sorted().reversed().map(id => bay.label_of(id))
@@ -130,12 +155,12 @@ const commands: List<Text> = [
   "enter", "enter", "enter", "right", "right", "up", "down", "left", "escape",
 ]
 
-fn press_at_random(seed: Int, held: Str = "") {
+fn press_at_random(seed: Int, held: Str = "", choices: [Text] = commands) {
   var dice = random.new(seed), model = Model {}
   tab = open_tab("/")
   tab.store(:unsent, "move", json.encode(Move(small_manifest())))
   for _ in 0..40 {
-    keys = "{endings[dice.below(endings.size)]} {commands[dice.below(commands.size)]}"
+    keys = "{endings[dice.below(endings.size)]} {choices[dice.below(choices.size)]}"
     for key in keys.words() {
       // A digit arrives as itself, whether or not it took Shift to type it.
       tab.press(if key.size == 1 { key } else { "{held}{key}" })
@@ -153,4 +178,11 @@ test "each key acts on the machine that it names, and on no other" with test_tab
 test "each key does the same with Shift held" with test_tabs {
   set_time_limit(5m)
   press_at_random(each(13..=15), held: "shift+")
+}
+
+test "F9 acts on the machine that it names, among the other keys" with test_tabs {
+  set_time_limit(5m)
+  seed = each(16..=23)
+  held = if seed > 21 { "shift+" } else { "" }
+  press_at_random(seed, held: held, choices: commands + ["f9", "f9", "left"])
 }

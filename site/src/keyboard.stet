@@ -1,4 +1,5 @@
-// Decides what each key does. The commands are on the arrows, which can never be part of a tag.
+// Decides what each key does. The commands are on arrows and F keys, which can never be part of a
+// tag.
 import widgets/shortcuts
 import ./desk
 import ./sound
@@ -7,6 +8,7 @@ pub table Command | keys: Str | label: Str {
   send_in         | "right"   | "Send in"
   mark_running    | "up"      | "Running"
   record_damage   | "down"    | "Damage"
+  write_off       | "f9"      | "Write off"
   undo            | "left"    | "Undo"
   clear           | "escape"  | "Clear"
   manifest        | "f2"      | "Manifest"
@@ -43,6 +45,7 @@ pub fn run(command: Command) {
     :send_in => desk.act(:send_in)
     :mark_running => desk.act(:mark_running)
     :record_damage => desk.act(:record_damage)
+    :write_off => desk.act(:write_off)
     :undo => desk.undo()
     :clear => desk.set_typed("")
     :manifest => desk.show_sheet(:manifest)

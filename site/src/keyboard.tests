@@ -1,5 +1,7 @@
 import test_tabs { BrowserTab, css, open_tab }
-import ./page_helpers { called_names, check_in, headline, press_keys, sign, start_move }
+import ./page_helpers {
+  called_names, check_in, headline, press_keys, sign, start_move, open_small_move, write_off,
+}
 
 with test_tabs
 
@@ -13,7 +15,7 @@ test "called machines go in by the right arrow, starting with the one that has w
   expect headline(tab) == "None called"
   check_in(tab, ["207"])
   expect tab.texts(css(".called li")) == ["dns-1 DC-77314 Cart 1", "firewall DC-31560 Cart 1"]
-  expect key_targets(tab) == ["dns-1", "switch-1", "switch-1", "switch-1"]
+  expect key_targets(tab) == ["dns-1", "switch-1", "switch-1", "switch-1", "switch-1"]
   tab.press("right")
   expect sign(tab)
     == "Send it in from cart 1 | dns-1 DC-77314 | Rack A Slot 36 | That calls forward ldap."
@@ -24,7 +26,7 @@ test "a called machine can go in by its tag, and undo puts it back where it stoo
   tab = open_tab("/")
   check_in(tab, ["118", "314", "560", "207"])
   press_keys(tab, "314")
-  expect key_targets(tab) == ["dns-1", "—", "dns-1", "typing"]
+  expect key_targets(tab) == ["dns-1", "—", "dns-1", "typing", "dns-1"]
   tab.press("right")
   expect called_names(tab) == ["san-1", "firewall"]
   tab.reload()
@@ -125,4 +127,67 @@ test "a move that's reopened with an empty truck says to clear the carts" {
   expect headline(tab) == "Clear the carts"
   tab.press("right")
   expect headline(tab) == "Rack A Slot 2"
+}
+
+test "F9 sets the machine on the sign aside, and only undo brings it back" {
+  tab = open_small_move()
+  check_in(tab, ["16", "14", "15", "13", "11"])
+  for _ in 0..3 { tab.press("down") }
+  expect called_names(tab) == ["mail", "db"]
+  tab.press("f9")
+  expect sign(tab).starts_with("Written off | dns-1 11 | Set aside") and called_names(tab) == []
+  expect tab.texts(css(".set-aside li")) == ["dns-1 11 broken"]
+
+  for (key, words) in [
+    ("enter", "Repeated tag"),
+    ("f9", "Already written off"),
+    ("right", "Written off"),
+    ("up", "Written off"),
+  ] {
+    press_keys(tab, "11")
+    tab.press(key)
+    expect sign(tab) == "Nothing changed | dns-1 11 | {words} | It's set aside."
+  }
+
+  tab.reload()
+  tab.press("left")
+  expect sign(tab) == "Writing off | dns-1 11 | Undone | It's in rack A, slot 1."
+  expect tab.texts(css(".rack .box")) == ["3 san 13", "1 dns-1 11 broken"]
+  expect called_names(tab) == ["mail", "db"]
+}
+
+test "a machine that's set aside makes room on its cart, and undo gives it back its turn" {
+  tab = open_small_move()
+  check_in(tab, ["16", "14"])
+  write_off(tab, "16")
+  check_in(tab, ["15"])
+  expect headline(tab) == "Cart 1"
+  for _ in 0..2 { tab.press("left") }
+  expect tab.texts(css(".truck li")) == ["11", "12", "13", "15"]
+  expect tab.texts(css(".cart h3, .cart .label")) == ["Cart 1", "mail", "db"]
+  check_in(tab, ["13", "11"])
+  expect called_names(tab) == ["mail", "db"]
+}
+
+test "a lost box takes no key but Enter" {
+  tab = open_tab("/")
+  write_off(tab, "207")
+  expect headline(tab) == "Lost" and tab.texts(css(".lost li")) == ["switch-1 DC-48207"]
+  for key in ["right", "up", "down"] {
+    press_keys(tab, "207")
+    tab.press(key)
+    expect sign(tab).ends_with("Not checked in | It's lost.")
+  }
+
+  check_in(tab, ["207"])
+  expect headline(tab) == "Rack A Slot 42" and tab.count(css(".lost li")) == 0
+}
+
+test "F9 does nothing behind the manifest or the report" {
+  set_time_limit(120s)
+  tab = open_tab("/")
+  check_in(tab, ["207"])
+  saved = tab.stored(:unsent, "move")
+  for key in [each("f2", "f4"), "f9"] { tab.press(key) }
+  expect tab.stored(:unsent, "move") == saved
 }

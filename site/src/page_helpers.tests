@@ -13,6 +13,11 @@ pub fn check_in(tab: BrowserTab, endings: [Str]) {
   }
 }
 
+pub fn write_off(tab: BrowserTab, ending: Str) {
+  press_keys(tab, ending)
+  tab.press("f9")
+}
+
 // The lines of the big sign, from the top.
 pub fn sign(tab: BrowserTab) -> Text { tab.texts(css(".sign p")).join(" | ").trim() }
 
