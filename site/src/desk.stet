@@ -3,6 +3,7 @@
 import storage
 import ./corrections
 import ./dock { Action }
+import ./losses
 import ./manifest { MachineId, Manifest }
 import ./manifest_text
 import ./move { Answer, Move }
@@ -31,6 +32,7 @@ pub live current = @saved.value
 pub live is_unreadable = @saved.is_unreadable
 pub live dock = @current.dock()
 pub live called = @dock.called()
+pub live is_stuck = losses.stuck(@dock)
 pub live sign = signs.sign_for(@answer, @current, @dock)
 pub live machines = @current.manifest.machines
 

@@ -92,6 +92,11 @@ li :global(svg) { display: block; flex: none; width: 0.85rem; height: 0.85rem; s
 .lost .box { outline: 0.1rem dashed var(--loss); outline-offset: -0.1rem; background: white; color: var(--loss); }
 .set-aside .box { background: var(--loss); color: white; }
 
+.stuck-mark { flex: none; border-radius: 50%; background: white; color: var(--stop); }
+.truck .is-stuck { gap: 0.1rem; padding: 0 0.05rem; }
+.stuck-total { display: flex; align-items: center; gap: 0.3rem; padding: 0.2rem 0 0; color: var(--stop); font-weight: 800; }
+.stuck-total :global(svg) { display: block; stroke-width: 3; }
+
 .is-lit { scroll-margin: 1.5rem; z-index: 1; box-shadow: 0 0 0 1px white, 0 0 0 0.25rem var(--ink); }
 
 @media (max-width: 56rem) {

@@ -8,6 +8,7 @@ import ./manifest { MachineId }
 
 pub view Floor() {
   live tally = floor.tally(desk.dock)
+  live stuck = desk.is_stuck.count(it => it)
 
   // In a small window the whole page would scroll, and take the sign out of sight.
   task follow_the_sign {
@@ -27,6 +28,7 @@ pub view Floor() {
       <div class="write-offs">
         <WrittenOff title="Lost" place={:lost}/>
         <WrittenOff title="Set aside" place={:set_aside}/>
+        if @stuck > 0 { <p class="stuck-total"><StuckMark/>"{@stuck} stuck"</p> }
       </div>
     }
   </div>
@@ -107,8 +109,13 @@ view NameAndTag(id: MachineId) {
   <span class="label">{desk.machines[id].name}</span>" "<AssetTag tag={desk.machines[id].tag}/>
 }
 
+view StuckMark() {
+  <span class="stuck-mark"><Icon name={icons.ban}/></span>
+}
+
 view MachineBox(id: MachineId, children: view()) {
   live is_called = desk.called.has(id)
+  live is_stuck = desk.is_stuck[id]
   live is_running = desk.dock.places[id] == :running
 
   <li
@@ -116,6 +123,7 @@ view MachineBox(id: MachineId, children: view()) {
     class="box"
     class.is-running={@is_running}
     class.is-called={@is_called}
+    class.is-stuck={@is_stuck}
     class.is-lit={desk.highlighted.has(id)}
   >
     children()
@@ -125,6 +133,9 @@ view MachineBox(id: MachineId, children: view()) {
     }
     if @is_called {
       <Icon name={icons.megaphone}/><span class="sr-only">" called"</span>
+    }
+    if @is_stuck {
+      <StuckMark/><span class="sr-only">" stuck"</span>
     }
     if @is_running {
       <Icon name={icons.power}/><span class="sr-only">" running"</span>

@@ -1,3 +1,4 @@
+import ./dock { Action, Dock }
 import ./manifest { Machine, MachineId, Manifest, Need }
 
 pub const storage: MachineId = 0
@@ -30,4 +31,34 @@ pub fn small_manifest(mail_needs: List<Need> = [[storage], [names]]) -> Manifest
 
 fn machine(tag: Str, name: Str, needs: List<Need>, services: List<Text>) -> Machine {
   Machine { tag, name, rack: "A", slot: tag, needs, services }
+}
+
+pub type SmallId = MachineId where it < 6
+
+// Six machines, and some steps to try on them. Each of `needs` is a machine and its choices, of
+// which only the earlier machines count. Each of `services` is a machine and a service's number.
+pub data Scenario {
+  needs: List<(SmallId, List<SmallId>)>,
+  services: List<(SmallId, SmallId)>,
+  steps: List<(Action, SmallId)>,
+}
+
+// The dock after each step.
+pub fn Scenario.docks(self) -> List<Dock> {
+  var machines = List.filled_by(6, id => machine("{id}", "m{id}", [], []))
+  for (id, choices) in @needs {
+    earlier = choices.filter(choice => choice < id).map(choice => MachineId(choice))
+    if not earlier.is_empty() { machines[id].needs.push(earlier) }
+  }
+
+  for (id, number) in @services { machines[id].services.push("s{number}") }
+
+  var dock = Dock(Manifest.from_ordered(machines, 2) else panic("they are in order"))
+  var docks = List<Dock>()
+  for (action, id) in @steps {
+    dock.apply(action, id)
+    docks.push(dock)
+  }
+
+  docks
 }

@@ -1,7 +1,6 @@
 // Finds the machine on the truck that the most services are waiting for.
-import unicode
 import ./dock { Dock, Place }
-import ./manifest { MachineId, Manifest }
+import ./manifest { MachineId }
 
 // `services` counts those on the machine itself too, and each just once. `dependents` counts the
 // other machines that it holds up.
@@ -30,33 +29,15 @@ fn held_up_by(dock: Dock, missing: MachineId) -> List<Bool> {
   is_held
 }
 
-// Each name is kept as its key, so that "Email" and "email" are one service.
-fn services_on(manifest: Manifest, is_held: [Bool]) -> Set<Text> {
-  require is_held.size == manifest.machines.size
-  claim every name: Text {
-    result.has(name) == any id, machine in manifest.machines {
-      is_held[id] and any service in machine.services { unicode.name_key(service) == name }
-    }
-  }
-
-  var services = Set<Text>()
-  for id, machine in manifest.machines {
-    if not is_held[id] { continue }
-    for service in machine.services { services.add(unicode.name_key(service)) }
-  }
-
-  services
-}
-
 fn holdup_of(dock: Dock, missing: MachineId) -> Holdup {
   require missing < dock.places.size
 
   spec held = held_up_by(dock, missing)
-  claim result.machine == missing and result.services == services_on(dock.manifest, held).size
+  claim result.machine == missing and result.services == dock.manifest.services_on(held).size
   claim result.dependents == range_list(0, held.size).count(id => held[id] and id != missing)
 
   is_held = held_up_by(dock, missing)
-  services = services_on(dock.manifest, is_held)
+  services = dock.manifest.services_on(is_held)
   Holdup { machine: missing, services: services.size, dependents: is_held.count(it => it) - 1 }
 }
 

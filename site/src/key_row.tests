@@ -39,6 +39,13 @@ fn Bay.called(self) -> List<Int> {
   @arrivals.filter((id, arrival) => arrival.cart is not none and @has_needs_of(id)).keys()
 }
 
+fn Bay.is_written_off(self, id: Int) -> Bool { @lost().has(id) or @set_aside().has(id) }
+
+fn Bay.is_stuck(self, id: Int) -> Bool {
+  not @is_written_off(id)
+    and listed[id].needs.any(need => need.all(it => @is_written_off(it) or @is_stuck(it)))
+}
+
 // Returns none if the key does nothing to this machine.
 fn Bay.effect_of(self, key: Str, id: Int) -> Bay? {
   var after = copy self
@@ -121,7 +128,8 @@ fn Bay.label_of(self, id: Int) -> Text {
   arrival = @arrivals[id]
   slot = if @on(none).has(id) { "{listed[id].slot} " } else { "" }
   state = if arrival.is_running { " running" } else if @called().has(id) { " called" } else { "" }
-  "{slot}{name_and_tag(id)}{grades[arrival.knocks]}{state}"
+  stuck = if @is_stuck(id) { " stuck" } else { "" }
+  "{slot}{name_and_tag(id)}{grades[arrival.knocks]}{state}{stuck}"
 }
 
 fn Bay.labels_on(self, cart: Int) -> List<Text> {

@@ -1,5 +1,6 @@
 // What is on the truck, where each machine belongs, and what it depends on.
 import json { Json }
+import unicode
 import ./tags
 
 // A machine's position in its manifest.
@@ -110,4 +111,25 @@ pub fn Manifest.ending_with(self, ending: Str) -> List<MachineId> {
   }
 
   found
+}
+
+// A service is known by its key, so that "Email" and "email" are one.
+pub spec fn Machine.gives(self, key: Text) -> Bool {
+  any service in @services { unicode.name_key(service) == key }
+}
+
+// Returns the keys of the services that the marked machines give.
+pub fn Manifest.services_on(self, is_marked: [Bool]) -> Set<Text> {
+  require is_marked.size == @machines.size
+  claim every key: Text {
+    result.has(key) == any id, machine in @machines { is_marked[id] and machine.gives(key) }
+  }
+
+  var services = Set<Text>()
+  for id, machine in @machines {
+    if not is_marked[id] { continue }
+    for service in machine.services { services.add(unicode.name_key(service)) }
+  }
+
+  services
 }

@@ -1,5 +1,6 @@
 // Puts an answer into the words of the big sign.
 import ./dock { Action, Dock }
+import ./losses
 import ./manifest { Machine, MachineId }
 import ./move { Answer, Move }
 import ./tags
@@ -65,13 +66,13 @@ fn done(action: Action, id: MachineId, move: Move, dock: Dock) -> Sign {
       tone: :loss,
       lead: "Written off",
       headline: :words(if place == :lost { "Lost" } else { "Set aside" }),
-      note: "",
+      note: cost_of_write_offs(dock),
     }
     (_, :cart(number)) => Sign {
       tone: :park,
       lead: "Park it",
       headline: :cart(number),
-      note: "It waits for {awaited(id, dock)}.",
+      note: "It waits for {awaited(id, dock)}.{why_stuck(id, dock)}",
     }
     else => Sign {
       tone: :go,
@@ -93,6 +94,20 @@ fn effect_of_entry(id: MachineId, dock: Dock) -> Text {
 
   freed = dock.called().filter(other => dock.relies_on(other, id))
   if freed.is_empty() { "" } else { "That calls forward {listed(names_of(freed, dock))}." }
+}
+
+fn cost_of_write_offs(dock: Dock) -> Text {
+  (stuck, cut_off) = (losses.stuck(dock).count(it => it), losses.cut_off(dock).size)
+  if stuck == 0 and cut_off == 0 { return "Nothing is stuck or cut off." }
+  "In all, {stuck.with_noun("machine is", "machines are")} stuck "
+    + "and {cut_off.with_noun("service is", "services are")} cut off."
+}
+
+// A sentence to follow another, or nothing if the machine isn't stuck.
+fn why_stuck(id: MachineId, dock: Dock) -> Text {
+  box = losses.to_blame(dock, id) else return ""
+  fate = if dock.places[box] == :lost { "lost" } else { "set aside" }
+  " It's stuck because {dock.manifest.machines[box].name} is {fate}."
 }
 
 fn refused(action: Action, id: MachineId, dock: Dock) -> Sign {
@@ -143,7 +158,7 @@ fn whereabouts(id: MachineId, dock: Dock) -> Text {
     :lost => "It's lost."
     :set_aside => "It's set aside."
     :cart(number) if dock.called().has(id) => "It's on cart {number}, and is called forward."
-    :cart(number) => "It's on cart {number}, waiting for {awaited(id, dock)}."
+    :cart(number) => "It's on cart {number}, waiting for {awaited(id, dock)}.{why_stuck(id, dock)}"
     :inside | :running => "It's in rack {machine.rack}, slot {machine.slot}."
   }
 }
