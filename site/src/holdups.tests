@@ -1,5 +1,5 @@
 import random
-import ./helpers { database, mail, names, small_manifest, storage, web }
+import ./helpers { Scenario, database, mail, names, small_manifest, storage, web }
 import ./manifest_text
 
 test "services are counted through other machines, and each only once" {
@@ -49,5 +49,40 @@ test "the movers are never asked for a box that would wait for another on the tr
     missing = (worst(dock) else panic("the truck isn't empty")).machine
     expect dock.manifest.machines[missing].needs.all(need => dock.places[need[0]] != :truck)
     dock.apply(:check_in, id)
+  }
+}
+
+test "a stuck box on the truck holds up nothing, not even its own services" {
+  var dock = Dock(small_manifest())
+  dock.apply(:write_off, storage)
+  expect worst(dock) == Holdup { machine: names, services: 1, dependents: 0 }
+  dock.apply(:check_in, names)
+  expect worst(dock) == Holdup { machine: database, services: 0, dependents: 0 }
+}
+
+// A slow model of the rule, which shares no code with it.
+fn is_out(dock: Dock, id: MachineId) -> Bool {
+  dock.places[id] is :lost | :set_aside
+    or dock.manifest.machines[id].needs.any(need => need.all(choice => is_out(dock, choice)))
+}
+
+fn holds_up(dock: Dock, box: MachineId, id: MachineId) -> Bool {
+  unmet = dock.manifest.machines[id].needs.filter(
+    need => need.all(choice => dock.places[choice] is not :inside | :running)
+  )
+  not is_out(dock, id)
+    and (id == box or unmet.any(need => need.any(choice => holds_up(dock, box, choice))))
+}
+
+test "the missing box is the one that a slow model picks" (scenario: Scenario) {
+  for dock in scenario.docks() {
+    ids = dock.manifest.ids()
+    candidates = ids.filter(box => dock.places[box] == :truck).map(box => {
+      held = ids.filter(id => holds_up(dock, box, id))
+      services = Set.of(held.flat_map(id => dock.manifest.machines[id].services))
+      Holdup { machine: box, services: services.size, dependents: held.count(id => id != box) }
+    })
+
+    expect worst(dock) == candidates.sorted_by(it => (-it.services, -it.dependents)).first()
   }
 }

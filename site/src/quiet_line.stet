@@ -4,6 +4,7 @@ import ./holdups { Holdup }
 
 pub view QuietLine() {
   live worst = holdups.worst(desk.dock)
+  live lost = desk.dock.places.count(place => place == :lost)
 
   <p class="quiet-line">
     if @worst is some(holdup) {
@@ -11,6 +12,8 @@ pub view QuietLine() {
       "Still missing: "
       <strong>{machine.name}</strong>
       " ({machine.tag}), which holds up {cost(holdup)}."
+    } else if @lost > 0 {
+      "The truck is empty, and {@lost.with_noun("box is", "boxes are")} lost."
     } else {
       "Nothing is missing."
     }

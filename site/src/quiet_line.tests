@@ -1,5 +1,5 @@
 import test_tabs { open_tab }
-import ./page_helpers { check_in, quiet_line }
+import ./page_helpers { check_in, open_small_move, quiet_line, write_off }
 
 test "the line follows the truck as it empties" with test_tabs {
   tab = open_tab("/")
@@ -11,6 +11,29 @@ test "the line follows the truck as it empties" with test_tabs {
   check_in(tab, ["314"])
   expect quiet_line(tab)
     == "Still missing: san-1 (DC-65118), which holds up 13 services and 12 other machines."
+}
+
+test "the line leaves out what's lost or stuck, and then counts the lost boxes" with test_tabs {
+  set_time_limit(120s)
+  tab = open_small_move()
+  check_in(tab, ["16", "14"])
+  for tag in ["11", "13"] { write_off(tab, tag) }
+  expect quiet_line(tab)
+    == "Still missing: dns-2 (12), which holds up 2 services and 1 other machine."
+  check_in(tab, ["15"])
+  write_off(tab, "12")
+  expect quiet_line(tab) == "The truck is empty, and 3 boxes are lost."
+  check_in(tab, ["13", "11"])
+  expect quiet_line(tab) == "The truck is empty, and 1 box is lost."
+}
+
+test "the line asks for the other choice once the first is set aside" with test_tabs {
+  set_time_limit(120s)
+  tab = open_small_move()
+  check_in(tab, ["16", "14", "15", "13", "11"])
+  tab.press("f9")
+  expect quiet_line(tab)
+    == "Still missing: dns-2 (12), which holds up 4 services and 3 other machines."
 }
 
 expect cost(Holdup { machine: 0, services: 1, dependents: 0 }) == "1 service"

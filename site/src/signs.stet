@@ -37,10 +37,12 @@ fn idle(dock: Dock) -> Sign {
   lead = "{on_truck.with_noun("machine", "machines")} on the truck"
   (words, note) = if on_truck > 0 {
     ("Type a tag", "Its last few characters are enough. Then press Enter.")
-  } else if dock.waiting.is_empty() {
+  } else if not dock.called().is_empty() {
+    ("Clear the carts", "Press → to send in each machine that is called forward.")
+  } else if dock.places.all(place => place.has_gone_inside()) {
     ("All inside", "Press F4 for the closing report.")
   } else {
-    ("Clear the carts", "Press → to send in each machine that is called forward.")
+    ("No more can go in", "Press F4 for the closing report.")
   }
 
   Sign { tone: :plain, lead, headline: :words(words), note }

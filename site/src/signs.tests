@@ -1,6 +1,8 @@
-import test_tabs { css, open_tab }
+import test_tabs { open_tab }
 import ./helpers { two_name_servers }
-import ./page_helpers { called_names, check_in, open_small_move, quiet_line, sign }
+import ./page_helpers {
+  called_names, check_in, open_small_move, quiet_line, sign, start_move, write_off,
+}
 
 test "either name server calls mail forward, and the second calls nobody" with test_tabs {
   set_time_limit(120s)
@@ -24,4 +26,20 @@ test "either name server calls mail forward, and the second calls nobody" with t
   expect sign(tab) == "Send it inside | dns-1 11 | Rack A Slot 1 |"
   check_in(tab, ["14"])
   expect sign(tab).ends_with("It's on cart 1, waiting for san.")
+}
+
+test "with nobody left to call, the idle sign points to the report" with test_tabs {
+  set_time_limit(120s)
+  (arrived, written_off, words) = each(
+    ("1 2", "", "All inside"),
+    ("1", "2", "No more can go in"),
+    ("2", "1", "No more can go in"),
+    ("1 2", "2", "No more can go in"),
+  )
+  tab = open_tab("/")
+  start_move(tab, "1,disk,A,1\n2,web,A,2,disk")
+  for tag in arrived.words() { check_in(tab, [tag]) }
+  for tag in written_off.words() { write_off(tab, tag) }
+  tab.reload()
+  expect sign(tab) == "0 machines on the truck | {words} | Press F4 for the closing report."
 }
