@@ -3,8 +3,11 @@ import csv
 import fields
 import locale
 import ./dock { Damage, Dock }
+import ./losses
 import ./manifest { MachineId }
 import ./move { Move, has_check_in, replayed }
+
+const set_aside = "Set aside"
 
 // `damage_noted` is when the damage got its present grade.
 pub data Line {
@@ -14,11 +17,13 @@ pub data Line {
   received: Moment? = none,
   condition: Damage? = none,
   damage_noted: Moment? = none,
+  is_stuck: Bool = false,
 }
 
 pub Line is fields.Fields
 
 pub fn Line.is_missing(self) -> Bool { @received is none }
+pub fn Line.is_set_aside(self) -> Bool { @place == set_aside }
 pub fn Line.is_damaged(self) -> Bool { @condition is some(grade) and grade != :unharmed }
 
 // A line for each machine, in the order of their tags.
@@ -31,7 +36,9 @@ pub fn lines(move: Move) -> List<Line> {
   }
 
   dock = move.dock()
-  var found = move.manifest.ids().map(id => untimed_line(dock, id))
+  is_stuck = losses.stuck(dock)
+  var found =
+    move.manifest.ids().map(id => Line { ..untimed_line(dock, id), is_stuck: is_stuck[id] })
   for done, step in move.log {
     invariant found.size == dock.places.size
     invariant every id, line in found {
@@ -56,6 +63,9 @@ spec fn is_about(line: Line, dock: Dock, id: MachineId) -> Bool {
   machine = dock.manifest.machines.get(id) else return false
   line.tag == machine.tag
     and line.name == machine.name
+    and (line.place == "Lost") == (dock.places[id] == :lost)
+    and (line.place == "Set aside") == (dock.places[id] == :set_aside)
+    and line.is_stuck == losses.stuck(dock)[id]
     and line.condition
       == if dock.places[id] is :truck | :lost { none } else { some(dock.damage[id]) }
 }
@@ -65,7 +75,7 @@ fn untimed_line(dock: Dock, id: MachineId) -> Line {
   place = match dock.places[id] {
     :truck => return Line { tag: machine.tag, name: machine.name, place: "Not received" }
     :lost => return Line { tag: machine.tag, name: machine.name, place: "Lost" }
-    :set_aside => "Set aside"
+    :set_aside => set_aside
     :cart(number) => "Cart {number}"
     :inside => "Rack {machine.rack} slot {machine.slot}"
     :running => "Rack {machine.rack} slot {machine.slot} (running)"

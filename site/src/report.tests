@@ -1,5 +1,8 @@
 import test_tabs { BrowserTab, css, open_tab, wait }
-import ./page_helpers { check_in, headline, press_keys, start_move }
+import ./manifest_text
+import ./page_helpers {
+  called_names, check_in, headline, open_small_move, press_keys, sign, start_move, write_off,
+}
 
 // The simulated clock starts at 9:00.
 // Leaves disk running and scuffed, dns inside, web parked and dented, and two on the truck.
@@ -70,4 +73,69 @@ test "each total counts its own machines" with test_tabs {
   for key in ["up", "f4"] { tab.press(key) }
   expect tab.texts(css(".stats dt, .stats dd")).join(" ")
     == "Received 4 of 24 Not received 20 Damaged 2 Still on carts 3 Running 1"
+}
+
+test "a machine that's set aside is reported as received, with its damage" with test_tabs {
+  set_time_limit(120s)
+  tab = open_small_move()
+  check_in(tab, ["16", "14", "15", "13", "11"])
+  for key in ["down", "down", "down", "f9", "f4"] { tab.press(key) }
+  expect tab.texts(css(".stats dd")) == ["5 of 6", "1", "1", "3", "0"]
+  expect tab.texts(css("dialog h3, dialog li")).join(" | ")
+    == "Not received | 12 dns-2 | Damaged | 11 dns-1, broken | Set aside | 11 dns-1, broken"
+  tab.click("Download CSV")
+  expect tab.downloads()[0].text().lines()[1]
+    == `11,dns-1,Set aside,"Mar 1, 2027, 9:00 AM",broken,"Mar 1, 2027, 9:00 AM"`
+}
+
+test "a lost box isn't received until it turns up, and what it costs is listed" with test_tabs {
+  set_time_limit(120s)
+  tab = open_small_move()
+  for tag in ["11", "13"] { write_off(tab, tag) }
+  check_in(tab, ["11", "14"])
+  tab.press("f4")
+  expect tab.texts(css(".missing li")) == ["12 dns-2", "13 san", "15 web", "16 mail"]
+  expect tab.texts(css("dialog .stuck li")) == ["14 db", "15 web"]
+  expect tab.texts(css(".cut-off li")) == ["Orders", "Shop"]
+  expect tab.texts(css("tbody td")).chunks(6).map(cells => cells.join("|"))[..3]
+    == ["11|dns-1|Rack A slot 1|9:00 AM|unharmed|", "12|dns-2|Not received|||", "13|san|Lost|||"]
+}
+
+test "the sample carries on without dns-1, once dns-2 will do" with test_tabs {
+  set_time_limit(5m)
+  tab = open_tab("/")
+  for row in manifest_text.sample_text.lines()[1..] {
+    if not row.contains(",dns-1,A") { check_in(tab, [row[5..8]]) }
+  }
+
+  saved = tab.stored(:unsent, "move")
+  write_off(tab, "4")
+  expect headline(tab).ends_with("tags match") and tab.stored(:unsent, "move") == saved
+  write_off(tab, "314")
+  expect sign(tab).ends_with("Lost | In all, 16 machines are stuck and 16 services are cut off.")
+  tab.press("f4")
+  cut_off = tab.texts(css(".cut-off li"))
+  expect tab.count(css("dialog .stuck li")) == 16 and cut_off.size == 16
+  expect cut_off.has("Email") and not cut_off.has("DNS")
+  tab.press("escape")
+
+  tab.press("f2")
+  tab.paste(
+    "Machines",
+    manifest_text.sample_text
+      .replace("dns-1,", "dns-1 | dns-2,")
+      .replace("314,dns-1 | dns-2", "314,dns-1"),
+  )
+  tab.click("Correct this move")
+  expect called_names(tab) == ["ldap", "db-main", "queue"]
+  expect tab.count(css(".is-stuck")) == 0 and tab.texts(css(".lost .label")) == ["dns-1"]
+  for _ in 0..16 { tab.press("right") }
+  expect tab.is_visible("Nothing is parked.")
+
+  tab.reload()
+  expect sign(tab).ends_with("No more can go in | Press F4 for the closing report.")
+  tab.press("f4")
+  expect tab.texts(css(".stats dd"))[0] == "23 of 24"
+  tab.click("Download CSV")
+  expect tab.downloads()[0].text().lines().has("DC-77314,dns-1,Lost,,,")
 }

@@ -3,6 +3,7 @@
 
 section { padding-left: 0.9rem; border-left: 0.35rem solid var(--stop); }
 .damaged { border-color: var(--damage); }
+.set-aside { border-color: var(--loss); }
 h3 { font-size: 1.1rem; font-weight: 800; }
 ul { columns: 14rem; }
 

@@ -2,10 +2,12 @@
 import browser
 import locale
 import extra/data_table
+import extra/text_order
 import widgets/dialog { Dialog }
 import ./desk
 import ./floor
 import ./keyboard
+import ./losses
 import ./report { Line }
 
 pub view ReportSheet(on.close) {
@@ -50,6 +52,9 @@ pub view ReportSheet(on.close) {
       </dl>
       <Exceptions title="Not received" lines={@missing} class="missing"/>
       <Exceptions title="Damaged" lines={@damaged} class="damaged"/>
+      <Exceptions title="Set aside" lines={@lines.filter(line => line.is_set_aside())} class="set-aside"/>
+      <Exceptions title="Stuck" lines={@lines.filter(line => line.is_stuck)} class="stuck"/>
+      <CutOff/>
       <Inventory lines={@lines}/>
       <div class="signatures"><p>"Signed for the movers"</p><p>"Signed for the site"</p></div>
     </div>
@@ -64,9 +69,21 @@ view Exceptions(title: Str, lines: [Line], ...section) {
       for line in lines {
         <li>
           <b>{line.tag}</b>" {line.name}"
-          if line.condition is some(condition) { ", {condition.name}" }
+          if line.is_damaged() and line.condition is some(condition) { ", {condition.name}" }
         </li>
       }
+    </ul>
+  </section>
+}
+
+view CutOff() {
+  live services = losses.cut_off(desk.dock).values().sorted_by(name => text_order.sort_key(name))
+
+  if @services.is_empty() { return }
+  <section class="cut-off">
+    <h3>"Services cut off"</h3>
+    <ul>
+      for service in @services { <li>{service}</li> }
     </ul>
   </section>
 }
