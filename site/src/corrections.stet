@@ -6,8 +6,8 @@ import ./tags
 
 part proofs/corrections
 
-// `conflict` has the name of a machine that the new manifest leaves out, would have kept from
-// going inside when it did, or would have sent to another slot or cart.
+// `conflict` has the name of a machine that the new manifest leaves out, would have had inside
+// with an unmet need, or would have sent to another slot or cart.
 pub type Correction = carried_over(Move) | conflict(name: Text)
 
 // Takes the same steps under the new manifest. The boxes have really been moved, so each step has
@@ -53,6 +53,10 @@ pub fn correct(move: Move, manifest: Manifest) -> Correction {
     proof next_step_decides(move, manifest, log, again, as_it_was, corrected)
     if position(corrected, id) != position(as_it_was, step.machine) {
       prove not are_alike(as_it_was, corrected)
+      if step.action == :write_off and corrected.first_relying_on(id) is some(other) {
+        return :conflict(manifest.machines[other].name)
+      }
+
       return :conflict(machine.name)
     }
 
@@ -148,7 +152,7 @@ spec fn are_same_machines(
     and every index, id in line { is_same_machine(before, id, after, new_line[index]) }
 }
 
-// Whether the manifest has each of the dock's machines that has left the truck or been damaged.
+// Whether the manifest has each of the dock's machines that is off the truck, lost or damaged.
 spec fn lists_all_touched(manifest: Manifest, dock: Dock) -> Bool {
   every id, machine in dock.manifest.machines {
     if dock.places[id] != :truck or dock.damage[id] != :unharmed {

@@ -1,8 +1,11 @@
 import test_tabs { BrowserTab, css, open_tab }
 import ./dock { Action }
+import ./helpers { two_name_servers }
 import ./manifest { CartSize }
 import ./manifest_text
-import ./page_helpers { called_names, check_in, headline, paste_manifest, start_move }
+import ./page_helpers {
+  called_names, check_in, headline, open_small_move, paste_manifest, sign, start_move, write_off,
+}
 import ./report { Line }
 
 fn manifest_of(rows: Str, cart_size: CartSize = 4) -> Manifest {
@@ -199,20 +202,74 @@ test "a parked machine's need can be changed to one that's already inside" with 
   expect called_names(tab) == ["ldap"] and tab.stored(:unsent, "move") == saved
 }
 
+test "nothing can leave mail inside with no name server, now or earlier" with test_tabs {
+  set_time_limit(120s)
+  tab = open_small_move()
+  check_in(tab, ["11"])
+  tab.press("up")
+  check_in(tab, ["16"])
+  write_off(tab, "11")
+  expect sign(tab) == "Nothing changed | dns-1 11 | Still needed | mail is inside, and needs it."
+  check_in(tab, ["12"])
+  write_off(tab, "11")
+  expect headline(tab) == "Set aside" and tab.is_visible("0 running")
+  write_off(tab, "12")
+  expect sign(tab) == "Nothing changed | dns-2 12 | Still needed | mail is inside, and needs it."
+
+  for only in ["dns-1", "dns-2"] {
+    paste_manifest(tab, two_name_servers.replace("dns-1|dns-2", only))
+    expect tab.is_disabled("Correct this move")
+    expect tab.has_text(css(".verdict"), "where mail has gone")
+    tab.click("Close")
+  }
+
+  tab.press("left")
+  expect tab.texts(css(".rack .is-running")) == ["1 dns-1 11 running"]
+}
+
+// Corrects a move in which disk is lost, dns was set aside from its rack, and web from its cart.
+fn written_off_and_corrected_to(rows: Str) -> Correction {
+  var move = Move(manifest_of("1,dns,A,1\n2,disk,A,2\n3,web,A,3,disk"))
+  for ending in ["3", "1"] { _ = move.act_on_tag(:check_in, ending, Clock.now()) }
+  for ending in ["1", "2", "3"] { _ = move.act_on_tag(:write_off, ending, Clock.now()) }
+  correct(move, manifest_of(rows))
+}
+
+test "a correction keeps every write-off, and can move a machine that was never in its rack" {
+  :carried_over(move) =
+    written_off_and_corrected_to("2,disk,B,2\n3,web,B,3\n1,dns,A,1") else panic("nothing conflicts")
+  expect move.dock().places == [:lost, :set_aside, :set_aside]
+}
+
+test "a correction can't leave out a written-off machine, or move one that was in its rack" {
+  expect written_off_and_corrected_to("1,dns,A,1\n3,web,A,3") == :conflict("disk")
+  expect written_off_and_corrected_to("1,dns,A,1\n2,disk,A,2") == :conflict("web")
+  expect written_off_and_corrected_to("1,dns,{each("A,9", "B,1")}\n2,disk,A,2\n3,web,A,3")
+    == :conflict("dns")
+}
+
 type Few = Int where 0 <= it < 4
 
-// Says which of the machines m0 to m3 need which. The needs all point one way, so there's no
-// circle.
-data Wiring { links: List<(Few, Few)>, points_up: Bool }
+// Each link is one of the machines m0 to m3, and the choices of a need that it has. The needs all
+// point one way, so there's no circle.
+data Wiring { links: List<(Few, Few, Few?)>, points_up: Bool }
 
-fn Wiring.needs_of(self, name: Str) -> List<Text> {
+fn Wiring.needs_of(self, name: Str) -> List<List<Text>> {
   @links
-    .filter(((from, to)) => "m{from}" == name and from != to and (to > from) == @points_up)
-    .map(((_, to)) => "m{to}")
+    .filter(((from, _, _)) => "m{from}" == name)
+    .map(
+      ((from, first, second)) => [first, second else first]
+        .filter(to => from != to and (to > from) == @points_up)
+        .map(to => "m{to}")
+    )
+    .filter(choices => not choices.is_empty())
 }
 
 fn Wiring.manifest(self) -> Manifest {
-  rows = List.filled_by(4, n => "{n},m{n},A,{n},{@needs_of("m{n}").join(";")}")
+  rows = List.filled_by(4, n => {
+    "{n},m{n},A,{n},{@needs_of("m{n}").map(choices => choices.join("|")).join(";")}"
+  })
+
   manifest_of(rows.join("\n"), cart_size: 2)
 }
 
@@ -226,7 +283,7 @@ fn scene_of(move: Move) -> Scene {
 }
 
 fn Scene.has_needs_of(self, name: Str, wiring: Wiring) -> Bool {
-  wiring.needs_of(name).all(need => @places[need] == :inside)
+  wiring.needs_of(name).all(need => need.any(choice => @places[choice] == :inside))
 }
 
 fn Scene.respects(self, wiring: Wiring) -> Bool {
@@ -239,18 +296,32 @@ fn expect_scene(move: Move, scene: Scene, wiring: Wiring) {
     == scene.line.filter(name => scene.has_needs_of(name, wiring))
 }
 
-// Some machines are checked in or sent in, the needs are corrected, and some steps are undone.
-data Round { moved: List<Few>, wiring: Wiring, undos: Few }
+// Some machines are checked in or sent in, one may be written off, the needs are corrected, and
+// some steps are undone.
+data Round { moved: List<Few>, written_off: Few?, wiring: Wiring, undos: Few }
 
-test "needs can be corrected unless a machine went in too soon" (first: Wiring, rounds: [Round]) {
+test "needs can be corrected unless one would ever have been unmet" (
+  first: Wiring,
+  rounds: [Round],
+) {
   var wiring = copy first, move = Move(first.manifest())
   var scenes: List<Scene> = [scene_of(move)]
   for round in rounds {
     for tag in round.moved {
-      action = if scene_of(move).places["m{tag}"] == :truck { Action.check_in } else { :send_in }
+      action = if scene_of(move).places["m{tag}"] is :truck | :lost {
+        Action.check_in
+      } else {
+        :send_in
+      }
+
       if move.act_on_tag(action, "{tag}", Clock.now()) is :done(_, _) {
         scenes.push(scene_of(move))
       }
+    }
+
+    if round.written_off is some(tag)
+        and move.act_on_tag(:write_off, "{tag}", Clock.now()) is :done(_, _) {
+      scenes.push(scene_of(move))
     }
 
     correction = correct(move, round.wiring.manifest())
