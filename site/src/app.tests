@@ -39,7 +39,7 @@ test "a second Enter leaves the answer up" {
 
 test "the field says what the tag matches so far" {
   tab = open_tab("/")
-  for (typed, preview) in [("7", "3 match"), ("87", "wiki"), ("987", "No match")] {
+  for (typed, preview) in [("7", "3 match"), ("87", "wiki DC-34887"), ("987", "No match")] {
     tab.type("Tag", typed)
     expect tab.texts(css(".preview")) == [preview]
   }

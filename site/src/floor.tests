@@ -20,7 +20,8 @@ test "the map shows each machine in its one place" {
     == "Cart 1, wiki DC-34887, san-1 DC-65118 called, db-main DC-52081, ldap DC-19433, "
       + "Cart 2, mail DC-12751 scuffed"
   expect tab.texts(css(".rack h3, .rack li"))[..8].join(", ")
-    == "Rack A, 42 switch-1 DC-48207 running, 40, 36, 34, 10, 4 san-2 DC-65872, Rack B"
+    == "Rack A 2 of 6, 42 switch-1 DC-48207 running, 40, 36, 34, 10, 4 san-2 DC-65872, "
+      + "Rack B 0 of 6"
 }
 
 test "the map picks out the machines that match, and then the one on the sign" {
@@ -60,5 +61,5 @@ test "a rack is drawn from the top down, even if a machine takes several slots" 
   tab = open_tab("/")
   start_move(tab, "1,san,Annex,10-13\n2,dns,Annex,40\n3,ups,Annex,9\n4,a,B10,1\n5,b,B9,1")
   expect tab.texts(css(".rack h3, .rack li")).join(", ")
-    == "Rack ANNEX, 40, 10-13, 9, Rack B9, 1, Rack B10, 1"
+    == "Rack ANNEX 0 of 3, 40, 10-13, 9, Rack B9 0 of 1, 1, Rack B10 0 of 1, 1"
 }

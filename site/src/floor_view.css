@@ -76,19 +76,19 @@ li :global(svg) { display: block; flex: none; width: 0.85rem; height: 0.85rem; s
 
 .racks { grid-template-columns: repeat(auto-fill, minmax(7.4rem, 1fr)); gap: 0.5rem; }
 .rack { padding: 0 0.25rem 0.25rem; border: 0.15rem solid var(--ink); border-radius: 0.35rem; background: white; }
-.rack h3 { position: sticky; top: -0.3rem; z-index: 2; background: white; }
+/* A long name sends the count to a second line, which a slot has to scroll clear of. */
+.rack h3 { position: sticky; top: -0.3rem; z-index: 2; display: flex; flex-wrap: wrap; justify-content: space-between; gap: 0 0.3rem; background: white; }
+.rack h3 span { overflow: hidden; text-overflow: ellipsis; }
+.rack h3 small { color: inherit; font-size: inherit; font-weight: 500; }
+.rack .is-lit { scroll-margin-top: 2.8rem; }
 .rack .box { flex-wrap: wrap; row-gap: 0; height: auto; background: var(--go); color: white; }
+.rack :global(.name-or-tag) { flex: 1 1 2.4rem; }
 .rack .is-running { background: var(--running); }
 .gap { background: #eeece5; color: var(--quiet); }
 
-/* Only the last line shows. A name that fits fills it, and leaves the tag no width. A wider name
-   pushes the tag on to a line of its own. */
-.name-or-tag { display: flex; flex: 1 1 2.4rem; flex-wrap: wrap; align-content: flex-end; height: 1.35rem; overflow: hidden; line-height: 1.35rem; }
-.name-or-tag .label { flex: none; min-width: 100%; }
-.name-or-tag :global(.tag) { flex: 1 1 0; font-size: 0.8rem; }
-
 .write-offs { display: flex; flex-direction: column; height: 13.4rem; }
-.write-offs .zone { flex: 1; height: auto; min-height: 0; }
+.write-offs .zone { flex: auto; height: auto; min-height: 5rem; }
+.write-offs .box { height: 2.2rem; }
 .lost .box { outline: 0.1rem dashed var(--loss); outline-offset: -0.1rem; background: white; color: var(--loss); }
 .set-aside .box { background: var(--loss); color: white; }
 

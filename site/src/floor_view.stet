@@ -5,6 +5,7 @@ import ./desk
 import ./dock { Place }
 import ./floor
 import ./manifest { MachineId }
+import ./name_or_tag { NameOrTag }
 
 pub view Floor() {
   live tally = floor.tally(desk.dock)
@@ -72,15 +73,16 @@ view Carts() {
 view Racks() {
   <div class="racks">
     for rack in floor.racks(desk.current.manifest) {
+      inside = rack.machines.count(id => desk.dock.places[id].has_gone_inside())
       <div class="rack">
-        <h3>"Rack {rack.name}"</h3>
+        <h3><span>"Rack {rack.name}"</span><small>" {inside} of {rack.machines.size}"</small></h3>
         <ul>
           for id in rack.machines {
             machine = desk.machines[id]
             if desk.dock.places[id].has_gone_inside() {
               <MachineBox id={id}>
                 <small>"{machine.slot} "</small>
-                <span class="name-or-tag"><NameAndTag id={id}/></span>
+                <NameOrTag name={machine.name} tag={machine.tag}/>
               </MachineBox>
             } else {
               <li class="gap"><small>{machine.slot}</small></li>

@@ -1,6 +1,6 @@
 // Measures the page in Chromium, since a text that's read back may be cut short on the screen.
 import test_tabs { BoundingBox, BrowserTab, css, open_tab }
-import ./page_helpers { called_names, check_in, start_move }
+import ./page_helpers { called_names, check_in, press_keys, start_move, write_off }
 
 with test_tabs
 
@@ -21,8 +21,7 @@ fn are_whole(tab: BrowserTab, target: Str, frame: Str) -> Bool {
     and not tab.overflows_horizontally(css(target))
 }
 
-// Leaves one web server in slot 1 of rack B, five called from the carts and six on the truck.
-fn open_with_servers(tag_start: Str, name_start: Str, name_end: Str) -> BrowserTab {
+fn start_with_servers(tag_start: Str, name_start: Str, name_end: Str) -> BrowserTab {
   tab = open_tab("/")
   tab.resize(1366, 768)
   var rows = "AT-90001,prod-east-san-001.corp,A,1"
@@ -31,6 +30,12 @@ fn open_with_servers(tag_start: Str, name_start: Str, name_end: Str) -> BrowserT
   }
 
   start_move(tab, rows)
+  tab
+}
+
+// Leaves one web server in slot 1 of rack B, five called from the carts and six on the truck.
+fn open_with_servers(tag_start: Str, name_start: Str, name_end: Str) -> BrowserTab {
+  tab = start_with_servers(tag_start, name_start, name_end)
   check_in(tab, ["40001", "40002", "40003", "40004", "40005", "40006", "90001"])
   tab.press("right")
   tab
@@ -51,6 +56,26 @@ test "machines whose names begin alike can be told apart on a laptop" {
   expect tab.texts(css(".rack .is-lit small, .rack .is-lit .tag")) == ["1", "AT-40001"]
   expect are_whole(tab, ".is-lit .tag", ".is-lit")
   expect are_whole(tab, ".is-lit, .rack h3", ".contents:has(.racks)")
+
+  sign = tab.bounding_box(css(".sign"))
+  expect sign.width >= 953.0 and sign.height >= 383.0
+}
+
+test "rack counts, a lost box, the F9 key and the preview can be read on a laptop" {
+  set_time_limit(120s)
+  tab = start_with_servers("AT-", "prod-east-web-", ".corp")
+  check_in(tab, ["90001", "40001"])
+  write_off(tab, "40002")
+  press_keys(tab, "40003")
+
+  expect tab.texts(css(".rack h3")) == ["Rack A 1 of 1", "Rack B 1 of 12"]
+  expect are_whole(tab, ".rack h3 > *", ".contents:has(.racks)")
+  expect tab.texts(css(".zone:has(.lost) h2, .lost .tag")) == ["Lost 1", "AT-40002"]
+  expect are_whole(tab, ".lost .tag", ".contents:has(.lost)")
+  expect tab.texts(css(".key-write_off .tag, .preview .tag")) == ["AT-40003", "AT-40003"]
+  expect are_whole(tab, ".key-write_off .tag", ".key-write_off")
+  expect are_whole(tab, ".preview .tag", ".preview")
+  expect not tab.overflows_horizontally(css("#tag"))
 
   sign = tab.bounding_box(css(".sign"))
   expect sign.width >= 953.0 and sign.height >= 383.0
@@ -86,13 +111,21 @@ test "a machine can be read wherever it's shown, however long its name and its t
   expect not tab.overflows_horizontally(css(".called li, .called strong"))
   expect are_whole(tab, ".is-lit .label", ".is-lit .name-or-tag") == fits_in_rack
   if not fits_in_rack { expect_tags_to_keep_their_ends(tab, ".is-lit .name-or-tag") }
+
+  for ending in ["40006", "40007"] { write_off(tab, ending) }
+  expect_tags_to_keep_their_ends(tab, ".write-offs li")
+  press_keys(tab, "40008")
+  fits_in_preview = name_start == "w"
+  expect are_whole(tab, ".preview .label", ".preview") == fits_in_preview
+  if not fits_in_preview { expect_tags_to_keep_their_ends(tab, ".preview") }
 }
 
 test "a rack's heading stays in view above whichever slot the map scrolls to" {
   set_time_limit(120s)
   tab = open_tab("/")
   tab.resize(1366, 768)
-  start_move(tab, List.filled_by(120, n => "{100 + n},m{n},{n / 20},{n % 20}").join("\n"))
+  hall = each("", "WEST-HALL-")
+  start_move(tab, List.filled_by(120, n => "{100 + n},m{n},{hall}{n / 20},{n % 20}").join("\n"))
   for tag in ["100", "112", "200", "214", "219", "105", "119"] {
     check_in(tab, [tag])
     expect are_whole(tab, ".is-lit, .rack:has(.is-lit) h3", ".contents:has(.racks)")

@@ -93,7 +93,7 @@ pub view ManifestSheet(on.close) {
         <b>"services"</b>
         ". Needs are the names or tags of other machines, with a semicolon between them. "
         "If any one of several will do, list those choices with a bar, as in "
-        <b>"san; dns-1 | dns-2"</b>
+        <b class="example">"san; dns-1 | dns-2"</b>
         "."
       </p>
       // The text starts out selected, so that a paste replaces it. The field keeps Tab for itself,

@@ -1,8 +1,8 @@
 .entry {
   display: flex;
   align-items: center;
-  gap: 1rem;
-  padding: 0 1rem;
+  gap: 0.6rem;
+  padding: 0 0.7rem;
   border: 0.2rem solid var(--faint);
   border-radius: 0.7rem;
   background: white;
@@ -24,4 +24,4 @@ input {
   text-transform: uppercase;
 }
 
-.preview { max-width: 45%; overflow: hidden; font-size: 1.4rem; text-overflow: ellipsis; white-space: nowrap; }
+.preview { max-width: 42%; overflow: hidden; font-size: 1.4rem; text-overflow: ellipsis; white-space: nowrap; }

@@ -1,5 +1,6 @@
 // The field that tags are typed in, with a preview of what they match.
 import ./desk
+import ./name_or_tag { NameOrTag }
 
 pub view TagField() {
   <div class="entry">
@@ -18,7 +19,7 @@ pub view TagField() {
       <p class="preview">
         match matches {
           [] => "No match"
-          [id] => <strong>{desk.machines[id].name}</strong>
+          [id] => <strong><NameOrTag name={desk.machines[id].name} tag={desk.machines[id].tag}/></strong>
           else => "{matches.size} match"
         }
       </p>
