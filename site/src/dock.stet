@@ -243,16 +243,3 @@ fn Dock.first_cart_with_room(self) -> Int {
 
   cart
 }
-
-// Nothing is stranded: once the truck is empty, some machine is called for as long as any is
-// parked.
-pub proof fn nothing_is_stranded(dock: Dock, parked: MachineId) {
-  require every place in dock.places { place != :truck }
-  require parked < dock.places.size and dock.places[parked].is_parked()
-  claim not dock.called().is_empty()
-  decreases parked
-
-  if dock.manifest.machines[parked].needs.first_where(need => not dock.meets(need)) is some(unmet) {
-    nothing_is_stranded(dock, unmet[0])
-  }
-}

@@ -21,7 +21,11 @@ pub view Floor() {
     }
   }
 
-  <div class="floor" class.mostly-parked={@tally.parked > @tally.on_truck} class.has-write-offs={@tally.written_off > 0}>
+  <div
+    class="floor"
+    class.mostly-parked={@tally.parked > @tally.on_truck}
+    class.has-write-offs={@tally.written_off > 0}
+  >
     <Zone title="On the truck" count={@tally.on_truck}><Truck/></Zone>
     <Zone title="On carts" count={@tally.parked}><Carts/></Zone>
     <Zone title="Inside" count={@tally.inside} aside="{@tally.running} running"><Racks/></Zone>

@@ -52,7 +52,11 @@ pub view ReportSheet(on.close) {
       </dl>
       <Exceptions title="Not received" lines={@missing} class="missing"/>
       <Exceptions title="Damaged" lines={@damaged} class="damaged"/>
-      <Exceptions title="Set aside" lines={@lines.filter(line => line.is_set_aside())} class="set-aside"/>
+      <Exceptions
+        title="Set aside"
+        lines={@lines.filter(line => line.is_set_aside())}
+        class="set-aside"
+      />
       <Exceptions title="Stuck" lines={@lines.filter(line => line.is_stuck)} class="stuck"/>
       <CutOff/>
       <Inventory lines={@lines}/>

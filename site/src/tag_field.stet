@@ -19,7 +19,9 @@ pub view TagField() {
       <p class="preview">
         match matches {
           [] => "No match"
-          [id] => <strong><NameOrTag name={desk.machines[id].name} tag={desk.machines[id].tag}/></strong>
+          [id] => <strong>
+            <NameOrTag name={desk.machines[id].name} tag={desk.machines[id].tag}/>
+          </strong>
           else => "{matches.size} match"
         }
       </p>
