@@ -1,5 +1,5 @@
 import test_tabs { css, open_tab }
-import ./page_helpers { check_in, headline, press_keys, sign }
+import ./page_helpers { check_in, headline, open_small_move, press_keys, sign }
 
 with test_tabs
 
@@ -151,4 +151,16 @@ test "two tabs that have the same tag typed check it in once" {
   expect headline(first) == "Rack A Slot 42" and headline(second) == "Repeated tag"
   check_in(second, ["118"])
   expect sign(first).starts_with("22 machines on the truck")
+}
+
+test "two tabs can't each write off one of the two name servers that mail has" {
+  set_time_limit(120s)
+  first = open_small_move()
+  check_in(first, ["11", "12", "16"])
+  second = open_tab("/")
+  press_keys(first, "11")
+  press_keys(second, "12")
+  first.press("f9")
+  second.press("f9")
+  expect headline(first) == "Set aside" and headline(second) == "Still needed"
 }
