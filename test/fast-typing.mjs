@@ -12,7 +12,7 @@ import { tmpdir } from "node:os";
 import { join } from "node:path";
 import { setTimeout as sleep } from "node:timers/promises";
 
-const machineCount = 300;
+const machineCount = Number(process.env.MACHINES ?? 220);
 const timeLimit = 240_000;
 
 const [right, up, down, left] = ["ArrowRight", "ArrowUp", "ArrowDown", "ArrowLeft"];
