@@ -11,15 +11,18 @@ It opens with a sample of 24 machines. Try `118`, `314` and `207`, each with Ent
 | ↑ | Marks a machine as running |
 | ↓ | Records damage, a grade worse each time: scuffed, dented, broken |
 | F9 | Writes a machine off, as lost or set aside |
+| F10 | Puts a set-aside machine back where it was |
 | ← or Ctrl+Z | Drops a half-typed tag, or else undoes the last step |
 | Escape | Drops a half-typed tag |
 | F2 | Opens the manifest, to paste another, correct this one or start over |
 | F4 | Opens the closing report, to print or download |
 | F8 | Turns sound on or off |
 
-→, ↑, ↓ and F9 act on the typed tag, or else on the machine on the sign. If nothing is typed and that one isn't called, → takes the one that has waited longest. The keys on the screen give the name and tag of the machine that they would act on. The arrows and F9 work with Shift held too. The move is saved in the browser after every step.
+→, ↑, ↓, F9 and F10 act on the typed tag, or else on the machine on the sign. If nothing is typed and that one isn't called, → takes the one that has waited longest. The keys on the screen give the name and tag of the machine that they would act on, and F10's takes the place of F9's while that machine is set aside. The arrows, F9 and F10 work with Shift held too. The move is saved in the browser after every step.
 
 A cart shows each machine's name and tag. A rack and the tag field's preview show the name, or the tag if the name doesn't fit. A rack's heading counts its machines that are inside, and stays in view as its slots scroll. A tag that doesn't fit keeps its end. The called list never cuts a name short.
+
+The sign says that a machine is stuck before it says what it waits for. At 1366 by 768 its note keeps to three lines, for names of up to 25 characters, by naming fewer machines and saying how many more there are.
 
 The page is written in Stet, whose pages are experimental. It has been tried only in Chromium.
 
@@ -57,7 +60,7 @@ A move that's already saved still opens, even if its manifest would now be refus
 
 The text is saved as it's written, and **Revert** goes back to the one that the move uses.
 
-In the middle of a move, **Correct this move** takes a changed manifest and keeps the work so far, including every write-off. A parked machine keeps its cart and its place in line, and is called once its new needs are met. So if a box never comes, add another choice or drop it from the needs. Undo doesn't take back a correction: it restores the places, carts and line as they really were, and calls by the corrected needs.
+In the middle of a move, **Correct this move** takes a changed manifest and keeps the work so far, including every write-off and put-back. A parked machine keeps its cart and its place in line, and is called once its new needs are met. So if a box never comes, add another choice or drop it from the needs. Undo doesn't take back a correction: it restores the places, carts and line as they really were, and calls by the corrected needs.
 
 A correction is refused if a machine that has been checked in or written off is left out, would at any step have been inside with an unmet need, is inside or was set aside from a rack and has its rack or slot rewritten (even from `4` to `U04`), or would have been on another cart with the new size of cart.
 
@@ -66,7 +69,7 @@ A correction is refused if a machine that has been checked in or written off is 
 F9 is one step, which is saved and undone like any other. Damage alone changes no calls.
 
 - A machine on the truck becomes **lost**. If it turns up, Enter checks it in as usual.
-- One on a cart or inside is **set aside**. It leaves its cart and the line, or its rack, and is no longer running. It keeps its damage, and ↓ still works. Enter on it is a repeated tag, → and ↑ are refused, and only undo brings it back.
+- One on a cart or inside is **set aside**. It leaves its cart and the line, or its rack, and is no longer running. It keeps its damage, and ↓ still works. Enter on it is a repeated tag, → and ↑ are refused, and only F10 or undo brings it back.
 - F9 is refused for a machine that's already written off, or if one that's inside would be left with an unmet need. The sign then names that one.
 
 A machine that isn't written off is **stuck** if it has a need whose every choice is written off or stuck. A service is **cut off** if every machine that gives it is written off or stuck. After F9 the sign gives both totals. The map marks the stuck machines, and has places for the lost and the set-aside ones while there are any. A stuck machine is parked as usual, and the sign names a written-off box that's to blame.
@@ -74,6 +77,15 @@ A machine that isn't written off is **stuck** if it has a need whose every choic
 The quiet line never names a lost box, and once the truck is empty it says how many there are. With the truck empty and nobody called, the idle sign points to the report, and says All inside only if that's true.
 
 The report and its CSV give Lost or Set aside as the place. A lost box is not received, and a set-aside one is. The report also lists what's set aside, what's stuck and the services that are cut off.
+
+## Putting a machine back
+
+F10 is one step too. It puts a set-aside machine back in its rack and slot, or on the cart that it left, and the sign says which. On a cart it has its old turn in the line, ahead of those parked after it, and is called if its needs are met. It keeps its damage and the time that it was received, and isn't running until ↑ is pressed. On any other machine F10 changes nothing, and the sign says where that one is.
+
+The ticket for F10 didn't cover two cases, where going back would break a rule that always holds:
+
+- **Its cart has filled up.** No cart is overloaded and no other machine moves, so it goes on the lowest cart that has room, still with its old turn. The sign says that the old cart is full.
+- **It left a rack, and one of its needs is no longer met.** No machine is inside with an unmet need, so F10 is refused, and the sign says what it waits for. It can be put back once that's inside.
 
 ## The rules
 
