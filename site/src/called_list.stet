@@ -9,11 +9,11 @@ const most_letters_beside_cart = 10
 pub view CalledList() {
   <section class="called" class.has-calls={not desk.called.is_empty()} aria-labelledby="called">
     <h2 id="called"><Icon name={icons.megaphone}/>"Called forward "<b>"{desk.called.size}"</b></h2>
-    if desk.dock.waiting.is_empty() {
+    if desk.dock.waiting().is_empty() {
       <p>"A parked machine is called here once all that it needs has gone inside."</p>
     } else if desk.called.is_empty() {
       <p>
-        "{desk.dock.waiting.size.with_noun("machine is", "machines are")} parked, and none is ready."
+        "{desk.dock.waiting().size.with_noun("machine is", "machines are")} parked, and none is ready."
       </p>
     } else {
       <ol>

@@ -44,7 +44,12 @@ pub fn correct(move: Move, manifest: Manifest) -> Correction {
     machine = move.manifest.machines[step.machine]
     id = ids.get(tags.plain(machine.tag)) else return :conflict(machine.name)
     proof leaving_keeps_lines_alike(
-      move.manifest, as_it_was.waiting, step.machine, manifest, corrected.waiting, id,
+      move.manifest,
+      as_it_was.waiting(),
+      step.machine,
+      manifest,
+      corrected.waiting(),
+      id,
     )
     as_it_was.apply(step.action, step.machine, must_park: step.must_park)
     must_park = step.action == :check_in and as_it_was.places[step.machine].is_parked()
@@ -123,7 +128,7 @@ spec fn are_alike(before: Dock, after: Dock) -> Bool {
   opaque
 
   agree_on_shared_machines(before, after)
-    and are_same_machines(before.manifest, before.waiting, after.manifest, after.waiting)
+    and are_same_machines(before.manifest, before.waiting(), after.manifest, after.waiting())
     and lists_all_touched(after.manifest, before)
     and lists_all_touched(before.manifest, after)
 }

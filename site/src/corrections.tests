@@ -88,7 +88,7 @@ fn shuffled(move: Move) -> Move {
 }
 
 fn waiting_names(move: Move) -> List<Text> {
-  move.dock().waiting.map(id => move.manifest.machines[id].name)
+  move.dock().waiting().map(id => move.manifest.machines[id].name)
 }
 
 // The report has each machine's place, whether it's running, its damage and its times.
@@ -238,7 +238,7 @@ fn written_off_and_corrected_to(rows: Str) -> Correction {
 test "a correction keeps every write-off, and can move a machine that was never in its rack" {
   :carried_over(move) =
     written_off_and_corrected_to("2,disk,B,2\n3,web,B,3\n1,dns,A,1") else panic("nothing conflicts")
-  expect move.dock().places == [:lost, :set_aside, :set_aside]
+  expect move.dock().places == [:lost, :set_aside(1), :set_aside(none)]
 }
 
 test "a correction can't leave out a written-off machine, or move one that was in its rack" {

@@ -2,8 +2,9 @@
 import json { Json }
 import ./manifest { MachineId, Manifest, Need }
 
-// A machine that is running is inside too. One that's lost or set aside has been written off.
-pub type Place = truck | cart(number: Int) | inside | running | lost | set_aside
+// A machine that is running is inside too. One that's lost or set aside has been written off. One
+// that's set aside has the number of the cart that it left, or none if it left its rack.
+pub type Place = truck | cart(number: Int) | inside | running | lost | set_aside(cart: Int?)
 
 pub type Damage = unharmed | scuffed | dented | broken
 
@@ -13,7 +14,8 @@ pub Action is Json
 pub fn Place.is_parked(self) -> Bool { self is :cart(_) }
 pub fn Place.has_gone_inside(self) -> Bool { self is :inside | :running }
 pub fn Place.is_received(self) -> Bool { self is not :truck | :lost }
-pub fn Place.is_written_off(self) -> Bool { self is :lost | :set_aside }
+pub fn Place.is_set_aside(self) -> Bool { self is :set_aside(_) }
+pub fn Place.is_written_off(self) -> Bool { self is :lost | :set_aside(_) }
 
 pub table worse(damage: Damage) -> Damage {
   :unharmed          => :scuffed
@@ -25,16 +27,18 @@ pub type Dock {
   pub readonly manifest: Manifest,
   pub readonly places: List<Place>,
   pub readonly damage: List<Damage>,
-  // The parked machines, in the order that they came off the truck.
-  pub readonly waiting: List<MachineId>,
+  // Every machine that has ever been parked, in the order that they came off the truck.
+  pub readonly turns: List<MachineId>,
 }
   // Every machine is in exactly one place.
   claim @places.size == @manifest.machines.size and @damage.size == @places.size
-  // The waiting line has each parked machine once, and no other.
-  claim every id in @waiting { id < @places.size }
-  claim every id in 0..@places.size { @waiting.has(id) == @places[id].is_parked() }
-  claim every later in 0..@waiting.size {
-    every earlier in 0..later { @waiting[earlier] != @waiting[later] }
+  // A machine that's on a cart, or was set aside from one, has a turn, and no machine has two.
+  claim every id in @turns { id < @places.size and @places[id].is_received() }
+  claim every id, place in @places {
+    place is not :cart(_) | :set_aside(some(_)) or @turns.has(id)
+  }
+  claim every later in 0..@turns.size {
+    every earlier in 0..later { @turns[earlier] != @turns[later] }
   }
   // No machine is ever inside with an unmet need.
   claim every id in 0..@places.size {
@@ -59,8 +63,20 @@ pub fn Dock.new(manifest: Manifest) -> Dock {
     manifest,
     places: List.filled(count, Place.truck),
     damage: List.filled(count, Damage.unharmed),
-    waiting: [],
+    turns: [],
   }
+}
+
+// The waiting line, starting with the machine that came off the truck first.
+pub fn Dock.waiting(self) -> List<MachineId> {
+  // It has each parked machine once, and no other.
+  claim every id in result { id < @places.size }
+  claim every id in 0..@places.size { result.has(id) == @places[id].is_parked() }
+  claim every later in 0..result.size {
+    every earlier in 0..later { result[earlier] != result[later] }
+  }
+
+  @turns.filter(id => @places[id].is_parked())
 }
 
 pub fn Dock.meets(self, need: Need) -> Bool {
@@ -124,23 +140,23 @@ pub fn Dock.called(self) -> List<MachineId> {
   }
 
   // Each is listed once, and none is listed ahead of one that has waited longer.
-  claim every id in result { @waiting.has(id) }
+  claim every id in result { @waiting().has(id) }
   claim every later in 0..result.size {
     every earlier in 0..later { @has_waited_longer(result[earlier], result[later]) }
   }
 
-  @waiting.filter(id => @is_ready(id))
+  @waiting().filter(id => @is_ready(id))
 }
 
 spec fn Dock.has_waited_longer(self, id: MachineId, other: MachineId) -> Bool {
-  @waiting.find(id) is some(ahead) and @waiting.find(other) is some(behind) and ahead < behind
+  @waiting().find(id) is some(ahead) and @waiting().find(other) is some(behind) and ahead < behind
 }
 
 pub fn Dock.allows(self, action: Action, id: MachineId) -> Bool {
   claim result == match (action, @places.get(id)) {
     (:check_in, some(:truck | :lost)) | (:mark_running, some(:inside)) => true
     (:send_in, some(:cart(_))) => @called().has(id)
-    (:record_damage, some(:cart(_) | :inside | :running | :set_aside)) => @damage[id] != :broken
+    (:record_damage, some(:cart(_) | :inside | :running | :set_aside(_))) => @damage[id] != :broken
     (:write_off, some(:truck | :cart(_))) => true
     (:write_off, some(:inside | :running)) => @can_do_without(id)
     else => false
@@ -175,21 +191,25 @@ pub fn Dock.apply(edit self, action: Action, id: MachineId, must_park: Bool = fa
   claim if old @allows(action, id) {
     match action {
       :check_in if old @is_ready(id) and not must_park => @places[id] == :inside
-      :check_in => @waiting.last() == id
+      :check_in => @waiting().last() == id
         and @places[id] is :cart(cart)
         and (old self).is_lowest_with_room(cart)
       :send_in => @places[id] == :inside
       :mark_running => @places[id] == :running
       :record_damage => @places == old @places and Int(@damage[id]) == Int(old @damage[id]) + 1
-      :write_off => @places[id] == if old @places[id] == :truck { :lost } else { :set_aside }
+      :write_off => @places[id] == match old @places[id] {
+        :truck => :lost
+        :cart(number) => :set_aside(number)
+        else => :set_aside(none)
+      }
     }
   }
 
   // A machine joins the line at its back, and the others keep their order when one leaves.
-  claim @waiting == match (old @places.get(id), @places.get(id)) {
-    (some(:truck | :lost), some(:cart(_))) => old @waiting + [id]
-    (some(:cart(_)), some(:inside | :set_aside)) => (old @waiting).filter(other => other != id)
-    else => old @waiting
+  claim @waiting() == match (old @places.get(id), @places.get(id)) {
+    (some(:truck | :lost), some(:cart(_))) => old @waiting() + [id]
+    (some(:cart(_)), some(:inside | :set_aside(_))) => (old @waiting()).filter(other => other != id)
+    else => old @waiting()
   }
 
   if not @allows(action, id) { return }
@@ -197,19 +217,14 @@ pub fn Dock.apply(edit self, action: Action, id: MachineId, must_park: Bool = fa
     :check_in if @is_ready(id) and not must_park => @places[id] = :inside
     :check_in => {
       @places[id] = :cart(@first_cart_with_room())
-      @waiting.push(id)
+      @turns.push(id)
     }
-    :send_in => {
-      @places[id] = :inside
-      @waiting.retain(other => other != id)
-    }
+    :send_in => @places[id] = :inside
     :mark_running => @places[id] = :running
     :record_damage => @damage[id] = worse(@damage[id])
     :write_off if @places[id] == :truck => @places[id] = :lost
-    :write_off => {
-      @places[id] = :set_aside
-      @waiting.retain(other => other != id)
-    }
+    :write_off if @places[id] is :cart(number) => @places[id] = :set_aside(number)
+    :write_off => @places[id] = :set_aside(none)
   }
 }
 

@@ -87,15 +87,15 @@ test "a box that's written off the truck is lost, until it's checked in as usual
   expect dock.places == [:lost, :truck, :cart(1), :lost, :truck] and dock.called() == []
   for id in [mail, storage] { dock.apply(:check_in, id) }
   expect dock.places == [:inside, :truck, :cart(1), :cart(1), :truck]
-  expect dock.waiting == [database, mail] and dock.called() == [database]
+  expect dock.waiting() == [database, mail] and dock.called() == [database]
 }
 
 test "a machine that's set aside leaves its cart and the line, and keeps its damage" {
   var dock = after_checking_in([mail, database])
   for action in [Action.record_damage, :write_off, :record_damage] { dock.apply(action, mail) }
   dock.apply(:check_in, web)
-  expect dock.places == [:truck, :truck, :cart(1), :set_aside, :cart(1)]
-  expect dock.waiting == [database, web] and dock.damage[mail] == :dented
+  expect dock.places == [:truck, :truck, :cart(1), :set_aside(1), :cart(1)]
+  expect dock.waiting() == [database, web] and dock.damage[mail] == :dented
 }
 
 test "a written-off machine can't be written off again, sent in or run" {
@@ -112,7 +112,7 @@ test "a machine can't be written off while it alone meets a need of one that's i
   expect dock.first_relying_on(storage) == mail and not dock.allows(:write_off, storage)
   dock.apply(:check_in, names)
   dock.apply(:write_off, storage)
-  expect dock.places[storage] == :set_aside and not dock.allows(:write_off, names)
+  expect dock.places[storage] == :set_aside(none) and not dock.allows(:write_off, names)
   dock.apply(:write_off, mail)
   expect dock.allows(:write_off, names)
 }

@@ -18,17 +18,17 @@ pub fn tally(dock: Dock) -> Tally {
   }
 }
 
-// The machines in one place, in the order of their tags.
-pub fn machines_at(dock: Dock, place: Place) -> List<MachineId> {
+// The machines in one kind of place, in the order of their tags.
+pub fn machines_where(dock: Dock, is_wanted: fn(Place) -> Bool) -> List<MachineId> {
   dock.manifest.ids()
-    .filter(id => dock.places[id] == place)
+    .filter(id => is_wanted(dock.places[id]))
     .sorted_by(id => text_order.sort_key(dock.manifest.machines[id].tag))
 }
 
 // The carts that have anything on them, each with its machines in their waiting order.
 pub fn carts(dock: Dock) -> List<Cart> {
   var loads = Map<Int, List<MachineId>>()
-  for id in dock.waiting {
+  for id in dock.waiting() {
     :cart(number) = dock.places[id] else panic("only a parked machine waits")
     loads.get_or_insert(number, []).push(id)
   }

@@ -2,7 +2,6 @@
 import icons { Icon }
 import ./asset_tag { AssetTag }
 import ./desk
-import ./dock { Place }
 import ./floor
 import ./manifest { MachineId }
 import ./name_or_tag { NameOrTag }
@@ -10,6 +9,8 @@ import ./name_or_tag { NameOrTag }
 pub view Floor() {
   live tally = floor.tally(desk.dock)
   live stuck = desk.is_stuck.count(it => it)
+  live lost = floor.machines_where(desk.dock, place => place == :lost)
+  live set_aside = floor.machines_where(desk.dock, place => place.is_set_aside())
 
   // In a small window the whole page would scroll, and take the sign out of sight.
   task follow_the_sign {
@@ -31,8 +32,8 @@ pub view Floor() {
     <Zone title="Inside" count={@tally.inside} aside="{@tally.running} running"><Racks/></Zone>
     if @tally.written_off > 0 {
       <div class="write-offs">
-        <WrittenOff title="Lost" place={:lost}/>
-        <WrittenOff title="Set aside" place={:set_aside}/>
+        <WrittenOff title="Lost" kind="lost" ids={@lost}/>
+        <WrittenOff title="Set aside" kind="set-aside" ids={@set_aside}/>
         if @stuck > 0 { <p class="stuck-total"><StuckMark/>"{@stuck} stuck"</p> }
       </div>
     }
@@ -48,7 +49,7 @@ view Zone(title: Str, count: Int, aside: Str = "", children: view()) {
 }
 
 view Truck() {
-  live ids = floor.machines_at(desk.dock, :truck)
+  live ids = floor.machines_where(desk.dock, place => place == :truck)
 
   if @ids.is_empty() { <p>"The truck is empty."</p> }
   <ul class="truck">
@@ -59,7 +60,7 @@ view Truck() {
 }
 
 view Carts() {
-  if desk.dock.waiting.is_empty() { <p>"Nothing is parked."</p> }
+  if desk.dock.waiting().is_empty() { <p>"Nothing is parked."</p> }
   <div class="carts">
     for cart in floor.carts(desk.dock) {
       <div class="cart">
@@ -98,13 +99,11 @@ view Racks() {
   </div>
 }
 
-view WrittenOff(title: Str, place: Place) {
-  live ids = floor.machines_at(desk.dock, place)
-
-  if @ids.is_empty() { return }
-  <Zone title={title} count={@ids.size}>
-    <ul class={if place == :lost { "lost" } else { "set-aside" }}>
-      for id in @ids {
+view WrittenOff(title: Str, kind: Literal, ids: [MachineId]) {
+  if ids.is_empty() { return }
+  <Zone title={title} count={ids.size}>
+    <ul class={kind}>
+      for id in ids {
         <MachineBox id={id}><NameAndTag id={id}/></MachineBox>
       }
     </ul>

@@ -62,7 +62,7 @@ test "a stuck box on the truck holds up nothing, not even its own services" {
 
 // A slow model of the rule, which shares no code with it.
 fn is_out(dock: Dock, id: MachineId) -> Bool {
-  dock.places[id] is :lost | :set_aside
+  dock.places[id] is :lost | :set_aside(_)
     or dock.manifest.machines[id].needs.any(need => need.all(choice => is_out(dock, choice)))
 }
 

@@ -24,10 +24,10 @@ pub fn stuck(dock: Dock) -> List<Bool> {
 pub spec fn marks_the_stuck(dock: Dock, is_stuck: [Bool]) -> Bool {
   is_stuck.size == dock.places.size and every id in 0..is_stuck.size {
     is_stuck[id]
-      == (dock.places[id] is not :lost | :set_aside
+      == (dock.places[id] is not :lost | :set_aside(_)
         and any need in dock.manifest.machines[id].needs {
           every choice in need {
-            dock.places[choice] is :lost | :set_aside or is_stuck[choice]
+            dock.places[choice] is :lost | :set_aside(_) or is_stuck[choice]
           }
         })
   }
@@ -41,7 +41,7 @@ fn is_hopeless(need: Need, dock: Dock, is_stuck: [Bool]) -> Bool {
 pub fn in_play(dock: Dock) -> List<Bool> {
   claim result.size == dock.places.size
   claim every id in 0..result.size {
-    result[id] == (dock.places[id] is not :lost | :set_aside and not stuck(dock)[id])
+    result[id] == (dock.places[id] is not :lost | :set_aside(_) and not stuck(dock)[id])
   }
 
   is_stuck = stuck(dock)
@@ -52,7 +52,7 @@ pub fn in_play(dock: Dock) -> List<Bool> {
 pub fn to_blame(dock: Dock, id: MachineId) -> MachineId? {
   require id < dock.places.size
   claim (result is not none) == stuck(dock)[id]
-  claim if result is some(box) { dock.places.get(box) is some(:lost | :set_aside) }
+  claim if result is some(box) { dock.places.get(box) is some(:lost | :set_aside(_)) }
 
   is_stuck = stuck(dock)
   if not is_stuck[id] { return none }
@@ -104,7 +104,7 @@ pub fn cut_off(dock: Dock) -> Map<Text, Text> {
 pub proof fn stuck_stays_out(dock: Dock, later: Dock, id: MachineId) {
   require identical(later.manifest, dock.manifest)
   require every box, place in dock.places {
-    place is not :lost | :set_aside or later.places[box] is not :inside | :running
+    place is not :lost | :set_aside(_) or later.places[box] is not :inside | :running
   }
 
   require id < dock.places.size and stuck(dock)[id]
@@ -122,7 +122,7 @@ pub proof fn stuck_stays_out(dock: Dock, later: Dock, id: MachineId) {
 pub proof fn the_rest_can_go_in(dock: Dock) {
   spec ending = all_taken_in(dock, stuck(dock))
   claim every id, place in dock.places {
-    if place is :lost | :set_aside {
+    if place is :lost | :set_aside(_) {
       ending.places[id] == place
     } else {
       stuck(dock)[id] or ending.places[id] is :inside | :running
@@ -147,7 +147,7 @@ fn all_taken_in(dock: Dock, is_stuck: [Bool]) -> Dock {
 
 spec fn has_taken_in(later: Dock, dock: Dock, is_stuck: [Bool], count: Int) -> Bool {
   identical(later.manifest, dock.manifest) and every id, place in dock.places {
-    if id >= count or place is :lost | :set_aside {
+    if id >= count or place is :lost | :set_aside(_) {
       later.places[id] == place
     } else {
       is_stuck[id] or later.places[id] is :inside | :running
@@ -174,7 +174,7 @@ pub proof fn nothing_is_stranded(dock: Dock, parked: MachineId) {
 
 // With nothing written off, nothing is stuck.
 pub proof fn only_write_offs_strand(dock: Dock, id: MachineId) {
-  require every place in dock.places { place is not :lost | :set_aside }
+  require every place in dock.places { place is not :lost | :set_aside(_) }
   require id < dock.places.size
   claim not stuck(dock)[id]
   decreases id

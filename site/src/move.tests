@@ -40,16 +40,16 @@ test "each key's step is recorded with its time, if the tag matches one machine"
 test "undo puts a machine back in the middle of the line" {
   var move = after_typing(["54", "32", "43", "11"])
   expect move.act(:send_in, database, Clock.now()) == :done(:send_in, database)
-  expect move.dock().waiting == [web, mail]
+  expect move.dock().waiting() == [web, mail]
   expect move.undo() == :undone(:send_in, database)
-  expect move.dock().waiting == [web, database, mail]
+  expect move.dock().waiting() == [web, database, mail]
 }
 
 test "undoing a write-off puts a machine back in the middle of the line" {
   var move = after_typing(["54", "32", "43"])
   before = move.dock()
   expect move.act_on_tag(:write_off, "32", Clock.now()) == :done(:write_off, database)
-  expect move.dock().waiting == [web, mail]
+  expect move.dock().waiting() == [web, mail]
   expect move.undo() == :undone(:write_off, database) and move.dock() == before
 }
 

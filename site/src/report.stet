@@ -64,7 +64,7 @@ spec fn is_about(line: Line, dock: Dock, id: MachineId) -> Bool {
   line.tag == machine.tag
     and line.name == machine.name
     and (line.place == "Lost") == (dock.places[id] == :lost)
-    and (line.place == "Set aside") == (dock.places[id] == :set_aside)
+    and (line.place == "Set aside") == (dock.places[id] is :set_aside(_))
     and line.is_stuck == losses.stuck(dock)[id]
     and line.condition
       == if dock.places[id] is :truck | :lost { none } else { some(dock.damage[id]) }
@@ -75,7 +75,7 @@ fn untimed_line(dock: Dock, id: MachineId) -> Line {
   place = match dock.places[id] {
     :truck => return Line { tag: machine.tag, name: machine.name, place: "Not received" }
     :lost => return Line { tag: machine.tag, name: machine.name, place: "Lost" }
-    :set_aside => set_aside
+    :set_aside(_) => set_aside
     :cart(number) => "Cart {number}"
     :inside => "Rack {machine.rack} slot {machine.slot}"
     :running => "Rack {machine.rack} slot {machine.slot} (running)"

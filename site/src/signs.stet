@@ -122,7 +122,7 @@ fn refused(action: Action, id: MachineId, dock: Dock) -> Sign {
     (:write_off, _) => "Already written off"
     (_, :truck | :lost) => "Not checked in"
     (:record_damage, _) => "Already broken"
-    (_, :set_aside) => "Written off"
+    (_, :set_aside(_)) => "Written off"
     (:send_in, :cart(_)) => "Not its turn"
     (:send_in, _) => "Already inside"
     (:mark_running, :cart(_)) => "Not inside yet"
@@ -158,7 +158,7 @@ fn whereabouts(id: MachineId, dock: Dock) -> Text {
   match dock.places[id] {
     :truck => "It's on the truck."
     :lost => "It's lost."
-    :set_aside => "It's set aside."
+    :set_aside(_) => "It's set aside."
     :cart(number) if dock.called().has(id) => "It's on cart {number}, and is called forward."
     :cart(number) => "It's on cart {number}, waiting for {awaited(id, dock)}.{why_stuck(id, dock)}"
     :inside | :running => "It's in rack {machine.rack}, slot {machine.slot}."
