@@ -8,7 +8,7 @@ pub type Place = truck | cart(number: Int) | inside | running | lost | set_aside
 
 pub type Damage = unharmed | scuffed | dented | broken
 
-pub type Action = check_in | send_in | mark_running | record_damage | write_off
+pub type Action = check_in | send_in | mark_running | record_damage | write_off | put_back
 pub Action is Json
 
 pub fn Place.is_parked(self) -> Bool { self is :cart(_) }
@@ -159,6 +159,8 @@ pub fn Dock.allows(self, action: Action, id: MachineId) -> Bool {
     (:record_damage, some(:cart(_) | :inside | :running | :set_aside(_))) => @damage[id] != :broken
     (:write_off, some(:truck | :cart(_))) => true
     (:write_off, some(:inside | :running)) => @can_do_without(id)
+    (:put_back, some(:set_aside(some(_)))) => true
+    (:put_back, some(:set_aside(none))) => @is_ready(id)
     else => false
   }
 
@@ -169,6 +171,7 @@ pub fn Dock.allows(self, action: Action, id: MachineId) -> Bool {
     :mark_running => place == :inside
     :record_damage => place.is_received() and @damage[id] != :broken
     :write_off => not place.is_written_off() and @first_relying_on(id) is none
+    :put_back => place is :set_aside(cart) and (cart is not none or @is_ready(id))
   }
 }
 
@@ -185,7 +188,7 @@ pub fn Dock.apply(edit self, action: Action, id: MachineId, must_park: Bool = fa
     other == id or (@places[other] == old @places[other] and @damage[other] == old @damage[other])
   }
 
-  // Moving a machine, marking it as running or writing it off neither adds damage nor wipes it out.
+  // No other step adds damage or wipes it out.
   claim action == :record_damage or @damage == old @damage
 
   claim if old @allows(action, id) {
@@ -202,14 +205,27 @@ pub fn Dock.apply(edit self, action: Action, id: MachineId, must_park: Bool = fa
         :cart(number) => :set_aside(number)
         else => :set_aside(none)
       }
+      :put_back => match old @places[id] {
+        :set_aside(some(left)) if (old self).has_room_on(left) => @places[id] == :cart(left)
+        :set_aside(some(_)) => @places[id] is :cart(cart) and (old self).is_lowest_with_room(cart)
+        else => @places[id] == :inside
+      }
     }
   }
 
-  // A machine joins the line at its back, and the others keep their order when one leaves.
-  claim @waiting() == match (old @places.get(id), @places.get(id)) {
-    (some(:truck | :lost), some(:cart(_))) => old @waiting() + [id]
-    (some(:cart(_)), some(:inside | :set_aside(_))) => (old @waiting()).filter(other => other != id)
-    else => old @waiting()
+  // A machine joins the line at its back, and the others keep their order when one leaves or is put
+  // back.
+  claim match (old @places.get(id), @places.get(id)) {
+    (some(:truck | :lost), some(:cart(_))) => @waiting() == old @waiting() + [id]
+    (some(:cart(_)), some(:inside | :set_aside(_))) => @waiting() == (old self).waiting_without(id)
+    (some(:set_aside(_)), some(:cart(_))) => @waiting_without(id) == old @waiting()
+    else => @waiting() == old @waiting()
+  }
+
+  // Only a check-in that parks its machine gives out a turn, and none is ever lost or moved.
+  claim @turns == match (old @places.get(id), @places.get(id)) {
+    (some(:truck | :lost), some(:cart(_))) => old @turns + [id]
+    else => old @turns
   }
 
   if not @allows(action, id) { return }
@@ -225,13 +241,27 @@ pub fn Dock.apply(edit self, action: Action, id: MachineId, must_park: Bool = fa
     :write_off if @places[id] == :truck => @places[id] = :lost
     :write_off if @places[id] is :cart(number) => @places[id] = :set_aside(number)
     :write_off => @places[id] = :set_aside(none)
+    :put_back if @places[id] is :set_aside(some(left)) => {
+      // Its cart may have filled up since it left.
+      is_full = load(@places, left) >= @manifest.cart_size
+      @places[id] = :cart(if is_full { @first_cart_with_room() } else { left })
+    }
+    :put_back => @places[id] = :inside
   }
+}
+
+spec fn Dock.waiting_without(self, id: MachineId) -> [MachineId] {
+  @waiting().filter(other => other != id)
+}
+
+spec fn Dock.has_room_on(self, cart: Int) -> Bool {
+  @places.count_of(:cart(cart)) < @manifest.cart_size
 }
 
 // The carts are numbered from 1.
 spec fn Dock.is_lowest_with_room(self, cart: Int) -> Bool {
   cart >= 1
-    and @places.count_of(:cart(cart)) < @manifest.cart_size
+    and @has_room_on(cart)
     and every lower in 1..cart { @places.count_of(:cart(lower)) == @manifest.cart_size }
 }
 

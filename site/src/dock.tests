@@ -60,6 +60,9 @@ test "an action that is out of turn changes nothing" {
     (Action.send_in, storage),
     (Action.mark_running, web),
     (Action.record_damage, storage),
+    (Action.put_back, storage),
+    (Action.put_back, names),
+    (Action.put_back, web),
   )
   var dock = copy before
   dock.apply(action, id)
@@ -101,7 +104,7 @@ test "a machine that's set aside leaves its cart and the line, and keeps its dam
 test "a written-off machine can't be written off again, sent in or run" {
   var dock = after_checking_in([storage])
   for id in [storage, names] { dock.apply(:write_off, id) }
-  expect Action.all.filter(action => dock.allows(action, storage)) == [:record_damage]
+  expect Action.all.filter(action => dock.allows(action, storage)) == [:record_damage, :put_back]
   expect Action.all.filter(action => dock.allows(action, names)) == [:check_in]
 }
 
@@ -115,4 +118,48 @@ test "a machine can't be written off while it alone meets a need of one that's i
   expect dock.places[storage] == :set_aside(none) and not dock.allows(:write_off, names)
   dock.apply(:write_off, mail)
   expect dock.allows(:write_off, names)
+}
+
+test "a machine that's put back in its rack keeps its damage, and isn't running" {
+  var dock = after_checking_in([database, storage])
+  for action in [Action.mark_running, :record_damage, :write_off, :put_back] {
+    dock.apply(action, storage)
+  }
+
+  expect dock.places[storage] == :inside and dock.damage[storage] == :scuffed
+  expect dock.called() == [database]
+}
+
+test "a machine that was sent in from a cart is put back in its rack" {
+  var dock = after_checking_in([database, storage])
+  for action in [Action.send_in, :write_off, :put_back] { dock.apply(action, database) }
+  expect dock.places[database] == :inside and dock.waiting() == []
+}
+
+test "machines get their old carts and turns, in whatever order they're put back" {
+  before = after_checking_in([web, database, mail])
+  var dock = copy before
+  for id in [database, mail, web] { dock.apply(:write_off, id) }
+  for id in each([mail, database, web], [web, mail, database], [database, web, mail]) {
+    dock.apply(:put_back, id)
+  }
+
+  expect dock == before and dock.waiting() == [web, database, mail]
+}
+
+test "a machine whose cart has filled up is put back on another, with its old turn" {
+  var dock = after_checking_in([mail, database])
+  dock.apply(:write_off, mail)
+  dock.apply(:check_in, web)
+  dock.apply(:put_back, mail)
+  expect dock.places == [:truck, :truck, :cart(1), :cart(2), :cart(1)]
+  expect dock.waiting() == [mail, database, web]
+}
+
+test "a machine can't be put back in its rack until its needs are met again" {
+  var dock = after_checking_in([storage, database])
+  for id in [database, storage] { dock.apply(:write_off, id) }
+  expect not dock.allows(:put_back, database)
+  for id in [storage, database] { dock.apply(:put_back, id) }
+  expect dock.places[database] == :inside
 }

@@ -53,6 +53,16 @@ test "undoing a write-off puts a machine back in the middle of the line" {
   expect move.undo() == :undone(:write_off, database) and move.dock() == before
 }
 
+test "undoing a put-back sets the machine aside again, and restores the line" {
+  var move = after_typing(["54", "32", "43"])
+  _ = move.act(:write_off, database, Clock.now())
+  before = move.dock()
+  expect move.act_on_tag(:put_back, "32", Clock.now()) == :done(:put_back, database)
+  expect move.dock().waiting() == [web, database, mail]
+  expect move.undo() == :undone(:put_back, database) and move.dock() == before
+  expect before.places[database] == :set_aside(1) and before.waiting() == [web, mail]
+}
+
 type SmallId = MachineId where it < 5
 
 test "undo goes back through every dock that there has been" (steps: List<(Action, SmallId)>) {

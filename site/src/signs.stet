@@ -70,6 +70,12 @@ fn done(action: Action, id: MachineId, move: Move, dock: Dock) -> Sign {
       headline: :words(if place == :lost { "Lost" } else { "Set aside" }),
       note: cost_of_write_offs(dock),
     }
+    (:put_back, :cart(number)) => Sign {
+      tone: :park,
+      lead: "Put back",
+      headline: :cart(number),
+      note: back_in_line(id, move, dock),
+    }
     (_, :cart(number)) => Sign {
       tone: :park,
       lead: "Park it",
@@ -80,6 +86,8 @@ fn done(action: Action, id: MachineId, move: Move, dock: Dock) -> Sign {
       tone: :go,
       lead: if action == :send_in and move.previous_place(id) is :cart(number) {
         "Send it in from cart {number}"
+      } else if action == :put_back {
+        "Put back"
       } else {
         "Send it inside"
       },
@@ -87,6 +95,16 @@ fn done(action: Action, id: MachineId, move: Move, dock: Dock) -> Sign {
       note: effect_of_entry(id, dock),
     }
   }
+}
+
+fn back_in_line(id: MachineId, move: Move, dock: Dock) -> Text {
+  detour = match move.previous_place(id) {
+    :set_aside(some(left)) if dock.places[id] != :cart(left) => " Cart {left} is full."
+    else => ""
+  }
+
+  if dock.called().has(id) { return "It's called forward.{detour}" }
+  "It waits for {awaited(id, dock)}.{why_stuck(id, dock)}{detour}"
 }
 
 fn effect_of_entry(id: MachineId, dock: Dock) -> Text {
@@ -117,9 +135,14 @@ fn refused(action: Action, id: MachineId, dock: Dock) -> Sign {
     return stop("Still needed", "{dock.manifest.machines[other].name} is inside, and needs it.")
   }
 
+  if action == :put_back and dock.places[id].is_set_aside() {
+    return stop("Unmet need", "It stays set aside, waiting for {awaited(id, dock)}.")
+  }
+
   words = match (action, dock.places[id]) {
     (:check_in, _) => "Repeated tag"
     (:write_off, _) => "Already written off"
+    (:put_back, _) => "Not set aside"
     (_, :truck | :lost) => "Not checked in"
     (:record_damage, _) => "Already broken"
     (_, :set_aside(_)) => "Written off"
@@ -139,6 +162,7 @@ fn undone(action: Action, id: MachineId, dock: Dock) -> Sign {
     :mark_running => ("Marking as running", whereabouts(id, dock))
     :record_damage => ("Damage", "It's now recorded as {dock.damage[id].name}.")
     :write_off => ("Writing off", whereabouts(id, dock))
+    :put_back => ("Putting back", whereabouts(id, dock))
   }
 
   Sign { tone: :plain, lead, headline: :words("Undone"), note }
