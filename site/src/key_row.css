@@ -37,5 +37,6 @@ button :global(kbd kbd) {
 .key-send_in { --cap: var(--go); }
 .key-mark_running { --cap: var(--running); }
 .key-record_damage { --cap: var(--damage); --on-cap: var(--ink); }
-.key-write_off { --cap: var(--loss); }
+.key-write_off, .key-put_back { --cap: var(--loss); }
 .key-write_off :global(kbd kbd) { font-size: 1.2rem; }
+.key-put_back :global(kbd kbd) { font-size: 1rem; }

@@ -1,4 +1,4 @@
-// The four arrows and F9, each with what it would act on if it were pressed now.
+// The four arrows and F9 or F10, each with what it would act on if it were pressed now.
 import widgets/shortcuts { KeyCaps }
 import ./asset_tag { AssetTag }
 import ./desk
@@ -14,7 +14,11 @@ pub view KeyRow() {
     <Key command={:mark_running} target={allowed_target(:mark_running)}/>
     <Key command={:record_damage} target={allowed_target(:record_damage)}/>
     <Key command={:undo} target={undo_target()}/>
-    <Key command={:write_off} target={allowed_target(:write_off)}/>
+    if desk.target_of(:put_back) is some(id) and desk.dock.places[id].is_set_aside() {
+      <Key command={:put_back} target={allowed_target(:put_back)}/>
+    } else {
+      <Key command={:write_off} target={allowed_target(:write_off)}/>
+    }
   </div>
 }
 

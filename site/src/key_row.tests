@@ -12,6 +12,7 @@ const listed: List<Machine> = small_manifest().machines
 const grades: List<Text> = ["", " scuffed", " dented", " broken"]
 
 // A machine that has come off the truck. One that has no cart is inside, unless it's set aside.
+// One that's set aside still has the cart that it left.
 data Arrival { cart: Int?, is_running: Bool = false, knocks: Int = 0, is_set_aside: Bool = false }
 
 // The map is in order of arrival. A box that has turned up stays in `given_up`.
@@ -36,7 +37,9 @@ fn Bay.has_needs_of(self, id: Int) -> Bool {
 }
 
 fn Bay.called(self) -> List<Int> {
-  @arrivals.filter((id, arrival) => arrival.cart is not none and @has_needs_of(id)).keys()
+  @arrivals
+    .filter((id, it) => it.cart is not none and not it.is_set_aside and @has_needs_of(id))
+    .keys()
 }
 
 fn Bay.is_written_off(self, id: Int) -> Bool { @lost().has(id) or @set_aside().has(id) }
@@ -69,9 +72,15 @@ fn Bay.arrival_after(self, key: Str, id: Int) -> Arrival? {
     }
     ("down", some(it)) if it.knocks < 3 => Arrival { ..it, knocks: it.knocks + 1 }
     ("f9", some(it)) if not it.is_set_aside => Arrival {
-      cart: none,
-      knocks: it.knocks,
+      ..it,
+      is_running: false,
       is_set_aside: true,
+    }
+    ("f10", some(it)) if it.is_set_aside => Arrival {
+      ..it,
+      // At most three machines are ever parked, so if one cart is full, the other has room.
+      cart: it.cart.map(left => if @on(left).size < 2 { left } else { 3 - left }),
+      is_set_aside: false,
     }
     else => none
   }
@@ -106,7 +115,7 @@ fn Model.undo(edit self) {
 fn Model.press(edit self, key: Str) {
   match key {
     "enter" if @typed.is_empty() => {}
-    "enter" | "right" | "up" | "down" | "f9" => @act(key)
+    "enter" | "right" | "up" | "down" | "f9" | "f10" => @act(key)
     "left" if @typed.is_empty() => @undo()
     "left" | "escape" => @typed = ""
     else => @typed.add(key)
@@ -142,10 +151,14 @@ fn compare(tab: BrowserTab, model: Model) {
   bay = model.bay
   expect tab.value("Tag") == model.typed
   expect tab.texts(css(".subject strong")).first() == model.on_sign.map(id => listed[id].name)
+  is_on_set_aside = bay.set_aside().any(id => model.target_of("f9") == id)
   expect tab.texts(css(".keys button > span"))
     == [
-      ("Send in", "right"), ("Running", "up"), ("Damage", "down"), ("Undo", "left"),
-      ("Write off", "f9"),
+      ("Send in", "right"),
+      ("Running", "up"),
+      ("Damage", "down"),
+      ("Undo", "left"),
+      if is_on_set_aside { ("Put back", "f10") } else { ("Write off", "f9") },
     ].map(((label, key)) => "{label} {model.caption_of(key)}")
   expect called_names(tab) == bay.called().map(id => listed[id].name)
   expect tab.count(css(".truck li")) == listed.size - bay.arrivals.size - bay.lost().size
@@ -193,4 +206,11 @@ test "F9 acts on the machine that it names, among the other keys" with test_tabs
   seed = each(16..=23)
   held = if seed > 21 { "shift+" } else { "" }
   press_at_random(seed, held: held, choices: commands + ["f9", "f9", "left"])
+}
+
+test "F10 acts on the machine that it names, among the other keys" with test_tabs {
+  set_time_limit(5m)
+  seed = each(24..=31)
+  held = if seed > 29 { "shift+" } else { "" }
+  press_at_random(seed, held: held, choices: commands + ["enter", "f9", "f9", "f10", "f10", "f10"])
 }

@@ -9,6 +9,7 @@ pub table Command | keys: Str | label: Str {
   mark_running    | "up"      | "Running"
   record_damage   | "down"    | "Damage"
   write_off       | "f9"      | "Write off"
+  put_back        | "f10"     | "Put back"
   undo            | "left"    | "Undo"
   clear           | "escape"  | "Clear"
   manifest        | "f2"      | "Manifest"
@@ -46,6 +47,7 @@ pub fn run(command: Command) {
     :mark_running => desk.act(:mark_running)
     :record_damage => desk.act(:record_damage)
     :write_off => desk.act(:write_off)
+    :put_back => desk.act(:put_back)
     :undo => desk.undo()
     :clear => desk.set_typed("")
     :manifest => desk.show_sheet(:manifest)

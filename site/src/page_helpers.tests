@@ -18,6 +18,11 @@ pub fn write_off(tab: BrowserTab, ending: Str) {
   tab.press("f9")
 }
 
+pub fn put_back(tab: BrowserTab, ending: Str) {
+  press_keys(tab, ending)
+  tab.press("f10")
+}
+
 // The lines of the big sign, from the top.
 pub fn sign(tab: BrowserTab) -> Text { tab.texts(css(".sign p")).join(" | ").trim() }
 
