@@ -49,6 +49,8 @@ function waysToCheckIn(tag, previous) {
     // A box is given up for lost and turns up, or is set aside by mistake.
     turn([...tag, "F9", ...typed], `write_off ${tag}`, checkedIn),
     turn([...typed, "F9", down, left, left], checkedIn),
+    // A machine is put back, and a second F10 does nothing.
+    turn([...typed, "F9", "F10", "F10"], checkedIn, `write_off ${tag}`, `put_back ${tag}`),
     // An ambiguous or unknown tag clears the sign, and a repeated one puts its machine there.
     turn([...typed, ..."07", "Enter", down], checkedIn),
     turn([...typed, ..."999", "Enter", down], checkedIn),

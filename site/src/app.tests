@@ -1,5 +1,5 @@
 import test_tabs { css, open_tab }
-import ./page_helpers { check_in, headline, open_small_move, press_keys, sign }
+import ./page_helpers { check_in, headline, open_small_move, press_keys, put_back, sign, write_off }
 
 with test_tabs
 
@@ -142,6 +142,31 @@ test "a machine in a save from before choices still waits for all of its needs" 
   expect tab.texts(css(".called li strong")) == ["db", "web"]
 }
 
+// The page wrote this before F10. It has db set aside from a cart, and dns from its rack.
+const save_without_put_backs = `{"manifest":{"machines":[`
+  + `{"stet_version":2,"tag":"1","name":"san","rack":"A","slot":"1","needs":[],"services":[]},`
+  + `{"stet_version":2,"tag":"2","name":"db","rack":"A","slot":"2","needs":[[0]],"services":[]},`
+  + `{"stet_version":2,"tag":"3","name":"web","rack":"A","slot":"3","needs":[[0]],"services":[]},`
+  + `{"stet_version":2,"tag":"4","name":"dns","rack":"A","slot":"4","needs":[],"services":[]},`
+  + `{"stet_version":2,"tag":"5","name":"wiki","rack":"A","slot":"5","needs":[],"services":[]}],`
+  + `"cart_size":4},"log":[`
+  + `{"action":"check_in","machine":1,"at":"2027-03-01T09:00:00.000252Z","must_park":false},`
+  + `{"action":"check_in","machine":2,"at":"2027-03-01T09:00:00.000252Z","must_park":false},`
+  + `{"action":"write_off","machine":1,"at":"2027-03-01T09:00:00.000252Z","must_park":false},`
+  + `{"action":"check_in","machine":3,"at":"2027-03-01T09:00:00.000252Z","must_park":false},`
+  + `{"action":"write_off","machine":3,"at":"2027-03-01T09:00:00.000252Z","must_park":false},`
+  + `{"action":"write_off","machine":4,"at":"2027-03-01T09:00:00.000252Z","must_park":false}]}`
+
+test "machines that were set aside in a save from before F10 can be put back" {
+  tab = open_tab("/")
+  tab.store(:unsent, "move", save_without_put_backs)
+  tab.reload()
+  expect tab.texts(css(".lost li, .set-aside li")) == ["wiki 5", "db 2", "dns 4"]
+  for tag in ["2", "4"] { put_back(tab, tag) }
+  tab.reload()
+  expect tab.texts(css(".cart h3, .cart .label, .rack .label")) == ["Cart 1", "db", "web", "dns"]
+}
+
 test "two tabs that have the same tag typed check it in once" {
   (first, second) = (open_tab("/"), open_tab("/"))
   press_keys(first, "207")
@@ -163,4 +188,18 @@ test "two tabs can't each write off one of the two name servers that mail has" {
   first.press("f9")
   second.press("f9")
   expect headline(first) == "Set aside" and headline(second) == "Still needed"
+}
+
+test "two tabs that each put a machine back can't both take the last place on a cart" {
+  set_time_limit(120s)
+  first = open_small_move()
+  check_in(first, ["16", "14"])
+  for tag in ["16", "14"] { write_off(first, tag) }
+  check_in(first, ["15"])
+  second = open_tab("/")
+  press_keys(first, "14")
+  press_keys(second, "16")
+  first.press("f10")
+  second.press("f10")
+  expect first.texts(css(".cart h3, .cart .label")) == ["Cart 1", "db", "web", "Cart 2", "mail"]
 }

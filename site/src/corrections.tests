@@ -4,7 +4,8 @@ import ./helpers { two_name_servers }
 import ./manifest { CartSize }
 import ./manifest_text
 import ./page_helpers {
-  called_names, check_in, headline, open_small_move, paste_manifest, sign, start_move, write_off,
+  called_names, check_in, headline, open_small_move, paste_manifest, put_back, sign, start_move,
+  write_off,
 }
 import ./report { Line }
 
@@ -248,6 +249,46 @@ test "a correction can't leave out a written-off machine, or move one that was i
     == :conflict("dns")
 }
 
+test "a correction keeps a put-back, with its cart and its turn" with test_tabs {
+  set_time_limit(120s)
+  tab = open_small_move()
+  check_in(tab, ["16", "14"])
+  write_off(tab, "16")
+  check_in(tab, ["11"])
+  put_back(tab, "16")
+  paste_manifest(tab, two_name_servers.replace("san; dns-1 | dns-2", "dns-1"))
+  tab.click("Correct this move")
+  expect tab.texts(css(".called li")) == ["mail 16 Cart 1", "db 14 Cart 1"]
+  tab.press("left")
+  expect called_names(tab) == ["db"] and tab.texts(css(".set-aside li")) == ["mail 16"]
+}
+
+test "a correction can't drop the choice that let a machine be put back" {
+  rows = "1,dns-1,A,1\n2,dns-2,A,2\n3,mail,A,3,dns-1"
+  var move = Move(manifest_of("{rows}|dns-2"))
+  for ending in ["1", "2", "3"] { _ = move.act_on_tag(:check_in, ending, Clock.now()) }
+  for ending in ["3", "1"] { _ = move.act_on_tag(:write_off, ending, Clock.now()) }
+  expect correct(move, manifest_of(rows)) is :carried_over(_)
+  _ = move.act_on_tag(:put_back, "3", Clock.now())
+  expect correct(move, manifest_of(rows)) == :conflict("mail")
+}
+
+test "the size of a cart can't change if a machine would have been put back on another" {
+  var move = Move(manifest_of(morning_rows, cart_size: 3))
+  for (action, ending) in [
+    (Action.check_in, "3"),
+    (Action.write_off, "3"),
+    (Action.check_in, "4"),
+    (Action.check_in, "5"),
+    (Action.put_back, "3"),
+  ] {
+    expect move.act_on_tag(action, ending, Clock.now()) is :done(_, _)
+  }
+
+  expect correct(move, manifest_of(morning_rows, cart_size: 4)) is :carried_over(_)
+  expect correct(move, manifest_of(morning_rows, cart_size: 2)) == :conflict("web")
+}
+
 type Few = Int where 0 <= it < 4
 
 // Each link is one of the machines m0 to m3, and the choices of a need that it has. The needs all
@@ -296,8 +337,8 @@ fn expect_scene(move: Move, scene: Scene, wiring: Wiring) {
     == scene.line.filter(name => scene.has_needs_of(name, wiring))
 }
 
-// Some machines are checked in or sent in, one may be written off, the needs are corrected, and
-// some steps are undone.
+// Some machines are checked in, sent in or put back, one may be written off, the needs are
+// corrected, and some steps are undone.
 data Round { moved: List<Few>, written_off: Few?, wiring: Wiring, undos: Few }
 
 test "needs can be corrected unless one would ever have been unmet" (
@@ -308,10 +349,10 @@ test "needs can be corrected unless one would ever have been unmet" (
   var scenes: List<Scene> = [scene_of(move)]
   for round in rounds {
     for tag in round.moved {
-      action = if scene_of(move).places["m{tag}"] is :truck | :lost {
-        Action.check_in
-      } else {
-        :send_in
+      action = match scene_of(move).places["m{tag}"] {
+        :truck | :lost => Action.check_in
+        :set_aside(_) => :put_back
+        else => :send_in
       }
 
       if move.act_on_tag(action, "{tag}", Clock.now()) is :done(_, _) {
