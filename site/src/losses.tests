@@ -84,7 +84,7 @@ test "the sign and the map follow what's stuck, as boxes are lost and turn up" w
   expect tab.count(css(".is-stuck svg")) == 2 and tab.texts(css(".stuck-total")) == ["2 stuck"]
 
   check_in(tab, ["15"])
-  expect sign(tab) == "Park it | web 15 | Cart 2 | It waits for db. It's stuck because san is lost."
+  expect sign(tab) == "Park it | web 15 | Cart 2 | It's stuck because san is lost. It waits for db."
   write_off(tab, "12")
   expect sign(tab).ends_with("Lost | In all, 3 machines are stuck and 4 services are cut off.")
   map = tab.texts(css(".floor"))
@@ -106,5 +106,5 @@ test "a machine that's set aside cuts off its own service, and can be to blame" 
   expect sign(tab).ends_with("Set aside | In all, 0 machines are stuck and 1 service is cut off.")
   write_off(tab, "14")
   check_in(tab, ["15", "15"])
-  expect sign(tab).ends_with("It's on cart 1, waiting for db. It's stuck because db is set aside.")
+  expect sign(tab).ends_with("It's stuck because db is set aside. It's on cart 1, waiting for db.")
 }

@@ -1,7 +1,8 @@
 import test_tabs { BrowserTab, css, open_tab, wait }
 import ./manifest_text
 import ./page_helpers {
-  called_names, check_in, headline, open_small_move, press_keys, sign, start_move, write_off,
+  called_names, check_in, headline, open_small_move, press_keys, put_back, sign, start_move,
+  write_off,
 }
 
 // The simulated clock starts at 9:00.
@@ -99,6 +100,25 @@ test "a lost box isn't received until it turns up, and what it costs is listed" 
   expect tab.texts(css(".cut-off li")) == ["Orders", "Shop"]
   expect tab.texts(css("tbody td")).chunks(6).map(cells => cells.join("|"))[..3]
     == ["11|dns-1|Rack A slot 1|9:00 AM|unharmed|", "12|dns-2|Not received|||", "13|san|Lost|||"]
+}
+
+test "a machine that's put back is reported in its rack, as received when it came" with test_tabs {
+  set_time_limit(120s)
+  tab = open_small_move()
+  check_in(tab, ["13", "11"])
+  write_off(tab, "13")
+  expect sign(tab).ends_with("In all, 2 machines are stuck and 2 services are cut off.")
+  check_in(tab, ["14"])
+  expect sign(tab).ends_with("Cart 1 | It's stuck because san is set aside. It waits for san.")
+  wait(7m)
+  put_back(tab, "13")
+  expect tab.count(css(".is-stuck")) == 0 and called_names(tab) == ["db"]
+  tab.press("f4")
+  expect tab.texts(css("dialog h3")) == ["Not received"]
+  expect tab.texts(css("tbody td"))[12..18].join("|") == "13|san|Rack A slot 3|9:00 AM|unharmed|"
+  tab.click("Download CSV")
+  expect tab.downloads()[0].text().lines()[3]
+    == `13,san,Rack A slot 3,"Mar 1, 2027, 9:00 AM",unharmed,`
 }
 
 test "the sample carries on without dns-1, once dns-2 will do" with test_tabs {

@@ -80,7 +80,7 @@ fn done(action: Action, id: MachineId, move: Move, dock: Dock) -> Sign {
       tone: :park,
       lead: "Park it",
       headline: :cart(number),
-      note: "It waits for {awaited(id, dock)}.{why_stuck(id, dock)}",
+      note: "{why_stuck(id, dock)}It waits for {awaited(id, dock)}.",
     }
     else => Sign {
       tone: :go,
@@ -104,7 +104,7 @@ fn back_in_line(id: MachineId, move: Move, dock: Dock) -> Text {
   }
 
   if dock.called().has(id) { return "It's called forward.{detour}" }
-  "It waits for {awaited(id, dock)}.{why_stuck(id, dock)}{detour}"
+  "{why_stuck(id, dock)}It waits for {awaited(id, dock)}.{detour}"
 }
 
 fn effect_of_entry(id: MachineId, dock: Dock) -> Text {
@@ -123,11 +123,11 @@ fn cost_of_write_offs(dock: Dock) -> Text {
     + "and {cut_off.with_noun("service is", "services are")} cut off."
 }
 
-// A sentence to follow another, or nothing if the machine isn't stuck.
+// A sentence to go before another, or nothing if the machine isn't stuck.
 fn why_stuck(id: MachineId, dock: Dock) -> Text {
   box = losses.to_blame(dock, id) else return ""
   fate = if dock.places[box] == :lost { "lost" } else { "set aside" }
-  " It's stuck because {dock.manifest.machines[box].name} is {fate}."
+  "It's stuck because {dock.manifest.machines[box].name} is {fate}. "
 }
 
 fn refused(action: Action, id: MachineId, dock: Dock) -> Sign {
@@ -184,7 +184,7 @@ fn whereabouts(id: MachineId, dock: Dock) -> Text {
     :lost => "It's lost."
     :set_aside(_) => "It's set aside."
     :cart(number) if dock.called().has(id) => "It's on cart {number}, and is called forward."
-    :cart(number) => "It's on cart {number}, waiting for {awaited(id, dock)}.{why_stuck(id, dock)}"
+    :cart(number) => "{why_stuck(id, dock)}It's on cart {number}, waiting for {awaited(id, dock)}."
     :inside | :running => "It's in rack {machine.rack}, slot {machine.slot}."
   }
 }
