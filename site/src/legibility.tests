@@ -1,6 +1,6 @@
 // Measures the page in Chromium, since a text that's read back may be cut short on the screen.
 import test_tabs { BoundingBox, BrowserTab, css, open_tab }
-import ./page_helpers { called_names, check_in, press_keys, start_move, write_off }
+import ./page_helpers { called_names, check_in, headline, press_keys, start_move, write_off }
 
 with test_tabs
 
@@ -131,5 +131,72 @@ test "a rack's heading stays in view above whichever slot the map scrolls to" {
     expect are_whole(tab, ".is-lit, .rack:has(.is-lit) h3", ".contents:has(.racks)")
     heading = tab.bounding_box(css(".rack:has(.is-lit) h3"))
     expect heading.y + heading.height <= tab.bounding_box(css(".is-lit")).y + slack
+  }
+}
+
+// A line of the note is 30 pixels high.
+fn note_has_three_lines_at_most(tab: BrowserTab) -> Bool {
+  tab.bounding_box(css(".note")).height <= 90.0 + slack
+}
+
+fn note(tab: BrowserTab) -> Text { tab.texts(css(".note")).join("") }
+
+test "a stuck machine's note says so first, and names only as many needs as fit" {
+  set_time_limit(120s)
+  tab = open_tab("/")
+  tab.resize(1366, 768)
+  names = ["dns", "san", "ldap", "db"].flat_map(
+    kind => List.filled_by(3, n => "prod-east-{kind}-00{n + 1}.corp")
+  )
+  rows = List.filled_by(12, n => "AT-{40001 + n},{names[n]},A,{n + 1}").join("\n")
+  needs = names.chunks(3).map(group => group.join(" | ")).join("; ")
+  start_move(tab, "{rows}\nAT-50001,prod-east-app-001.corp,B,1,{needs}")
+  for tag in ["40001", "40002", "40003"] { write_off(tab, tag) }
+  check_in(tab, ["50001"])
+  expect headline(tab) == "Cart 1" and note_has_three_lines_at_most(tab)
+  expect note(tab)
+    == "It's stuck because prod-east-dns-001.corp is lost. It waits for prod-east-dns-001.corp or "
+      + "prod-east-dns-002.corp or prod-east-dns-003.corp, and for 3 more."
+
+  press_keys(tab, "40004")
+  tab.press("enter")
+  tab.press("f9")
+  expect tab.texts(css(".key-put_back .tag")) == ["AT-40004"]
+  expect are_whole(tab, ".key-put_back .tag, .key-put_back kbd kbd", ".key-put_back")
+}
+
+test "every note keeps to three lines, whatever the letters in names of 25 characters" {
+  set_time_limit(5m)
+  tab = open_tab("/")
+  tab.resize(1366, 768)
+  start = each("prod-east-database-eu-", "PROD_EAST_DATABASE_EU_", "W".repeat(22), "Щ".repeat(22))
+  choices = each(1, 5)
+  needs = List.filled_by(25, n => "{100 + n}").chunks(choices).map(it => it.join("|")).join(";")
+  rows = List.filled_by(
+    31,
+    n => "{100 + n},{start}{100 + n},A,{n},{if n == 25 { needs } else if n > 25 { "124" } else { "" }}",
+  )
+  start_move(tab, rows.join("\n"))
+
+  check_in(tab, ["125"])
+  expect note(tab).starts_with("It waits for {start}100") and note(tab).ends_with(" more.")
+  expect note_has_three_lines_at_most(tab)
+
+  check_in(tab, ["126", "127", "128", "129", "130", "124"])
+  expect note(tab).starts_with("That calls forward {start}126") and note(tab).ends_with(" more.")
+  expect note_has_three_lines_at_most(tab)
+
+  // These leave the machine stuck.
+  for tag in ["100", "101", "102", "103", "104"] {
+    check_in(tab, [tag])
+    tab.press("f9")
+  }
+
+  for key in ["enter", "down", "right", "f10"] {
+    if key == "f10" { write_off(tab, "125") }
+    press_keys(tab, "125")
+    tab.press(key)
+    expect note(tab).starts_with("It's stuck because {start}100 is set aside.")
+    expect note_has_three_lines_at_most(tab)
   }
 }

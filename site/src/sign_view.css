@@ -52,4 +52,5 @@ header {
 
 .headline small { color: inherit; font-size: 0.32em; font-weight: 800; }
 .words { font-size: min(1em, 80cqh); }
+/* note_length.stet counts on this size and weight. */
 .note { min-height: 1.25em; font-size: 1.5rem; font-weight: 600; line-height: 1.25; text-align: center; }

@@ -1,11 +1,15 @@
 // Puts an answer into the words of the big sign.
 import ./dock { Action, Dock }
 import ./losses
-import ./manifest { Machine, MachineId }
+import ./manifest { Machine, MachineId, Need }
 import ./move { Answer, Move }
+import ./note_length { first_that_fits }
 import ./tags
 
 const most_listed = 4
+
+// How many needs to name, and how many choices of each, from the fullest wording to the briefest.
+const needs_and_choices: List<(Int, Int)> = [(4, 4), (3, 4), (2, 4), (1, 4), (1, 3), (1, 2), (1, 1)]
 
 pub type Tone = plain | go | park | stop | running | damage | loss
 
@@ -61,8 +65,11 @@ fn done(action: Action, id: MachineId, move: Move, dock: Dock) -> Sign {
       tone: :damage,
       lead: "Damage recorded",
       headline: :words(dock.damage[id].name),
-      note: whereabouts(id, dock)
-        + if dock.allows(:record_damage, id) { " Press ↓ again if it's worse." } else { "" },
+      note: whereabouts(
+        id,
+        dock,
+        after: if dock.allows(:record_damage, id) { " Press ↓ again if it's worse." } else { "" },
+      ),
     }
     (:write_off, place) => Sign {
       tone: :loss,
@@ -80,7 +87,7 @@ fn done(action: Action, id: MachineId, move: Move, dock: Dock) -> Sign {
       tone: :park,
       lead: "Park it",
       headline: :cart(number),
-      note: "{why_stuck(id, dock)}It waits for {awaited(id, dock)}.",
+      note: waiting_note("It waits", id, dock),
     }
     else => Sign {
       tone: :go,
@@ -104,7 +111,7 @@ fn back_in_line(id: MachineId, move: Move, dock: Dock) -> Text {
   }
 
   if dock.called().has(id) { return "It's called forward.{detour}" }
-  "{why_stuck(id, dock)}It waits for {awaited(id, dock)}.{detour}"
+  waiting_note("It waits", id, dock, after: detour)
 }
 
 fn effect_of_entry(id: MachineId, dock: Dock) -> Text {
@@ -113,7 +120,8 @@ fn effect_of_entry(id: MachineId, dock: Dock) -> Text {
   }
 
   freed = dock.called().filter(other => dock.relies_on(other, id))
-  if freed.is_empty() { "" } else { "That calls forward {listed(names_of(freed, dock))}." }
+  if freed.is_empty() { return "" }
+  first_that_fits(listings(names_of(freed, dock)).map(names => "That calls forward {names}."))
 }
 
 fn cost_of_write_offs(dock: Dock) -> Text {
@@ -136,7 +144,7 @@ fn refused(action: Action, id: MachineId, dock: Dock) -> Sign {
   }
 
   if action == :put_back and dock.places[id].is_set_aside() {
-    return stop("Unmet need", "It stays set aside, waiting for {awaited(id, dock)}.")
+    return stop("Unmet need", waiting_note("It stays set aside, waiting", id, dock))
   }
 
   words = match (action, dock.places[id]) {
@@ -169,46 +177,66 @@ fn undone(action: Action, id: MachineId, dock: Dock) -> Sign {
 }
 
 fn ambiguous(ending: Str, matches: [Machine]) -> Sign {
-  var note = "{listed(matches.map(machine => machine.tag))} end in {ending}. Type more of the tag"
+  var advice = "Type more of the tag"
   if matches.any(machine => tags.plain(machine.tag) == ending) {
-    note.add(", or {tags.key_of(ending)} if that's all of it")
+    advice.add(", or {tags.key_of(ending)} if that's all of it")
   }
 
-  stop("{matches.size} tags match", "{note}.")
+  notes = listings(matches.map(machine => machine.tag)).map(it => "{it} end in {ending}. {advice}.")
+  stop("{matches.size} tags match", first_that_fits(notes))
 }
 
-fn whereabouts(id: MachineId, dock: Dock) -> Text {
+fn whereabouts(id: MachineId, dock: Dock, after: Str = "") -> Text {
   machine = dock.manifest.machines[id]
-  match dock.places[id] {
+  sentence = match dock.places[id] {
     :truck => "It's on the truck."
     :lost => "It's lost."
     :set_aside(_) => "It's set aside."
     :cart(number) if dock.called().has(id) => "It's on cart {number}, and is called forward."
-    :cart(number) => "{why_stuck(id, dock)}It's on cart {number}, waiting for {awaited(id, dock)}."
+    :cart(number) => return waiting_note("It's on cart {number}, waiting", id, dock, after: after)
     :inside | :running => "It's in rack {machine.rack}, slot {machine.slot}."
   }
+
+  "{sentence}{after}"
 }
 
-fn awaited(id: MachineId, dock: Dock) -> Text {
+// Says why the machine is stuck, if it is, and then names as much as fits of what it waits for.
+fn waiting_note(opening: Str, id: MachineId, dock: Dock, after: Str = "") -> Text {
+  stuck = why_stuck(id, dock)
   unmet = dock.manifest.machines[id].needs.filter(need => not dock.meets(need))
-  wordings = unmet.map(need => listed(names_of(need, dock), between: " or ", before_last: " or "))
-  if unmet.all(need => need.size == 1) { return listed(wordings) }
+  var wordings = needs_and_choices.map(((needs, choices)) => awaited(unmet, dock, needs, choices))
+  wordings.push(unmet.size.with_noun("unmet need", "unmet needs"))
+  first_that_fits(wordings.map(wording => "{stuck}{opening} for {wording}.{after}"))
+}
+
+fn awaited(unmet: [Need], dock: Dock, most_needs: Int, most_choices: Int) -> Text {
+  wordings = unmet.map(
+    need => listed(names_of(need, dock), most_choices, between: " or ", before_last: " or ")
+  )
+  if unmet.all(need => need.size == 1) { return listed(wordings, most_needs) }
 
   // Nobody could tell what "a and b or c" means.
-  listed(wordings, between: ", for ", before_last: ", and for ")
+  listed(wordings, most_needs, between: ", for ", before_last: ", and for ")
 }
 
 fn names_of(ids: [MachineId], dock: Dock) -> List<Text> {
   ids.map(id => dock.manifest.machines[id].name)
 }
 
-// A long list is cut short, so that it fits on the sign.
-fn listed(items: [Text], between: Str = ", ", before_last: Str = " and ") -> Text {
+// The ways to list the items, from the fullest to the briefest.
+fn listings(items: [Text]) -> List<Text> {
+  List.filled_by(most_listed, fewer => listed(items, most_listed - fewer))
+}
+
+// Names no more than `most` of the items. The count of the rest is one of the `most_listed` parts.
+fn listed(items: [Text], most: Int, between: Str = ", ", before_last: Str = " and ") -> Text {
   if items.size <= 1 { return items.join("") }
-  last = min(items.size, most_listed) - 1
-  ending = if items.size > most_listed { "{items.size - last} more" } else { "{items[last]}" }
+  last = if items.size > most { min(most, most_listed - 1) } else { items.size - 1 }
+  ending = if items.size > most { "{items.size - last} more" } else { "{items[last]}" }
   "{items[..last].join(between)}{before_last}{ending}"
 }
 
-expect listed(["a", "b", "c", "d"]) == "a, b, c and d"
-expect listed(["a", "b", "c", "d", "e"]) == "a, b, c and 2 more"
+expect listings(["a", "b", "c", "d"])
+  == ["a, b, c and d", "a, b, c and 1 more", "a, b and 2 more", "a and 3 more"]
+
+expect listed(["a", "b", "c", "d", "e"], most_listed) == "a, b, c and 2 more"
