@@ -39,18 +39,11 @@ pub fn correct(move: Move, manifest: Manifest) -> Correction {
     invariant is_replay(as_it_was, move.manifest, move.log[..done])
     invariant is_replay(corrected, manifest, log)
     invariant are_alike(as_it_was, corrected)
+    invariant are_same_machines(move.manifest, as_it_was.turns, manifest, corrected.turns)
     invariant has_same_history(move, manifest, log)
 
     machine = move.manifest.machines[step.machine]
     id = ids.get(tags.plain(machine.tag)) else return :conflict(machine.name)
-    proof leaving_keeps_lines_alike(
-      move.manifest,
-      as_it_was.waiting(),
-      step.machine,
-      manifest,
-      corrected.waiting(),
-      id,
-    )
     as_it_was.apply(step.action, step.machine, must_park: step.must_park)
     must_park = step.action == :check_in and as_it_was.places[step.machine].is_parked()
     again = Step { ..step, machine: id, must_park }
@@ -66,6 +59,8 @@ pub fn correct(move: Move, manifest: Manifest) -> Correction {
     }
 
     prove agree_on_shared_machines(as_it_was, corrected)
+    proof same_turns_give_same_line(as_it_was, as_it_was.turns, corrected, corrected.turns)
+    prove are_same_machines(move.manifest, as_it_was.waiting(), manifest, corrected.waiting())
     prove are_alike(as_it_was, corrected)
     log.push(again)
   }

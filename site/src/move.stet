@@ -46,12 +46,19 @@ pub fn Move.dock(self) -> Dock {
   // A machine has been received exactly when its check-in is in the log.
   claim every id, place in result.places { (place is not :truck | :lost) == has_check_in(@log, id) }
 
+  // Nobody waits ahead of a machine that was checked in before it, whatever has been set aside and
+  // put back since.
+  claim is_in_order_of_arrival(@log, result.waiting())
+
   // No saved log can make the replay crash or hang.
   claim never panics
   claim terminates
 
   var dock = Dock(@manifest)
-  for step in @log {
+  for done, step in @log {
+    invariant every id, place in dock.places { place.is_received() == (arrival(@log, id) < done) }
+    invariant is_in_order_of_arrival(@log, dock.turns)
+
     dock.apply(step.action, step.machine, must_park: step.must_park)
   }
 
@@ -67,6 +74,17 @@ pub spec fn replayed(manifest: Manifest, log: [Step]) -> Dock {
 
 pub spec fn has_check_in(log: [Step], id: MachineId) -> Bool {
   any step in log { step.action == :check_in and step.machine == id }
+}
+
+spec fn is_in_order_of_arrival(log: [Step], line: [MachineId]) -> Bool {
+  every later in 0..line.size {
+    every earlier in 0..later { arrival(log, line[earlier]) < arrival(log, line[later]) }
+  }
+}
+
+// How many steps came before the machine's check-in.
+spec fn arrival(log: [Step], id: MachineId) -> Int {
+  log.find_where(step => step.action == :check_in and step.machine == id) else log.size
 }
 
 // Dock.apply, in a form that a claim can call.
@@ -177,4 +195,16 @@ fn typed_and_undone(before: Move, action: Action, ending: Str, now: Moment) -> M
   _ = move.act_on_tag(action, ending, now)
   _ = move.undo()
   move
+}
+
+// Setting a machine aside and putting it straight back is always allowed, and changes nothing but
+// that the machine isn't running.
+pub proof fn put_back_restores(before: Dock, id: MachineId) {
+  require before.allows(:write_off, id) and before.places[id] != :truck
+
+  spec after = applied(applied(before, :write_off, id), :put_back, id)
+  claim after.damage == before.damage and after.waiting() == before.waiting()
+  claim every other, place in before.places {
+    after.places[other] == if other == id and place == :running { :inside } else { place }
+  }
 }

@@ -5,28 +5,25 @@ spec fn is_replay(dock: Dock, manifest: Manifest, log: [Step]) -> Bool {
   identical(dock, replayed(manifest, log)) and identical(dock.manifest, manifest)
 }
 
-// Two waiting lines still match once the same machine has left both.
-proof fn leaving_keeps_lines_alike(
-  before: Manifest,
-  line: [MachineId],
-  id: MachineId,
-  after: Manifest,
-  new_line: [MachineId],
-  new_id: MachineId,
+// Two waiting lines match if the same machines have had turns, and the same ones are still parked.
+proof fn same_turns_give_same_line(
+  before: Dock,
+  turns: [MachineId],
+  after: Dock,
+  new_turns: [MachineId],
 ) {
-  require is_same_machine(before, id, after, new_id)
-  claim if are_same_machines(before, line, after, new_line) {
-    are_same_machines(
-      before,
-      line.filter(other => other != id),
-      after,
-      new_line.filter(other => other != new_id),
-    )
-  }
+  require agree_on_shared_machines(before, after)
+  require are_same_machines(before.manifest, turns, after.manifest, new_turns)
+  claim are_same_machines(
+    before.manifest,
+    turns.filter(id => before.places[id].is_parked()),
+    after.manifest,
+    new_turns.filter(id => after.places[id].is_parked()),
+  )
 
-  if line.size > 0 and new_line.size == line.size {
-    last = line.size - 1
-    leaving_keeps_lines_alike(before, line[..last], id, after, new_line[..last], new_id)
+  if turns.size > 0 {
+    last = turns.size - 1
+    same_turns_give_same_line(before, turns[..last], after, new_turns[..last])
   }
 }
 
