@@ -62,7 +62,7 @@ The text is saved as it's written, and **Revert** goes back to the one that the 
 
 In the middle of a move, **Correct this move** takes a changed manifest and keeps the work so far, including every write-off and put-back. A parked machine keeps its cart and its place in line, and is called once its new needs are met. So if a box never comes, add another choice or drop it from the needs. Undo doesn't take back a correction: it restores the places, carts and line as they really were, and calls by the corrected needs.
 
-A correction is refused if a machine that has been checked in or written off is left out, would at any step have been inside with an unmet need, is inside or was set aside from a rack and has its rack or slot rewritten (even from `4` to `U04`), or would have been on another cart with the new size of cart.
+A correction is refused if a machine that has been checked in or written off is left out, would at any step have been inside with an unmet need, is inside or was set aside from a rack and has its rack or slot rewritten (even from `4` to `U04`), or would have been parked or put back on another cart with the new size of cart.
 
 ## Writing a machine off
 
@@ -95,20 +95,22 @@ The dock:
 
 - A parked machine is called forward exactly when all its needs are met. Those that are called are listed once each, in their waiting order, and only they can be sent in.
 - No machine is ever inside with an unmet need. One whose needs are met when its tag is entered goes straight in, and any other joins the back of the waiting line, on the lowest cart that has room. No cart is overloaded.
-- Every machine is in exactly one place. The line has each parked machine once, and keeps its order when one leaves. A step for one machine moves no other.
+- Every machine is in exactly one place. The line has each parked machine once, in the order that they were checked in, and the others keep their order when one leaves or is put back. A step for one machine moves no other.
 - A machine's damage changes only when damage is recorded for it, and then by one grade.
 - Nothing is stranded: once the truck is empty, some machine is called for as long as any that's parked isn't stuck.
 
-Write-offs:
+Write-offs and put-backs:
 
-- A write-off makes a machine on the truck lost, and sets any other aside. It's refused just when the machine is already written off, or one that's inside would be left with an unmet need. A lost box can only be checked in, and a set-aside one can only be damaged.
+- A write-off makes a machine on the truck lost, and sets any other aside. It's refused just when the machine is already written off, or one that's inside would be left with an unmet need. A lost box can only be checked in, and a set-aside one can only be damaged or put back.
+- Only a set-aside machine can be put back. One that left a cart always can, and goes on that cart, or if it's full, on the lowest that has room. One that left its rack can just when its needs are met, and is then inside and not running.
+- Setting a machine aside and putting it straight back changes no place, no damage and no turn in the line, except that it's no longer running.
 - A machine that isn't written off is stuck exactly when it could never go inside unless a written-off box came back. With nothing written off, nothing is stuck.
 - A service is cut off exactly when every machine that gives it is written off or stuck.
 - The box that's blamed for a stuck machine is written off. That it's really behind that machine's need is only tested.
 
 Tags, the log and undo:
 
-- An ambiguous, unknown or repeated tag changes nothing. If a tag matches one machine, then checking in, sending in, running, damage or a write-off is logged with its time when the dock allows it, and otherwise changes nothing. Checking in a machine that's on the truck or lost is always allowed.
+- An ambiguous, unknown or repeated tag changes nothing. If a tag matches one machine, then checking in, sending in, running, damage, a write-off or a put-back is logged with its time when the dock allows it, and otherwise changes nothing. Checking in a machine that's on the truck or lost is always allowed.
 - The dock is what comes of taking every logged step in turn, from a full truck. No log can make that crash or hang, short of running out of memory.
 - Undo drops just the last step. That gives back the same move and dock, including the waiting order, whether or not the step came from a typed tag.
 
@@ -116,7 +118,7 @@ The manifest, the quiet line and the report:
 
 - No manifest has two machines that share a tag.
 - No newly accepted manifest gives two machines the same unit of one rack. Reading a slot's text as units is only tested.
-- A correction keeps every step, with its tag and its time. Places, write-offs, running, damage, the waiting order and the rack and slot of each machine that's inside all stay the same, and that's so after any number of undos too. A correction is refused only if they couldn't, even with each parked machine parked again.
+- A correction keeps every step, with its tag and its time. Places, write-offs, put-backs, running, damage, the waiting order and the rack and slot of each machine that's inside all stay the same, and that's so after any number of undos too. A correction is refused only if they couldn't, even with each parked machine parked again.
 - A new move is started only if the old one had no steps, or after a yes to the question about erasing it. This covers the one function that starts a move, and rests on Stet's experimental model of a page.
 - The missing box is on the truck, no other there holds up more services, and a tie goes to the one that more machines wait for. Both counts are right.
 - The report has a line for every machine, which says truly whether it came, whether it's lost, set aside or stuck, whether it's damaged and how badly.
@@ -126,12 +128,12 @@ The manifest, the quiet line and the report:
 The proofs stop at these:
 
 - **The keys.** Which key takes which step, and which machine it acts on when no tag is typed. Random presses are compared with a plain model, with and without Shift.
-- **Fast typing** loses no keystroke. test/fast-typing.mjs sends about 2,700 keys to Chromium without a pause, and checks the saved log, and slow/fast-typing.sh sends 3,600. They include every arrow, F9, Backspace, Escape, and ambiguous, unknown and repeated tags, and some tags are typed with the focus elsewhere or the report open.
+- **Fast typing** loses no keystroke. test/fast-typing.mjs sends about 2,700 keys to Chromium without a pause, and checks the saved log, and slow/fast-typing.sh sends 3,600. They include every arrow, F9, F10, Backspace, Escape, and ambiguous, unknown and repeated tags, and some tags are typed with the focus elsewhere or the report open.
 - **Spelling.** That a tag's case and punctuation are ignored, that `=` marks a whole tag, and that it doesn't matter how an accent is encoded. The proofs compare tags and services once that's been done.
-- **The reasons for refusing a correction,** as they're listed above. Random steps, write-offs, changes of needs and undos are checked against what had really happened.
+- **The reasons for refusing a correction,** as they're listed above. Random steps, write-offs, put-backs, changes of needs and undos are checked against what had really happened.
 - **The rest of reading a manifest,** including that each machine gets the needs and choices that were written, that a good one is accepted, and which machine a refused correction names.
 - **Saving,** opening an older version's save, and the use of two tabs. No test covers a crash. The limits below say when a step can be lost.
-- **What's shown:** the sign, the map, the drawing of every list, and the report's other places, times, totals and CSV. Whether names and tags can be read is measured in Chromium at 1366 by 768. The tests can't hear the sounds.
+- **What's shown:** the sign, the map, the drawing of every list, and the report's other places, times, totals and CSV. Whether names and tags can be read, and the length of the sign's note, are measured in Chromium at 1366 by 768. The tests can't hear the sounds.
 
 ### Checked as it runs
 
@@ -145,7 +147,7 @@ The proofs stop at these:
 - Neither damage nor running affects who is called.
 - With nothing typed, → passes over a set-aside machine on the sign, as it does any that isn't called, and takes the first in line.
 - A stuck box that's still on the truck is still missing, so the quiet line may name it, as holding up nothing else.
-- The sign lists every choice of an unmet need, even one that's written off.
+- The sign lists the choices of an unmet need as far as they fit, even one that's written off. It leaves out later needs before it leaves out choices of the first.
 - Damage comes down only by undo, which takes back every later step first.
 - A tag is matched against the whole manifest, and not just the truck, so a repeat can't check in a different box. If one tag is the end of another, as with 17 and 117, type `=17`.
 - A machine is parked on the lowest cart that has room, and there are as many carts as it takes.
@@ -155,7 +157,8 @@ The proofs stop at these:
 
 - Not every need in the wrong column is caught. It's read as a service, or ignored, if it's spelled differently from its machine (`DNS` for dns), shares its cell with something else (`dns; ldap`), or isn't in the cell right after the needs. A second column of needs with a heading such as `requires` is just an unknown column.
 - A `|` in a need always separates choices, so a machine with one in its name has to be needed by its tag. If bars also separate the cells, a need with choices has to be in quotes.
-- A version of the page from before choices can't read a move that this one has saved.
+- A version of the page from before choices can't read a move that this one has saved, and one from before F10 can't read a move that has a put-back.
+- The length of the sign's note is estimated from the widths of letters in Helvetica and Arial. The estimate is generous, so a note may name fewer machines than would fit, and with very wide names it only counts the unmet needs. A wider font could take a fourth line.
 - Racks are the same only if they're written alike, apart from capitals. So `A1` and `A-1` are two racks, and may use the same units.
 - A second tab may take steps. If two tabs take one within about 5 ms, one can be lost.
 - Keys don't wait as the page opens. After a crash, the last minute's steps take about 70 ms to come back, and a step that's taken sooner replaces them.
@@ -163,7 +166,7 @@ The proofs stop at these:
 
 ## The code
 
-It's all in site/src. The rules are in tags, slots, manifest, manifest_text, dock, move, corrections, losses and holdups, which have no vars or views. The lemmas for a correction are in proofs/corrections. desk has the state and keyboard has the keys. signs, floor and report work out what's shown, and the views draw it.
+It's all in site/src. The rules are in tags, slots, manifest, manifest_text, dock, move, corrections, losses and holdups, which have no vars or views. The lemmas for a correction are in proofs/corrections. desk has the state and keyboard has the keys. signs, note_length, floor and report work out what's shown, and the views draw it.
 
 It uses Stet's look, icons, dialog, data_table, text_order, code_view's field, and the key names and key caps from shortcuts. It leaves these parts:
 
