@@ -91,6 +91,8 @@ The ticket for F10 didn't cover two cases, where going back would break a rule t
 
 ### Proved
 
+These rules are about the manifest as it was read, and the move that's worked out from it. That every pasted row was read isn't proved, and nor are the keys, saving or what's drawn. See Only tested, below.
+
 The dock:
 
 - A parked machine is called forward exactly when all its needs are met. Those that are called are listed once each, in their waiting order, and only they can be sent in.
@@ -104,24 +106,26 @@ Write-offs and put-backs:
 - A write-off makes a machine on the truck lost, and sets any other aside. It's refused just when the machine is already written off, or one that's inside would be left with an unmet need. A lost box can only be checked in, and a set-aside one can only be damaged or put back.
 - Only a set-aside machine can be put back. One that left a cart always can, and goes on that cart, or if it's full, on the lowest that has room. One that left its rack can just when its needs are met, and is then inside and not running.
 - Setting a machine aside and putting it straight back changes no place, no damage and no turn in the line, except that it's no longer running.
-- A machine that isn't written off is stuck exactly when it could never go inside unless a written-off box came back. With nothing written off, nothing is stuck.
+- A machine that isn't written off is stuck exactly when, with its needs as they stand, it could go inside only if a written-off box came back. With nothing written off, nothing is stuck.
 - A service is cut off exactly when every machine that gives it is written off or stuck.
 - The box that's blamed for a stuck machine is written off. That it's really behind that machine's need is only tested.
 
 Tags, the log and undo:
 
-- An ambiguous, unknown or repeated tag changes nothing. If a tag matches one machine, then checking in, sending in, running, damage, a write-off or a put-back is logged with its time when the dock allows it, and otherwise changes nothing. Checking in a machine that's on the truck or lost is always allowed.
-- The dock is what comes of taking every logged step in turn, from a full truck. No log can make that crash or hang, short of running out of memory.
-- Undo drops just the last step. That gives back the same move and dock, including the waiting order, whether or not the step came from a typed tag.
+- An ambiguous, unknown or repeated tag changes nothing. A machine that's on the truck or lost can always be checked in.
+- A step that's allowed is logged with its time, and one that's refused changes nothing.
+- Every machine's place and damage come from replaying the log, starting with a full truck. No log can make that crash or hang, short of running out of memory.
+- Undo drops just the last step, and gives back the places, the damage and the waiting order from before it.
 
 The manifest, the quiet line and the report:
 
 - No manifest has two machines that share a tag.
-- No newly accepted manifest gives two machines the same unit of one rack. Reading a slot's text as units is only tested.
-- A correction keeps every step, with its tag and its time. Places, write-offs, put-backs, running, damage, the waiting order and the rack and slot of each machine that's inside all stay the same, and that's so after any number of undos too. A correction is refused only if they couldn't, even with each parked machine parked again.
-- A new move is started only if the old one had no steps, or after a yes to the question about erasing it. This covers the one function that starts a move, and rests on Stet's experimental model of a page.
-- The missing box is on the truck, no other there holds up more services, and a tie goes to the one that more machines wait for. Both counts are right.
-- The report has a line for every machine, which says truly whether it came, whether it's lost, set aside or stuck, whether it's damaged and how badly.
+- No newly accepted manifest gives two machines the same unit of one rack. Reading a slot as units, and refusing a shared label, are only tested. A rack that's spelled in two ways counts as two racks.
+- A correction keeps every step, with its tag and its time. Each machine keeps its place, its damage and its turn in the line, and one that's inside keeps its rack and slot, and whether it's running. That's still so after any number of undos.
+- A correction is refused only if the steps so far couldn't have had those same results under the new manifest, even by parking machines that no longer had to wait.
+- Starting a new move erases one that has steps only after a yes to a question. A save that can't be read counts as having no steps, so it's replaced without one. The proof covers the one function that starts a move, and rests on Stet's experimental model of a page.
+- The quiet line's box is on the truck, and no other there holds up more services. A tie goes to the one that more machines wait for. Its counts of services and machines follow the rule for holding up, under Where the brief was silent, so a service counts even if a machine that's inside gives it too.
+- The report has one line for each machine. It says truly whether the machine came, whether it's lost, set aside or stuck, and what damage it has.
 
 ### Only tested
 
@@ -131,7 +135,7 @@ The proofs stop at these:
 - **Fast typing** loses no keystroke. test/fast-typing.mjs sends about 2,700 keys to Chromium without a pause, and checks the saved log, and slow/fast-typing.sh sends 3,600. They include every arrow, F9, F10, Backspace, Escape, and ambiguous, unknown and repeated tags, and some tags are typed with the focus elsewhere or the report open.
 - **Spelling.** That a tag's case and punctuation are ignored, that `=` marks a whole tag, and that it doesn't matter how an accent is encoded. The proofs compare tags and services once that's been done.
 - **The reasons for refusing a correction,** as they're listed above. Random steps, write-offs, put-backs, changes of needs and undos are checked against what had really happened.
-- **The rest of reading a manifest,** including that each machine gets the needs and choices that were written, that a good one is accepted, and which machine a refused correction names.
+- **The rest of reading a manifest,** including that each row becomes a machine with the needs and choices that were written, that a good manifest is accepted, and which machine a refused correction names. Stray quotes can make rows vanish (see REVIEWS.md), so check the count of machines under the pasted text.
 - **Saving,** opening an older version's save, and the use of two tabs. No test covers a crash. The limits below say when a step can be lost.
 - **What's shown:** the sign, the map, the drawing of every list, and the report's other places, times, totals and CSV. Whether names and tags can be read, and the length of the sign's note, are measured in Chromium at 1366 by 768. The tests can't hear the sounds.
 
@@ -160,6 +164,7 @@ The proofs stop at these:
 - A version of the page from before choices can't read a move that this one has saved, and one from before F10 can't read a move that has a put-back.
 - The length of the sign's note is estimated from the widths of letters in Helvetica and Arial. The estimate is generous, so a note may name fewer machines than would fit, and with very wide names it only counts the unmet needs. A wider font could take a fourth line.
 - Racks are the same only if they're written alike, apart from capitals. So `A1` and `A-1` are two racks, and may use the same units.
+- If the browser's storage is full, the page says that it couldn't save and goes on. A reload then loses the steps since the last save.
 - A second tab may take steps. If two tabs take one within about 5 ms, one can be lost.
 - Keys don't wait as the page opens. After a crash, the last minute's steps take about 70 ms to come back, and a step that's taken sooner replaces them.
 - The report's CSV doesn't mark tags as text, so a spreadsheet may read one such as DEC-01 as a date.
