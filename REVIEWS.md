@@ -44,3 +44,49 @@ README.md gives or implies most of these, so I don't count them as bugs, but eac
 - Bursts of keys as each dialog opens and closes, a second tab that corrects or replaces the move, a frozen tab, Back to the page, and killing the browser.
 - The ticket's case 7 through damage, F9, F10 and undo, long rack names on the sign, and the printed report, with long names and with 300 machines.
 - Moves of 300, 1,000 and 2,000 machines. At 2,000, a paste takes half a second, and a step takes under a second.
+
+## 2027-01-08, at fd2628e
+
+A second review of the same code, looking where the first didn't. Two new bugs, both at the keyboard. The ditto marks bug above is still open. Everything below was seen on the built page in headless Chromium, at 1366 by 768 unless it gives another size.
+
+### Bug 1: Tab in a spreadsheet's cells types spaces, so a corrected need is lost
+
+Start a move with this, with a tab for each `→`, and check in 11.
+
+    tag→name→rack→slot→needs→services
+    11→dns→A→1→→DNS
+    13→san→A→3→→
+    14→db→B→1→→Orders
+
+Now make db need san. Press F2, put the caret after db's slot, press Tab as in a spreadsheet, and type `san`. Choose **Correct this move**, and check in 14.
+
+**The right answer** is to park db until san is inside, or to refuse the text. README.md invites both a spreadsheet's cells and corrections, and SPEC.md lets no machine in before what it depends on.
+
+**The page** types two spaces for the Tab, which look like the gap between two cells. It accepts the correction, and the sign says "Send it inside, Rack B Slot 1 SAN" while san is on the truck. The quiet line says that san "holds up nothing else". The right correction is then refused, since db has gone inside.
+
+Nor can a row be typed for a box that nobody listed. `15`, `web`, `B`, `2` and `db` on a new line, with Tab or commas between them, gives "This machine has no name", no rack and no slot.
+
+### Bug 2: a tag that's typed with Shift held gets no answer, and leaves the last box's
+
+In the sample, check in 207. Type 118 with Shift held, which is `!!*` on a US keyboard, and press Enter. Then press ↓.
+
+**The right answer** is "No such tag", and then "Which one?", as after any other unknown tag. SPEC.md gives each typed tag one huge answer, and README.md has the keys act on the sign's machine only when no tag is typed.
+
+**The page** empties the field and says nothing. The sign is still green, with switch-1's "Send it inside, Rack A Slot 42", so san-1 could be sent there without being checked in. ↓ records the damage against switch-1. `!!*` and F9 sets switch-1 aside. The sign and the screen's keys do give switch-1's name throughout.
+
+### For the owner to decide
+
+1. **A slip of Shift on the last digit can check in another box.** Punctuation is ignored, so in the sample `94%`, meant as 945 (dns-2), parks DC-41394 (app-2).
+2. **Arrows that were meant for something else change the move, and there's no redo.** Typing `52` and pressing ← twice to move the caret undoes the last check-in. With Num Lock off, the keypad's 314 does the same. After Tab to the truck's list, three presses of ↓ to scroll it mark the sign's machine as broken.
+3. **A need that's a tag is matched loosely.** The row `14,db,B,1,“13, 11”`, with curly quotes, is accepted with 13 as its only need, so db goes in before 11. Single quotes and brackets lose the 11 too. A mistyped name, `db2` for db-02, is taken for another machine's tag, `DB-2`.
+4. **The quiet line's count of services can be wrong.** `-`, `n/a` and `none` under services each count as a service. Under another heading, such as `provides`, all the services are ignored without a word.
+5. **The report gives times without days.** If a move runs into a second day, the page that's signed shows both days' check-ins as bare times, under the date on which it was opened. The CSV has the dates.
+6. **In a narrow window the answer can be out of sight.** At 683 by 625, which is half of a laptop's screen, Tab down to the map and then check in a tag. The tag field comes back into view, but the rack and slot don't.
+
+### What I tried, and found right
+
+- 300 random manifests built from a known answer, with four separators, shuffled rows and columns, quoted lists, choices, blank lines and CR LF. Each was saved with exactly its machines, needs and services. Also about 30 odd ones, and ten odd sizes of cart.
+- Keys after a click on the sign, on a dialog or behind it, and after the focused button disappears. Keys behind each dialog and question, held keys, edits in the middle of a tag, an input method, and a burst with the sound on.
+- Reloading or closing the tab straight after a step, 20 times. Replacing a move and then quitting or killing the browser, once with the clock set back. Blocked storage, and the page at other paths.
+- Seven sizes of window, dark mode on screen and in print, and about 20 names of racks on the sign. Only rack `WWW` with slot `M` ran over its edge.
+- The report's heading and CSV in five locales and time zones, and scrolling and printing it with 24 to 2,500 machines.
