@@ -75,6 +75,9 @@ fn holds_up(dock: Dock, box: MachineId, id: MachineId) -> Bool {
 }
 
 test "the missing box is the one that a slow model picks" (scenario: Scenario) {
+  // The model follows every chain of choices, which can take over 30 s on a large scenario.
+  set_time_limit(120s)
+
   for dock in scenario.docks() {
     ids = dock.manifest.ids()
     candidates = ids.filter(box => dock.places[box] == :truck).map(box => {
