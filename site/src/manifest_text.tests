@@ -376,3 +376,39 @@ test "putting machines in order keeps the choices that were written" (drawn: [(F
     expect machine.needs.map(need => wording(need, machines)) == needs
   }
 }
+
+const stray_quote = "A quoted cell starts here that holds both a line break and a separator, "
+  + "so it may have swallowed a row. Remove the stray quote, or the line break."
+
+test "ditto marks don't make a machine vanish" {
+  rows = """
+    tag_name_rack_slot_needs_notes
+    11_dns_A_1__fragile
+    12_san_A_2__"
+    13_db_A_3_dns_"
+    14_web_A_4_dns_
+    """
+  expect problems_in(rows.replace("_", each("\t", ","))) == ["3: {stray_quote}"]
+}
+
+test "nor do stray quotes in a rack or a service" {
+  expect problems_in("tag,name,rack,slot,needs\n11,dns,A,1,\n12,san,\",2,\n13,db,\",3,dns")
+    == ["3: {stray_quote}"]
+  expect problems_in("{heading}11,dns,A,1,,\"DNS\n12,san,A,2,,\n13,db,A,3,dns,Orders\"")
+    == ["2: {stray_quote}"]
+}
+
+test "a quoted cell may have a line break or the separator, but not both" {
+  rows = """
+    tag_name_rack_slot_needs_notes
+    11_dns_A_1__"Fragile
+    Two people, please"
+    13_san_A_3__19" rails
+    14_db_B_1_"san
+    dns"_19" rails
+    """
+  expect problems_in(rows.replace("_", ",")) == ["2: {stray_quote}"]
+  for text in [rows.replace("_", "\t"), rows.replace(",", "").replace("_", ",")] {
+    expect machines_in(text).size == 3 and needs_of_db(text) == ["san", "dns"]
+  }
+}
