@@ -412,3 +412,38 @@ test "a quoted cell may have a line break or the separator, but not both" {
     expect machines_in(text).size == 3 and needs_of_db(text) == ["san", "dns"]
   }
 }
+
+// Each stray quote is a row, a column, and whether it goes before the cell's text or after it.
+test "wherever quotes stray, every row is a machine or it's refused" (strays: [(Few, Few, Bool)]) {
+  separator = each(",", ";", "\t", "|")
+  var rows: List<List<Text>> = [["tag", "name", "rack", "slot", "needs", "notes"]]
+  for n in 1..6 { rows.push(["{n}", "m{n}", "A", "{n}", "", ""]) }
+  for (row, column, is_before) in strays[..min(strays.size, each(2, 4))] {
+    edit written = rows[row][column]
+    written = if is_before { "\"{written}" } else { "{written}\"" }
+  }
+
+  text = rows.map(cells => cells.join(separator)).join("\n")
+  if parse(text, 4) is :usable(manifest) { expect manifest.machines.size == 5 }
+}
+
+test "a quoted cell is refused just when it has both, at the line where it starts" {
+  (separator, other) = each((",", "\t"), (";", ","), ("\t", ","), ("|", ";"))
+  (line_end, lines_before) = (each("\n", "\r\n"), each(0..3))
+  (between, has_both) = each(
+    ("_", false),
+    (line_end, false),
+    ("{other}{line_end}", false),
+    ("_{line_end}", true),
+    ("{line_end}x_", true),
+    ("_\r", true),
+  )
+  first = "\"a{line_end.repeat(lines_before)}\""
+  second = "\"b{between}c\""
+  (text, line) = each(
+    ("tag_name_rack_slot_needs_{first}_{second}{line_end}1_a_A_1", 1),
+    ("tag_name_rack_slot_needs_x_y{line_end}{line_end}1_a_A_1__{first}_{second}", 3),
+  )
+  lines = refused_lines(text.replace("_", separator))
+  if has_both { expect lines == [line + lines_before] } else { expect lines == [] }
+}
