@@ -48,6 +48,7 @@ A slot that's a whole number is that rack unit, and two numbers joined by a hyph
 A manifest is refused, with the line, if:
 
 - two headings begin with "need" or "depend", in any case
+- one cell holds both a line break and the separator that's between the cells, as it does when stray quotes or ditto marks have swallowed a row. The line is the one where that cell starts
 - a row has more cells than the heading
 - a tag, name, rack or slot is blank
 - two machines share a tag or a name
@@ -135,7 +136,7 @@ The proofs stop at these:
 - **Fast typing** loses no keystroke. test/fast-typing.mjs sends about 2,700 keys to Chromium without a pause, and checks the saved log, and slow/fast-typing.sh sends 3,600. They include every arrow, F9, F10, Backspace, Escape, and ambiguous, unknown and repeated tags, and some tags are typed with the focus elsewhere or the report open.
 - **Spelling.** That a tag's case and punctuation are ignored, that `=` marks a whole tag, and that it doesn't matter how an accent is encoded. The proofs compare tags and services once that's been done.
 - **The reasons for refusing a correction,** as they're listed above. Random steps, write-offs, put-backs, changes of needs and undos are checked against what had really happened.
-- **The rest of reading a manifest,** including that each row becomes a machine with the needs and choices that were written, that a good manifest is accepted, and which machine a refused correction names. Stray quotes can make rows vanish (see REVIEWS.md), so check the count of machines under the pasted text.
+- **The rest of reading a manifest,** including that each row becomes a machine with the needs and choices that were written, that a good manifest is accepted, and which machine a refused correction names. Quotes are put round cells at random, to check that none swallows a row.
 - **Saving,** opening an older version's save, and the use of two tabs. No test covers a crash. The limits below say when a step can be lost.
 - **What's shown:** the sign, the map, the drawing of every list, and the report's other places, times, totals and CSV. Whether names and tags can be read, and the length of the sign's note, are measured in Chromium at 1366 by 768. The tests can't hear the sounds.
 
@@ -159,6 +160,8 @@ The proofs stop at these:
 
 ## Limits
 
+- An honest quoted cell is refused too if it has both a line break and the separator, such as a CSV's note of two lines with a comma in it. Remove one or the other.
+- A quote that opens in one line's last cell and closes in the next line's first makes an ordinary cell of two lines, and so joins them. That's refused only if the joined row has more cells than the heading. So it can still lose the row under the heading, or a row where most cells are left off. The count of machines under the text shows it.
 - Not every need in the wrong column is caught. It's read as a service, or ignored, if it's spelled differently from its machine (`DNS` for dns), shares its cell with something else (`dns; ldap`), or isn't in the cell right after the needs. A second column of needs with a heading such as `requires` is just an unknown column.
 - A `|` in a need always separates choices, so a machine with one in its name has to be needed by its tag. If bars also separate the cells, a need with choices has to be in quotes.
 - A version of the page from before choices can't read a move that this one has saved, and one from before F10 can't read a move that has a put-back.

@@ -96,11 +96,13 @@ fn read_rows(text: Str) -> List<Row> {
     fail fault(1, "Paste a heading row, and then a row for each machine.")
   }
 
+  refuse_swallowed_rows(reader.row, reader.line, separator)
   width = reader.row.size
   columns = find_columns(reader.row, reader.line)
 
   var rows = List<Row>()
   while reader.next() {
+    refuse_swallowed_rows(reader.row, reader.line, separator)
     if reader.row.all(cell => cell.is_blank()) { continue }
 
     // Even a blank extra cell counts, since it may be the only sign that a list has been split.
@@ -119,6 +121,16 @@ fn read_rows(text: Str) -> List<Row> {
 
   if rows.is_empty() { fail fault(1, "There are no machines under the heading.") }
   rows
+}
+
+// Two stray quotes, such as ditto marks, make one cell of all that's between them. If that takes in
+// a row, it has the row's separators and a line break.
+fn refuse_swallowed_rows(cells: [Text], first_line: Size, separator: csv.Separator) {
+  at = cells.find_where(it => it.has(separator) and (it.has('\n') or it.has('\r'))) else return
+  line = first_line + cells[..at].sum(earlier => earlier.bytes.count(byte => byte == '\n'))
+  message = "A quoted cell starts here that holds both a line break and a separator, "
+    + "so it may have swallowed a row. Remove the stray quote, or the line break."
+  fail fault(line, message)
 }
 
 // The needs column is required even if it's empty, since a misspelled heading would otherwise send

@@ -423,8 +423,17 @@ test "wherever quotes stray, every row is a machine or it's refused" (strays: [(
     written = if is_before { "\"{written}" } else { "{written}\"" }
   }
 
+  // These make a heading of two lines, as in the next test, and not a cell that holds a row.
+  if rows[0][5].starts_with("\"") and rows[1][0].ends_with("\"") { return }
+
   text = rows.map(cells => cells.join(separator)).join("\n")
   if parse(text, 4) is :usable(manifest) { expect manifest.machines.size == 5 }
+}
+
+test "a heading may take two lines, even if its second could have been a row" {
+  second_line = each("number\",owner,model,weight", "1\",san,A,1")
+  machines = machines_in("tag,name,rack,slot,needs,\"Serial\n{second_line}\n2,db,A,2")
+  expect machines.map(machine => machine.name) == ["db"]
 }
 
 test "a quoted cell is refused just when it has both, at the line where it starts" {
