@@ -1,5 +1,5 @@
-import test_tabs { css, open_tab }
-import ./page_helpers { check_in, headline, paste_manifest, sign, start_move }
+import test_tabs { BrowserTab, css, open_tab }
+import ./page_helpers { check_in, headline, paste_manifest, press_keys, sign, start_move }
 
 with test_tabs
 
@@ -131,4 +131,44 @@ test "the move's own manifest can be brought back after a tag is typed over it" 
   tab.reload()
   tab.press("f2")
   expect tab.value("Machines").ends_with(three_machines) and not tab.is_visible("Revert")
+}
+
+// Starts a move from a spreadsheet's cells or from CSV, checks in dns, and opens the manifest.
+fn open_for_correction(separator: Str) -> BrowserTab {
+  rows = "tag_name_rack_slot_needs_services\n11_dns_A_1__DNS\n13_san_A_3__\n14_db_B_1__Orders"
+  tab = open_tab("/")
+  tab.press("f2")
+  tab.paste("Machines", rows.replace("_", separator))
+  tab.press("ctrl+enter")
+  check_in(tab, ["11"])
+  tab.press("f2")
+  tab
+}
+
+test "a need that's typed after a Tab isn't joined to the slot" {
+  set_time_limit(120s)
+  tab = open_for_correction(each("\t", ","))
+  tab.press("ctrl+end")
+  for _ in "__Orders".chars { tab.press("left") }
+  tab.press("tab")
+  press_keys(tab, "san")
+  expect tab.texts(css(".problem")) is [problem]
+    and problem.starts_with("Line 4: This has more cells than the heading.")
+  tab.press("delete")
+  tab.click("Correct this move")
+  check_in(tab, ["14"])
+  expect sign(tab) == "Park it | db 14 | Cart 1 | It waits for san."
+}
+
+test "a row can be typed for an unlisted box, with Tab between its cells" {
+  set_time_limit(120s)
+  tab = open_for_correction(each("\t", ","))
+  written = tab.value("Machines")
+  tab.press("tab")
+  expect tab.value("Machines") == written
+  for key in "ctrl+end enter 1 5 tab w e b tab B tab 2 tab d b".words() { tab.press(key) }
+  expect tab.is_visible("4 machines for 2 racks, of which 3 can go straight inside.")
+  tab.click("Correct this move")
+  check_in(tab, ["15"])
+  expect sign(tab) == "Park it | web 15 | Cart 1 | It waits for db."
 }
