@@ -172,3 +172,35 @@ test "a row can be typed for an unlisted box, with Tab between its cells" {
   check_in(tab, ["15"])
   expect sign(tab) == "Park it | web 15 | Cart 1 | It waits for db."
 }
+
+test "Tab types the text's separator wherever the caret is, and never changes anything else" {
+  set_time_limit(5m)
+  separator = each("\t", ",", ";", "|")
+  written = "_a_b\n\n _ \"c\n1".replace("_", separator)
+  tab = open_tab("/")
+  tab.press("f2")
+  tab.paste("Machines", written)
+  for key in ["escape", "shift+tab"] { tab.press(key) }
+  for caret in reverse 0..=written.size {
+    tab.press("tab")
+    expect tab.value("Machines") == "{written[..caret]}{separator}{written[caret..]}"
+    for key in ["ctrl+z", "shift+tab"] { tab.press(key) }
+    expect tab.value("Machines") == written
+    if caret == 0 { break }
+    for key in ["shift+left", "tab", "shift+tab", "left"] { tab.press(key) }
+    expect tab.value("Machines") == written
+  }
+
+  tab.press("escape")
+  expect tab.is_focused("Machines to a cart")
+}
+
+test "Tab types a tab in a text that has no separator yet" {
+  set_time_limit(120s)
+  tab = open_tab("/")
+  for key in ["f2", "backspace"] { tab.press(key) }
+  written = each("", "tag")
+  press_keys(tab, written)
+  tab.press("tab")
+  expect tab.value("Machines") == "{written}\t"
+}
