@@ -59,6 +59,8 @@ A manifest is refused, with the line, if:
 
 A move that's already saved still opens, even if its manifest would now be refused. A correction to it has to pass these checks.
 
+Tab types the separator that the text uses, or a tab if it has none yet. With text selected it does nothing, and nor does Shift+Tab. Escape leaves the text.
+
 The text is saved as it's written, and **Revert** goes back to the one that the move uses.
 
 In the middle of a move, **Correct this move** takes a changed manifest and keeps the work so far, including every write-off and put-back. A parked machine keeps its cart and its place in line, and is called once its new needs are met. So if a box never comes, add another choice or drop it from the needs. Undo doesn't take back a correction: it restores the places, carts and line as they really were, and calls by the corrected needs.
@@ -137,6 +139,7 @@ The proofs stop at these:
 - **Spelling.** That a tag's case and punctuation are ignored, that `=` marks a whole tag, and that it doesn't matter how an accent is encoded. The proofs compare tags and services once that's been done.
 - **The reasons for refusing a correction,** as they're listed above. Random steps, write-offs, put-backs, changes of needs and undos are checked against what had really happened.
 - **The rest of reading a manifest,** including that each row becomes a machine with the needs and choices that were written, that a good manifest is accepted, and which machine a refused correction names. Quotes are put round cells at random, to check that none swallows a row.
+- **Tab in the manifest's text,** at every place in a short text, with each separator.
 - **Saving,** opening an older version's save, and the use of two tabs. No test covers a crash. The limits below say when a step can be lost.
 - **What's shown:** the sign, the map, the drawing of every list, and the report's other places, times, totals and CSV. Whether names and tags can be read, and the length of the sign's note, are measured in Chromium at 1366 by 768. The tests can't hear the sounds.
 
@@ -179,6 +182,7 @@ It's all in site/src. The rules are in tags, slots, manifest, manifest_text, doc
 It uses Stet's look, icons, dialog, data_table, text_order, code_view's field, and the key names and key caps from shortcuts. It leaves these parts:
 
 - **The listener in shortcuts** ignores the arrows in a text field, which is where they're pressed here.
+- **Tab in code_view's field** indents whole lines, and Shift+Tab takes a tab off their start, which would move a row's cells.
 - **extra/undo** keeps its history in memory, and this one has to outlast a reload.
 - **combobox** takes the arrows and Enter to pick among matches, but an ambiguous tag has to change nothing.
 - **toasts** are small and go away, and every answer here belongs on the sign.

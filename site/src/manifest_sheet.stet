@@ -107,11 +107,14 @@ pub view ManifestSheet(on.close) {
           element.select()
         }
         on.keydown.escape.prevent={Window.focus("cart-size")}
+        on.keydown={if shortcuts.keys_of(event) is some("tab" | "shift+tab") { press_tab(event) }}
         value={edit @text}
         on.input={@draft.set(value)}
         marks={marks(@text, @problems)}
       />
-      <small>"Escape leaves the text, and a second Escape closes this."</small>
+      <small>
+        "Tab starts a new cell. Escape leaves the text, and a second Escape closes this."
+      </small>
       <div class="verdict" role="status">
         if @cart_size is none {
           <p class="problem">"A cart has to hold one machine or more."</p>
@@ -152,6 +155,15 @@ pub view ManifestSheet(on.close) {
       </div>
     </form>
   </Dialog>
+}
+
+// This replaces the field's own Tab and Shift+Tab, whose indenting would move a row's cells.
+fn press_tab(event: KeyEvent) {
+  event.prevent_default()
+  if not event.shift and event.selection is some((start, end)) and start == end {
+    // The browser makes the edit, so that Ctrl+Z can take it back.
+    _ = document.exec_command(:insert_text, "{Char(manifest_text.separator_to_type(@text))}")
+  }
 }
 
 pub fn may_erase() -> Bool {

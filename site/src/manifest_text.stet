@@ -49,6 +49,17 @@ pub fn parse(text: Str, cart_size: CartSize) -> Reading {
   :usable(Manifest.from_ordered(machines, cart_size) else panic("they were checked and ordered"))
 }
 
+// Returns the separator that the text uses, or a tab if it has none yet. The first line that has one
+// decides, since a half-typed row can throw off a guess at the whole text.
+pub fn separator_to_type(text: Str) -> csv.Separator {
+  for line in text.lines() {
+    separator = csv.guess_separator(line)
+    if line.has(separator) { return separator }
+  }
+
+  '\t'
+}
+
 spec fn have_their_own_units(machines: [Machine]) -> Bool {
   every id, machine in machines {
     every other_id, other in machines { id == other_id or not collide(machine, other) }
