@@ -303,3 +303,56 @@ test "the sign says what a machine needs before it can go back in its rack" {
   put_back(tab, "16")
   expect headline(tab) == "Rack B Slot 3"
 }
+
+test "a slip of Shift is an unknown tag, and no key acts on another box for it" {
+  set_time_limit(120s)
+  tab = open_tab("/")
+  check_in(tab, ["207", "!!*"])
+  expect headline(tab) == "No such tag"
+  tab.press("down")
+  expect headline(tab) == "Which one?"
+
+  for (typed, key) in [("!!*", "f9"), ("-", "enter"), ("94%", "enter")] {
+    check_in(tab, ["207"])
+    press_keys(tab, typed)
+    expect tab.texts(css(".subject strong, .preview")) == ["switch-1", "No match"]
+    tab.press(key)
+    expect sign(tab) == "Nothing changed | No such tag | No tag on the manifest ends in {typed}."
+  }
+
+  tab.press("left")
+  expect sign(tab) == "Check-in | switch-1 DC-48207 | Undone | It's on the truck."
+  tab.press("left")
+  expect headline(tab) == "Nothing to undo"
+}
+
+test "spaces, dashes, a leading = and the manifest's own marks are still ignored" {
+  set_time_limit(120s)
+  tab = open_tab("/")
+  tab.type("Tag", "dc 65-118")
+  tab.press("enter")
+  expect sign(tab).starts_with("Park it | san-1 DC-65118")
+
+  start_move(tab, "B#117,disk,A,1\n17,dns,A,2")
+  tab.click("Erase it")
+  check_in(tab, ["#117"])
+  expect headline(tab) == "Rack A Slot 1"
+  check_in(tab, ["=17"])
+  expect headline(tab) == "Rack A Slot 2"
+}
+
+test "spaces alone count as nothing typed" {
+  set_time_limit(120s)
+  tab = open_tab("/")
+  check_in(tab, ["207"])
+  for (key, words) in [("enter", "Rack A Slot 42"), ("down", "scuffed"), ("left", "Undone")] {
+    tab.type("Tag", " \u{a0}")
+    expect tab.count(css(".preview")) == 0
+    tab.press(key)
+    expect headline(tab) == words and tab.value("Tag") == ""
+  }
+
+  tab.type("Tag", " ")
+  tab.press_in("Report", "enter")
+  expect tab.is_visible("Closing report")
+}
