@@ -82,6 +82,9 @@ pub fn target_of(action: Action) -> MachineId? {
 }
 
 pub fn act(action: Action) {
+  // Whatever is typed gets a new answer, so the last box's is never left up in its place.
+  claim if not old @typed.is_blank() { announce called }
+
   now = Clock.now()
   if tags.ending_of(@typed) is some(ending) {
     try_step(it => it.act_on_tag(action, ending, now))

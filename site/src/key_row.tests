@@ -176,12 +176,17 @@ const commands: List<Text> = [
   "enter", "enter", "enter", "right", "right", "up", "down", "left", "escape",
 ]
 
-fn press_at_random(seed: Int, held: Str = "", choices: [Text] = commands) {
+fn press_at_random(
+  seed: Int,
+  held: Str = "",
+  choices: [Text] = commands,
+  typing: [Text] = endings,
+) {
   var dice = random.new(seed), model = Model {}
   tab = open_tab("/")
   tab.store(:unsent, "move", json.encode(Move(small_manifest())))
   for _ in 0..40 {
-    keys = "{endings[dice.below(endings.size)]} {choices[dice.below(choices.size)]}"
+    keys = "{typing[dice.below(typing.size)]} {choices[dice.below(choices.size)]}"
     for key in keys.words() {
       // A digit arrives as itself, whether or not it took Shift to type it.
       tab.press(if key.size == 1 { key } else { "{held}{key}" })
@@ -213,4 +218,10 @@ test "F10 acts on the machine that it names, among the other keys" with test_tab
   seed = each(24..=31)
   held = if seed > 29 { "shift+" } else { "" }
   press_at_random(seed, held: held, choices: commands + ["enter", "f9", "f9", "f10", "f10", "f10"])
+}
+
+test "a slip among the tags is answered, and no key acts on a machine for it" with test_tabs {
+  set_time_limit(5m)
+  slips: List<Text> = ["! !", "@", "#", "-", "=", "2 !", "% 4", "3 *", "2 =", "1 . 1"]
+  press_at_random(each(32..=35), choices: commands + ["f9", "f10"], typing: endings + slips)
 }
