@@ -20,6 +20,8 @@ It opens with a sample of 24 machines. Try `118`, `314` and `207`, each with Ent
 
 →, ↑, ↓, F9 and F10 act on the typed tag, or else on the machine on the sign. If nothing is typed and that one isn't called, → takes the one that has waited longest. The keys on the screen give the name and tag of the machine that they would act on, and F10's takes the place of F9's while that machine is set aside. The arrows, F9 and F10 work with Shift held too. The move is saved in the browser after every step.
 
+What's typed is an unknown tag if it has no letter or digit, or has a mark that's in no tag on the manifest. A mark is anything but a letter, a digit, a space, a dash or a leading `=`. So in the sample, a slip of Shift such as `!!*` or `94%` gives No such tag, whichever key follows it. Spaces alone count as nothing typed.
+
 A cart shows each machine's name and tag. A rack and the tag field's preview show the name, or the tag if the name doesn't fit. A rack's heading counts its machines that are inside, and stays in view as its slots scroll. A tag that doesn't fit keeps its end. The called list never cuts a name short.
 
 The sign says that a machine is stuck before it says what it waits for. At 1366 by 768 its note keeps to three lines, for names of up to 25 characters, by naming fewer machines and saying how many more there are.
@@ -115,6 +117,8 @@ Write-offs and put-backs:
 
 Tags, the log and undo:
 
+- What's typed matches a machine exactly when it has a letter or digit, its letters and digits are the end of that machine's tag (or all of it, after `=`), and each of its marks is in some tag on the manifest. A step that's taken by a typed tag is for its one match.
+- With anything but spaces typed, asking for a step always puts up a new answer. That rests on Stet's experimental model of a page, and that Enter asks for one is only tested.
 - An ambiguous, unknown or repeated tag changes nothing. A machine that's on the truck or lost can always be checked in.
 - A step that's allowed is logged with its time, and one that's refused changes nothing.
 - Every machine's place and damage come from replaying the log, starting with a full truck. No log can make that crash or hang, short of running out of memory.
@@ -134,9 +138,9 @@ The manifest, the quiet line and the report:
 
 The proofs stop at these:
 
-- **The keys.** Which key takes which step, and which machine it acts on when no tag is typed. Random presses are compared with a plain model, with and without Shift.
+- **The keys.** Which key takes which step, and which machine it acts on when no tag is typed. Random presses are compared with a plain model, with and without Shift, and with slips among the tags.
 - **Fast typing** loses no keystroke. test/fast-typing.mjs sends about 2,700 keys to Chromium without a pause, and checks the saved log, and slow/fast-typing.sh sends 3,600. They include every arrow, F9, F10, Backspace, Escape, and ambiguous, unknown and repeated tags, and some tags are typed with the focus elsewhere or the report open.
-- **Spelling.** That a tag's case and punctuation are ignored, that `=` marks a whole tag, and that it doesn't matter how an accent is encoded. The proofs compare tags and services once that's been done.
+- **Spelling.** Which characters are letters, digits and marks, that a tag's case is ignored, that `=` marks a whole tag, and that it doesn't matter how an accent is encoded. The proofs compare tags and services once that's been done.
 - **The reasons for refusing a correction,** as they're listed above. Random steps, write-offs, put-backs, changes of needs and undos are checked against what had really happened.
 - **The rest of reading a manifest,** including that each row becomes a machine with the needs and choices that were written, that a good manifest is accepted, and which machine a refused correction names. Quotes are put round cells at random, to check that none swallows a row.
 - **Tab in the manifest's text,** at every place in a short text, with each separator.
@@ -166,6 +170,7 @@ The proofs stop at these:
 - An honest quoted cell is refused too if it has both a line break and the separator, such as a CSV's note of two lines with a comma in it. Remove one or the other.
 - A quote that opens in one line's last cell and closes in the next line's first makes an ordinary cell of two lines, and so joins them. That's refused only if the joined row has more cells than the heading. So it can still lose the row under the heading, or a row where most cells are left off. The count of machines under the text shows it.
 - Not every need in the wrong column is caught. It's read as a service, or ignored, if it's spelled differently from its machine (`DNS` for dns), shares its cell with something else (`dns; ldap`), or isn't in the cell right after the needs. A second column of needs with a heading such as `requires` is just an unknown column.
+- A slip of Shift still goes unnoticed if its mark is in any tag on the manifest. Where one tag has a `#`, `11#` is taken for 11.
 - A `|` in a need always separates choices, so a machine with one in its name has to be needed by its tag. If bars also separate the cells, a need with choices has to be in quotes.
 - A version of the page from before choices can't read a move that this one has saved, and one from before F10 can't read a move that has a put-back.
 - The length of the sign's note is estimated from the widths of letters in Helvetica and Arial. The estimate is generous, so a note may name fewer machines than would fit, and with very wide names it only counts the unmet needs. A wider font could take a fourth line.

@@ -9,7 +9,6 @@ import ./manifest_text
 import ./move { Answer, Move }
 import ./signs
 import ./sound
-import ./tags
 
 // The dialogs that can cover the dock.
 pub type Sheet = manifest | report
@@ -36,8 +35,12 @@ pub live is_stuck = losses.stuck(@dock)
 pub live sign = signs.sign_for(@answer, @current, @dock)
 pub live machines = @current.manifest.machines
 
-// The machines whose tags end with what has been typed so far.
-pub live matches = tags.ending_of(@typed).map(ending => @current.manifest.ending_with(ending))
+// The machines that match what has been typed so far, or none if that's nothing but spaces.
+pub live matches: List<MachineId>? = if @typed.is_blank() {
+  none
+} else {
+  @current.manifest.matching(@typed)
+}
 
 // The machines to pick out on the map.
 pub live highlighted: List<MachineId> = match (@matches, @answer) {
@@ -86,8 +89,9 @@ pub fn act(action: Action) {
   claim if not old @typed.is_blank() { announce called }
 
   now = Clock.now()
-  if tags.ending_of(@typed) is some(ending) {
-    try_step(it => it.act_on_tag(action, ending, now))
+  if not @typed.is_blank() {
+    tag = @typed
+    try_step(it => it.act_on_tag(action, tag, now))
   } else if action != :check_in {
     match target_of(action) {
       some(id) => try_step(it => it.act(action, id, now))

@@ -18,9 +18,9 @@ pub table Command | keys: Str | label: Str {
 }
 
 pub fn press(event: KeyEvent) {
-  // With nothing typed, Enter belongs to whichever button has the focus.
-  if event.key == "Enter" and not desk.typed.is_empty() {
-    event.prevent_default()
+  if event.key == "Enter" {
+    // With nothing typed, Enter belongs to whichever button has the focus.
+    if not desk.typed.is_blank() { event.prevent_default() }
     desk.act(:check_in)
   } else if command_for(event) is some(command) {
     event.prevent_default()

@@ -96,6 +96,31 @@ pub fn tags_are_distinct(machines: [Machine]) -> Bool {
   true
 }
 
+// Returns the machines that a typed tag may mean.
+pub fn Manifest.matching(self, typed: Str) -> List<MachineId> {
+  claim every id in result { id < @machines.size }
+  claim every id, machine in @machines {
+    result.has(id)
+      == (tags.ending_of(typed) is some(ending)
+        and tags.key_of(machine.tag).ends_with(ending)
+        and every mark in tags.typed_marks(typed) {
+          any other in @machines { tags.marks(other.tag).has(mark) }
+        })
+  }
+
+  @ending_with(@ending_of(typed) else return [])
+}
+
+// Returns none if what's typed can't be a tag. A mark that's in no tag is most likely a digit that
+// was typed with Shift held, and ignoring it would find the wrong box.
+pub fn Manifest.ending_of(self, typed: Str) -> Text? {
+  for mark in tags.typed_marks(typed) {
+    if not @machines.any(machine => tags.marks(machine.tag).has(mark)) { return none }
+  }
+
+  tags.ending_of(typed)
+}
+
 // Returns the machines whose tags end as given.
 pub fn Manifest.ending_with(self, ending: Str) -> List<MachineId> {
   claim every id in result { id < @machines.size }

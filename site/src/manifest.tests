@@ -35,3 +35,29 @@ test "a tag is found whether its accent is a character of its own or not" {
   ending = tags.ending_of(each("ö12", "o\u{308}12")) else panic("it has digits")
   expect manifest.ending_with(ending) == [0]
 }
+
+test "a typed mark is ignored only if some tag has it, and is never a tag by itself" {
+  mark = "{Char(u8(each(33..127)))}"
+  if mark.bytes[0] is '0'..='9' | 'a'..='z' | 'A'..='Z' { return }
+  other = each("B-5", "B#5", "B=5", "(B/5)")
+  manifest =
+    Manifest.from_ordered([tagged("94"), tagged(other)], 4) else panic("nothing needs anything")
+
+  is_known = mark == "-" or other.contains(mark)
+  for typed in ["94{mark}", "9{mark}4", "={mark}94"] {
+    if is_known {
+      expect manifest.matching(typed) == [0]
+    } else {
+      expect manifest.matching(typed) == []
+    }
+  }
+
+  expect manifest.matching("{mark}94").is_empty() == not (is_known or mark == "=")
+  expect manifest.matching(mark) == [] and manifest.matching(" {mark} {mark}") == []
+}
+
+test "any space or dash is ignored in what's typed" {
+  manifest = Manifest.from_ordered([tagged("94")], 4) else panic("nothing needs anything")
+  filler = each(" ", "\t", "\u{a0}", "\u{200b}", "-", "\u{2011}", "–", "—", "−")
+  expect manifest.matching("{filler}9{filler}4{filler}") == [0]
+}

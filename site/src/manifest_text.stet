@@ -49,8 +49,8 @@ pub fn parse(text: Str, cart_size: CartSize) -> Reading {
   :usable(Manifest.from_ordered(machines, cart_size) else panic("they were checked and ordered"))
 }
 
-// Returns the separator that the text uses, or a tab if it has none yet. The first line that has one
-// decides, since a half-typed row can throw off a guess at the whole text.
+// Returns the separator that the text uses, or a tab if it has none yet. The first line that has
+// one decides, since a half-typed row can throw off a guess at the whole text.
 pub fn separator_to_type(text: Str) -> csv.Separator {
   for line in text.lines() {
     separator = csv.guess_separator(line)

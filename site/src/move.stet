@@ -1,6 +1,7 @@
 // A whole move: the manifest and a log of what has been done. The dock is worked out from the log,
 // so undo only has to drop the last step, and it still works after a reload.
 import json { Json }
+import unicode
 import ./dock { Action, Dock, Place }
 import ./manifest { MachineId, Manifest }
 
@@ -116,14 +117,15 @@ pub fn Move.act(edit self, action: Action, id: MachineId, now: Moment) -> Answer
   :done(action, id)
 }
 
-// Acts on the one machine whose tag has this ending.
-pub fn Move.act_on_tag(edit self, action: Action, ending: Str, now: Moment) -> Answer {
-  spec found = (old @manifest).ending_with(ending)
+// Acts on the one machine that matches what was typed.
+pub fn Move.act_on_tag(edit self, action: Action, typed: Str, now: Moment) -> Answer {
+  spec found = (old @manifest).matching(typed)
+  spec quoted = (old @manifest).ending_of(typed) else unicode.trim(typed)
 
   // An ambiguous or unknown tag changes nothing.
   claim if found.size != 1 { identical(self, old self) }
-  claim if found.size == 0 { result == :unknown(ending) }
-  claim if found.size > 1 { result == :ambiguous(ending, found) }
+  claim if found.size == 0 { result == :unknown(quoted) }
+  claim if found.size > 1 { result == :ambiguous(quoted, found) }
 
   // With one match, every key has its step recorded and applied if the dock allows it, and
   // otherwise changes nothing.
@@ -148,6 +150,7 @@ pub fn Move.act_on_tag(edit self, action: Action, ending: Str, now: Moment) -> A
     }
   }
 
+  ending = @manifest.ending_of(typed) else return :unknown(unicode.trim(typed))
   matches = @manifest.ending_with(ending)
   match matches {
     [] => :unknown(ending)
@@ -183,16 +186,16 @@ fn done_and_undone(before: Move, action: Action, id: MachineId, now: Moment) -> 
 }
 
 // The same goes for a step that's taken by typing a tag.
-pub proof fn undo_restores_after_tag(before: Move, action: Action, ending: Str, now: Moment) {
-  require before.manifest.ending_with(ending) is [id] and before.dock().allows(action, id)
+pub proof fn undo_restores_after_tag(before: Move, action: Action, typed: Str, now: Moment) {
+  require before.manifest.matching(typed) is [id] and before.dock().allows(action, id)
 
-  spec after = typed_and_undone(before, action, ending, now)
+  spec after = typed_and_undone(before, action, typed, now)
   claim identical(after, before) and identical(after.dock(), before.dock())
 }
 
-fn typed_and_undone(before: Move, action: Action, ending: Str, now: Moment) -> Move {
+fn typed_and_undone(before: Move, action: Action, typed: Str, now: Moment) -> Move {
   var move = copy before
-  _ = move.act_on_tag(action, ending, now)
+  _ = move.act_on_tag(action, typed, now)
   _ = move.undo()
   move
 }

@@ -5,6 +5,9 @@ import unicode
 // tell the tag 17 from the end of 117.
 pub const whole_mark = "="
 
+// It looks like a dash, though Unicode counts it as a symbol.
+const minus_sign: Char = '\u{2212}'
+
 // Returns just the letters and digits, in upper case, since nobody agrees where the dashes go.
 pub fn plain(text: Str) -> Text {
   claim never panics
@@ -25,7 +28,24 @@ pub fn key_of(tag: Str) -> Text { "{whole_mark}{plain(tag)}" }
 pub fn ending_of(typed: Str) -> Text? {
   ending = plain(typed)
   if ending.is_empty() { return none }
-  if typed.trim().starts_with(whole_mark) { key_of(typed) } else { ending }
+  if unicode.trim(typed).starts_with(whole_mark) { key_of(typed) } else { ending }
+}
+
+// Returns what `plain` leaves out, apart from spaces and dashes.
+pub fn marks(text: Str) -> List<Char> {
+  var found = List<Char>()
+  for character in unicode.nfc(unicode.upper(text)).chars {
+    if unicode.is_letter(character) or unicode.is_digit(character) { continue }
+    is_dash = unicode.category(character) == :dash_punctuation or character == minus_sign
+    if not is_dash and not "{character}".is_blank() { found.push(character) }
+  }
+
+  found
+}
+
+// The same for what's typed, where a leading = isn't a mark.
+pub fn typed_marks(typed: Str) -> List<Char> {
+  marks(unicode.trim(typed).strip_prefix(whole_mark) else typed)
 }
 
 expect key_of("at-40 7b") == "=AT407B"
@@ -33,3 +53,5 @@ expect key_of("kö–12") == "=KÖ12"
 expect ending_of(" 0-7b") == "07B"
 expect ending_of("=17") == "=17"
 expect ending_of("= -") is none
+expect marks("b#1 –2\u{a0}−ko\u{308}_") == ['#', '_']
+expect typed_marks(" =1=7") == ['=']
