@@ -465,3 +465,21 @@ test "Tab's separator stays the heading's while a row is typed, whatever the row
   text = "{first}_rack_slot_needs_services\n{typed[..each(0..=typed.size)]}\n{rows}"
   expect "{Char(separator_to_type(text.replace("_", separator)))}" == separator
 }
+
+const dns_and_san = "{heading}11,dns,A,1,,DNS\n13,san,A,3,,\n"
+
+test "curly quotes, single quotes or brackets round a list don't lose a need" {
+  needs = each("“13, 11”", "'13, 11'", "[13, 11]")
+  first = needs.cut(',').0
+  expect problems_in("{dns_and_san}14,db,B,1,{needs}") == [
+    "4: db needs “{first}”, but the tag 13 has no {first.replace("13", "")} in it. "
+      + "Remove that, and put ; between a list's items.",
+  ]
+  expect needs_of_db("{dns_and_san}14,db,B,1,\"13, 11\"") == ["san", "dns"]
+}
+
+test "a need's tag may have other spaces and dashes, and its name may have marks" {
+  rows = "{heading}DC-65118,san,A,1\n2,db (old),A,2\n3,db,A,3,"
+  expect needs_of_db("{rows}dc 65118") == ["san"]
+  expect needs_of_db("{rows}db (old)") == ["db (old)"]
+}
