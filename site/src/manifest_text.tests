@@ -483,3 +483,25 @@ test "a need's tag may have other spaces and dashes, and its name may have marks
   expect needs_of_db("{rows}dc 65118") == ["san"]
   expect needs_of_db("{rows}db (old)") == ["db (old)"]
 }
+
+test "whatever is round a list of tags, both needs are read or it's refused" {
+  mark = "{Char(u8(each(33..127)))}"
+  if mark.bytes[0] is '0'..='9' | 'a'..='z' | 'A'..='Z' | ',' | ';' | '-' { return }
+  (open, close) = each((mark, mark), ("“", "”"), ("«", mark))
+  if needs_of_db("{dns_and_san}14,db,B,1,{open}13, 11{close}") is some(needs) {
+    expect needs == ["san", "dns"]
+  }
+}
+
+test "a need or a choice by tag is refused just when it has a mark that its own tag lacks" {
+  (tag, own_marks) = each(("T13", ""), ("T-13", ""), ("T#13", "#"), ("(T/13)", "(/)"))
+  mark = each("#", "(", "/", "=", "_", ".", "’", "«", "-", "–", " ", "\u{a0}")
+  written = each("{mark}t13", "T{mark}13", "T13{mark}")
+  needs = each(written, "dns; {written}", "dns | {written}", "{written} | dns")
+  text = "{heading}#(/=_.11,dns,A,1\n{tag},san,A,3\n14,db,B,1,{needs}"
+  if mark is "-" | "–" | " " | "\u{a0}" or own_marks.contains(mark) {
+    expect (needs_of_db(text) else []).join(" ").contains("san")
+  } else {
+    expect refused_lines(text) == [4]
+  }
+}
