@@ -57,6 +57,7 @@ A manifest is refused, with the line, if:
 - two machines in one rack share a unit or a label
 - the cell right after a row's needs is under services or an unknown heading, and is exactly another machine's name or tag, capitals included, or a choice of such machines
 - a choice is blank or unknown, is one machine's name and another's tag, or may be two tags run together
+- a need or a choice is given by tag, and has a mark that the tag lacks, apart from spaces and dashes, as in `“13, 11”` or `[13, 11]`
 - needs go round in a circle, through any choice
 
 A move that's already saved still opens, even if its manifest would now be refused. A correction to it has to pass these checks.
@@ -170,6 +171,7 @@ The proofs stop at these:
 - An honest quoted cell is refused too if it has both a line break and the separator, such as a CSV's note of two lines with a comma in it. Remove one or the other.
 - A quote that opens in one line's last cell and closes in the next line's first makes an ordinary cell of two lines, and so joins them. That's refused only if the joined row has more cells than the heading. So it can still lose the row under the heading, or a row where most cells are left off. The count of machines under the text shows it.
 - Not every need in the wrong column is caught. It's read as a service, or ignored, if it's spelled differently from its machine (`DNS` for dns), shares its cell with something else (`dns; ldap`), or isn't in the cell right after the needs. A second column of needs with a heading such as `requires` is just an unknown column.
+- A mistyped name that spells another machine's tag is taken for that tag. So `db2`, meant as the name db-02, is the machine with the tag DB-2.
 - A slip of Shift still goes unnoticed if its mark is in any tag on the manifest. Where one tag has a `#`, `11#` is taken for 11.
 - A `|` in a need always separates choices, so a machine with one in its name has to be needed by its tag. If bars also separate the cells, a need with choices has to be in quotes.
 - A version of the page from before choices can't read a move that this one has saved, and one from before F10 can't read a move that has a put-back.

@@ -373,6 +373,8 @@ fn look_up_needs(rows: [Row]) -> List<List<Choices>> {
               message: "{row.machine.name} needs “{choice}”. {advice}",
             })
           }
+          (none, some(found)) if foreign_mark(choice, rows[found].machine.tag) is some(mark) =>
+            problems.push(marked_need(row, choice, rows[found].machine.tag, mark))
           (some(found), _) | (none, some(found)) => if not choices.has(found) {
             choices.push(found)
           }
@@ -407,6 +409,17 @@ fn ambiguous_need(row: Row, need: Str, named: Machine, tagged: Machine) -> Probl
   message = "{row.machine.name} needs “{need}”, which is the name of {named.name} ({named.tag}) "
     + "and the tag of {tagged.name} ({tagged.tag}). "
     + "Write {named.tag} or {tagged.name}, whichever is meant, or rename {named.name}."
+  Problem { line: row.line, message }
+}
+
+// A mark that the tag lacks may be the start of a list, as in [13, 11], which a comma has split.
+fn foreign_mark(need: Str, matched_tag: Str) -> Char? {
+  tags.marks(need).first_where(mark => not tags.marks(matched_tag).has(mark))
+}
+
+fn marked_need(row: Row, need: Str, tag: Str, mark: Char) -> Problem {
+  message = "{row.machine.name} needs “{need}”, but the tag {tag} has no {mark} in it. "
+    + "Remove that, and put ; between a list's items."
   Problem { line: row.line, message }
 }
 
