@@ -1,3 +1,4 @@
+import clock { FakeClock }
 import test_tabs { BrowserTab, css, open_tab, wait }
 import ./manifest_text
 import ./page_helpers {
@@ -158,4 +159,38 @@ test "the sample carries on without dns-1, once dns-2 will do" with test_tabs {
   expect tab.texts(css(".stats dd"))[0] == "23 of 24"
   tab.click("Download CSV")
   expect tab.downloads()[0].text().lines().has("DC-77314,dns-1,Lost,,,")
+}
+
+fn table_rows(tab: BrowserTab) -> List<Text> {
+  tab.texts(css("tbody td")).chunks(6).map(cells => cells.join("|"))
+}
+
+// 23:50 on January 8, 2027.
+const late_evening_ms = 1_799_452_200_000
+
+test "once a move has run past midnight, the report dates every time"
+    with test_tabs, Clock = FakeClock { ms: late_evening_ms } {
+  set_time_limit(120s)
+  tab = open_tab("/")
+  tab.resize(1366, 768)
+  check_in(tab, ["207"])
+  tab.press("down")
+  wait(5m)
+  tab.press("f4")
+  expect tab.is_visible("For the movers, as of Jan 8, 2027, 11:55 PM")
+  expect table_rows(tab).has("DC-48207|switch-1|Rack A slot 42|11:50 PM|scuffed|11:50 PM")
+
+  tab.press("escape")
+  wait(15m)
+  check_in(tab, ["118"])
+  tab.press("f4")
+  for is_printing in [false, true] {
+    tab.set_printing(is_printing)
+    expect tab.is_visible("For the movers, as of Jan 9, 2027, 12:10 AM")
+    expect table_rows(tab).filter(row => row.contains("Rack")) == [
+      "DC-48207|switch-1|Rack A slot 42|Jan 8, 2027, 11:50 PM|scuffed|Jan 8, 2027, 11:50 PM",
+      "DC-65118|san-1|Rack A slot 10|Jan 9, 2027, 12:10 AM|unharmed|",
+    ]
+    expect not tab.overflows_horizontally(css("dialog, .inventory, th, td"))
+  }
 }
