@@ -1,5 +1,7 @@
 import clock { FakeClock }
-import test_tabs { BrowserTab, css, open_tab, wait }
+import json
+import test_tabs { BrowserTab, css, open_blank_tab, open_tab, wait }
+import ./helpers { small_manifest }
 import ./manifest_text
 import ./page_helpers {
   called_names, check_in, headline, open_small_move, press_keys, put_back, sign, start_move,
@@ -192,5 +194,32 @@ test "once a move has run past midnight, the report dates every time"
       "DC-65118|san-1|Rack A slot 10|Jan 9, 2027, 12:10 AM|unharmed|",
     ]
     expect not tab.overflows_horizontally(css("dialog, .inventory, th, td"))
+  }
+}
+
+// The clock is at 9:00 UTC on March 1, and each zone comes with how long ago its midnight was.
+test "every time has its date just when any is on another day, in any zone" with test_tabs {
+  set_time_limit(5m)
+  (zone, since_midnight) = each(("UTC", 9h), ("Asia/Tokyo", 18h), ("Pacific/Honolulu", 23h))
+  midnight = Clock.now() - since_midnight
+  tab = open_blank_tab()
+  tab.set_time_zone(zone)
+  tab.visit("/")
+  tab.press("f4")
+
+  // These go from a year before to a day after, as they may if the laptop's clock is put right.
+  for offset in [-24h * 365, -24h * 28, -1m, 0m, 23h + 59m, 24h] {
+    for odd_one in 0..3 {
+      var times = [midnight + 1h, midnight + 2h, midnight + 3h], move = Move(small_manifest())
+      times[odd_one] = midnight + offset
+      _ = move.act(:check_in, 0, times[0])
+      _ = move.act(:check_in, 1, times[1])
+      _ = move.act(:record_damage, 1, times[2])
+      tab.store(:unsent, "move", json.encode(move))
+
+      shown = tab.texts(css("tbody td")).filter(cell => cell.contains(":"))
+      dated = shown.count(cell => cell.contains(", 202"))
+      expect shown.size == 3 and dated == if 0m <= offset < 24h { 0 } else { 3 }
+    }
   }
 }
