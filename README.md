@@ -26,6 +26,8 @@ A cart shows each machine's name and tag. A rack and the tag field's preview sho
 
 The sign says that a machine is stuck before it says what it waits for. At 1366 by 768 its note keeps to three lines, for names of up to 25 characters, by naming fewer machines and saying how many more there are.
 
+If any time in the closing report isn't on the day in its heading, by the laptop's clock, every time gives its date too, on the screen and in print. The CSV always has the dates.
+
 The page is written in Stet, whose pages are experimental. It has been tried only in Chromium.
 
     stet run --watch      # serves it at http://127.0.0.1:8080
@@ -146,7 +148,7 @@ The proofs stop at these:
 - **The rest of reading a manifest,** including that each row becomes a machine with the needs and choices that were written, that a good manifest is accepted, and which machine a refused correction names. Quotes are put round cells at random, to check that none swallows a row.
 - **Tab in the manifest's text,** at every place in a short text, with each separator.
 - **Saving,** opening an older version's save, and the use of two tabs. No test covers a crash. The limits below say when a step can be lost.
-- **What's shown:** the sign, the map, the drawing of every list, and the report's other places, times, totals and CSV. Whether names and tags can be read, and the length of the sign's note, are measured in Chromium at 1366 by 768. The tests can't hear the sounds.
+- **What's shown:** the sign, the map, the drawing of every list, and the report's other places, times, dates, totals and CSV. Whether names and tags can be read, and the length of the sign's note, are measured in Chromium at 1366 by 768. So is the sample's report with dates, which is also measured at the width of A4. The tests can't hear the sounds.
 
 ### Checked as it runs
 
@@ -180,6 +182,7 @@ The proofs stop at these:
 - If the browser's storage is full, the page says that it couldn't save and goes on. A reload then loses the steps since the last save.
 - A second tab may take steps. If two tabs take one within about 5 ms, one can be lost.
 - Keys don't wait as the page opens. After a crash, the last minute's steps take about 70 ms to come back, and a step that's taken sooner replaces them.
+- On the screen, the report's table cuts a long name or place short. In print it wraps.
 - The report's CSV doesn't mark tags as text, so a spreadsheet may read one such as DEC-01 as a date.
 
 ## The code

@@ -30,4 +30,5 @@ h1, h2, h3, p, ul, ol, dl, dd { margin: 0; }
 ul, ol { padding: 0; list-style: none; }
 
 dialog.paper { width: min(64rem, 100vw - 2rem); max-width: none; }
+dialog.paper.wide { width: min(82rem, 100vw - 2rem); }
 dialog.paper h2 { font-size: 1.7rem; font-weight: 900; }

@@ -84,6 +84,20 @@ fn untimed_line(dock: Dock, id: MachineId) -> Line {
   Line { tag: machine.tag, name: machine.name, place, condition: dock.damage[id] }
 }
 
+// Whether any of the report's times is on another day than `now`, by the laptop's clock.
+pub fn has_another_day(listed: [Line], now: Moment) -> Bool {
+  today = locale.moment_date(now)
+  listed.any(
+    line => [line.received, line.damage_noted].any(
+      time => time is some(at) and locale.moment_date(at) != today
+    )
+  )
+}
+
+pub fn shown_time(moment: Moment?, with_date: Bool) -> Text {
+  if with_date { date_and_time(moment) } else { locale.moment_time(moment else return "") }
+}
+
 pub fn as_csv(listed: [Line]) -> Text {
   var writer = csv.Writer.for_people(',', [:words, :words])
   writer.write_row(["Tag", "Name", "Place", "Received", "Condition", "Damage noted"])

@@ -170,6 +170,9 @@ fn table_rows(tab: BrowserTab) -> List<Text> {
 // 23:50 on January 8, 2027.
 const late_evening_ms = 1_799_452_200_000
 
+// In pixels, inside Chromium's usual margins.
+const a4_width = 718
+
 test "once a move has run past midnight, the report dates every time"
     with test_tabs, Clock = FakeClock { ms: late_evening_ms } {
   set_time_limit(120s)
@@ -186,8 +189,9 @@ test "once a move has run past midnight, the report dates every time"
   wait(15m)
   check_in(tab, ["118"])
   tab.press("f4")
-  for is_printing in [false, true] {
+  for (is_printing, width) in [(false, 1366), (true, a4_width)] {
     tab.set_printing(is_printing)
+    tab.resize(width, 768)
     expect tab.is_visible("For the movers, as of Jan 9, 2027, 12:10 AM")
     expect table_rows(tab).filter(row => row.contains("Rack")) == [
       "DC-48207|switch-1|Rack A slot 42|Jan 8, 2027, 11:50 PM|scuffed|Jan 8, 2027, 11:50 PM",
@@ -195,6 +199,13 @@ test "once a move has run past midnight, the report dates every time"
     ]
     expect not tab.overflows_horizontally(css("dialog, .inventory, th, td"))
   }
+
+  tab.set_printing(false)
+  tab.click("Download CSV")
+  expect tab.downloads()[0]
+    .text()
+    .lines()
+    .has(`DC-65118,san-1,Rack A slot 10,"Jan 9, 2027, 12:10 AM",unharmed,`)
 }
 
 // The clock is at 9:00 UTC on March 1, and each zone comes with how long ago its midnight was.

@@ -12,8 +12,13 @@ ul { columns: 14rem; }
 
 @media screen {
   .inventory { max-height: 42vh; }
+  /* The columns share the width equally, so the condition gives up some of its share to the dates. */
+  .has-dates :global(th:nth-child(5)) { width: 7rem; }
 }
 
 @media print {
   .buttons { display: none; }
+  /* Paper can't be widened, so smaller type and a date above its time make the room. */
+  .has-dates :global(:is(th, td)) { font-size: 0.8rem; }
+  .has-dates :global(th:is(:nth-child(4), :nth-child(6))) { width: 7.5rem; }
 }

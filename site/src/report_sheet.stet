@@ -16,9 +16,11 @@ pub view ReportSheet(on.close) {
   live missing = @lines.filter(line => line.is_missing())
   live damaged = @lines.filter(line => line.is_damaged())
   live tally = floor.tally(desk.dock)
+  live with_dates = report.has_another_day(@lines, @opened_at)
 
   <Dialog
     class="paper light"
+    class.wide={@with_dates}
     aria-label="Closing report"
     on.close={on.close()}
     on.keydown={
@@ -59,7 +61,7 @@ pub view ReportSheet(on.close) {
       />
       <Exceptions title="Stuck" lines={@lines.filter(line => line.is_stuck)} class="stuck"/>
       <CutOff/>
-      <Inventory lines={@lines}/>
+      <Inventory lines={@lines} with_dates={@with_dates}/>
       <div class="signatures"><p>"Signed for the movers"</p><p>"Signed for the site"</p></div>
     </div>
   </Dialog>
@@ -92,7 +94,7 @@ view CutOff() {
   </section>
 }
 
-view Inventory(lines: List<Line>) {
+view Inventory(lines: List<Line>, with_dates: Bool) {
   live columns = [
     data_table.column("tag", "Tag"),
     data_table.column("name", "Name"),
@@ -103,16 +105,14 @@ view Inventory(lines: List<Line>) {
   ]
   live table = data_table.table(lines, line => line.tag, @columns, is_paged: false)
 
-  <data_table.Table table={@table} label="Every machine" class="inventory" cards={false}>
+  <data_table.Table table={@table} label="Every machine" class="inventory" class.has-dates={with_dates} cards={false}>
     view cell(line, field) {
       match field {
-        "received" => "{time_of_day(line.received)}"
+        "received" => "{report.shown_time(line.received, with_dates)}"
         "condition" => "{line.condition?.name else ""}"
-        "damage_noted" => "{time_of_day(line.damage_noted)}"
+        "damage_noted" => "{report.shown_time(line.damage_noted, with_dates)}"
         else => "{@table.cell_text(line, field)}"
       }
     }
   </data_table.Table>
 }
-
-fn time_of_day(moment: Moment?) -> Text { locale.moment_time(moment else return "") }
