@@ -20,7 +20,7 @@ It opens with a sample of 24 machines. Try `118`, `314` and `207`, each with Ent
 
 →, ↑, ↓, F9 and F10 act on the typed tag, or else on the machine on the sign. If nothing is typed and that one isn't called, → takes the one that has waited longest. The keys on the screen give the name and tag of the machine that they would act on, and F10's takes the place of F9's while that machine is set aside. The arrows, F9 and F10 work with Shift held too. The move is saved in the browser after every step.
 
-What's typed is an unknown tag if it has no letter or digit, or has a mark that's in no tag on the manifest. A mark is anything but a letter, a digit, a space, a dash or a leading `=`. So in the sample, a slip of Shift such as `!!*` or `94%` gives No such tag, whichever key follows it. Spaces alone count as nothing typed.
+What's typed is an unknown tag if it has no letter or digit, or has a mark that's in no tag on the manifest. A mark is anything but a letter, a digit, a space, a dash or a leading `=`. So in the sample, a slip of Shift such as `!!*` or `94%` gives No such tag after Enter, →, ↑, ↓, F9 or F10. Spaces alone count as nothing typed.
 
 A cart shows each machine's name and tag. A rack and the tag field's preview show the name, or the tag if the name doesn't fit. A rack's heading counts its machines that are inside, and stays in view as its slots scroll. A tag that doesn't fit keeps its end. The called list never cuts a name short.
 
@@ -120,8 +120,8 @@ Write-offs and put-backs:
 
 Tags, the log and undo:
 
-- What's typed matches a machine exactly when it has a letter or digit, its letters and digits are the end of that machine's tag (or all of it, after `=`), and each of its marks is in some tag on the manifest. A step that's taken by a typed tag is for its one match.
-- With anything but spaces typed, asking for a step always puts up a new answer. That rests on Stet's experimental model of a page, and that Enter asks for one is only tested.
+- What's typed matches a machine exactly when it spells the end of that machine's tag, and each of its marks is in some tag on the manifest. A step that's taken by a typed tag is for its one match. What it spells, and what its marks are, is only tested.
+- With anything but spaces typed, asking for a step always hands an answer to the sign. That rests on Stet's experimental model of a page. That Enter asks for a step, and that the sign shows the answer, are only tested.
 - An ambiguous, unknown or repeated tag changes nothing. A machine that's on the truck or lost can always be checked in.
 - A step that's allowed is logged with its time, and one that's refused changes nothing.
 - Every machine's place and damage come from replaying the log, starting with a full truck. No log can make that crash or hang, short of running out of memory.
@@ -143,7 +143,7 @@ The proofs stop at these:
 
 - **The keys.** Which key takes which step, and which machine it acts on when no tag is typed. Random presses are compared with a plain model, with and without Shift, and with slips among the tags.
 - **Fast typing** loses no keystroke. test/fast-typing.mjs sends about 2,700 keys to Chromium without a pause, and checks the saved log, and slow/fast-typing.sh sends 3,600. They include every arrow, F9, F10, Backspace, Escape, and ambiguous, unknown and repeated tags, and some tags are typed with the focus elsewhere or the report open.
-- **Spelling.** Which characters are letters, digits and marks, that a tag's case is ignored, that `=` marks a whole tag, and that it doesn't matter how an accent is encoded. The proofs compare tags and services once that's been done.
+- **Spelling.** Which characters are letters, digits and marks, that a tag needs a letter or digit, that its case is ignored, that `=` marks a whole tag, and that it doesn't matter how an accent is encoded. The proofs compare tags and services once that's been done.
 - **The reasons for refusing a correction,** as they're listed above. Random steps, write-offs, put-backs, changes of needs and undos are checked against what had really happened.
 - **The rest of reading a manifest,** including that each row becomes a machine with the needs and choices that were written, that a good manifest is accepted, and which machine a refused correction names. Quotes are put round cells at random, to check that none swallows a row.
 - **Tab in the manifest's text,** at every place in a short text, with each separator.
@@ -159,6 +159,7 @@ The proofs stop at these:
 
 - A machine has gone inside as soon as the sign gives its rack. One that's called stays on its cart until → is pressed.
 - → prefers the machine on the sign. A repeated tag puts its machine there, so one that's called can go ahead of the line.
+- While the manifest or the report is open, Enter belongs to it, and a half-typed tag waits until it's closed.
 - Neither damage nor running affects who is called.
 - With nothing typed, → passes over a set-aside machine on the sign, as it does any that isn't called, and takes the first in line.
 - A stuck box that's still on the truck is still missing, so the quiet line may name it, as holding up nothing else.

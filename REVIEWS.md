@@ -1,5 +1,7 @@
 # Reviews
 
+Each review describes the commit in its heading, and README.md says what holds today. The three bugs below have since been fixed, as have the second review's `94%`, curly quotes and undated times.
+
 ## 2027-01-08, at 02154f8
 
 One bug, in reading a pasted manifest. Everything below was seen on the built page, in headless Chromium at 1366 by 768.

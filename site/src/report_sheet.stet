@@ -105,7 +105,13 @@ view Inventory(lines: List<Line>, with_dates: Bool) {
   ]
   live table = data_table.table(lines, line => line.tag, @columns, is_paged: false)
 
-  <data_table.Table table={@table} label="Every machine" class="inventory" class.has-dates={with_dates} cards={false}>
+  <data_table.Table
+    table={@table}
+    label="Every machine"
+    class="inventory"
+    class.has-dates={with_dates}
+    cards={false}
+  >
     view cell(line, field) {
       match field {
         "received" => "{report.shown_time(line.received, with_dates)}"
