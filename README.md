@@ -171,20 +171,43 @@ The proofs stop at these:
 
 ## Limits
 
-- An honest quoted cell is refused too if it has both a line break and the separator, such as a CSV's note of two lines with a comma in it. Remove one or the other.
-- A quote that opens in one line's last cell and closes in the next line's first makes an ordinary cell of two lines, and so joins them. That's refused only if the joined row has more cells than the heading. So it can still lose the row under the heading, or a row where most cells are left off. The count of machines under the text shows it.
-- Not every need in the wrong column is caught. It's read as a service, or ignored, if it's spelled differently from its machine (`DNS` for dns), shares its cell with something else (`dns; ldap`), or isn't in the cell right after the needs. A second column of needs with a heading such as `requires` is just an unknown column.
-- A mistyped name that spells another machine's tag is taken for that tag. So `db2`, meant as the name db-02, is the machine with the tag DB-2.
-- A slip of Shift still goes unnoticed if its mark is in any tag on the manifest. Where one tag has a `#`, `11#` is taken for 11.
-- A `|` in a need always separates choices, so a machine with one in its name has to be needed by its tag. If bars also separate the cells, a need with choices has to be in quotes.
-- A version of the page from before choices can't read a move that this one has saved, and one from before F10 can't read a move that has a put-back.
-- The length of the sign's note is estimated from the widths of letters in Helvetica and Arial. The estimate is generous, so a note may name fewer machines than would fit, and with very wide names it only counts the unmet needs. A wider font could take a fourth line.
-- Racks are the same only if they're written alike, apart from capitals. So `A1` and `A-1` are two racks, and may use the same units.
+**Mistakes in a manifest that aren't caught**
+
+- A comma between needs can shift a row into a wrong rack. Under `tag,name,needs,rack,slot,services`, the row `14,db,san,dns,B,1` sends db to rack DNS, slot B.
+- A need in the wrong column is read as a service, or ignored, if it's spelled differently from its machine (`DNS` for dns), shares its cell with something else (`dns; ldap`), or isn't in the cell right after the needs. A second column of needs headed `requires` is ignored too. The machine may then go in early.
+- A mistyped name that spells another machine's tag is taken for that tag, so `db2`, meant as the name db-02, is the machine tagged DB-2.
+- Two machines can be sent to one place. The slots `4.0`, and `10–13` with an en dash, are labels, so they don't clash with 4 or 11. `A1` and `A-1` are two racks, and so are `Row 1` with and without a no-break space.
+- `-`, `n/a` and `none` count as services, and services under another heading, such as `provides`, are ignored.
+- A quote that opens in one line's last cell and closes in the next line's first joins the two lines, and is refused only if that makes more cells than the heading has. So it can lose the row under the heading, or one that leaves off most of its cells. The count of machines under the text shows it.
+
+**What a manifest can't say**
+
+- An honest quoted cell is refused too if it has both a line break and the separator. Remove one or the other.
+- A machine with a `|` in its name has to be needed by its tag. If bars separate the cells, a need with choices has to be in quotes.
+- A spare can't take the slot of a machine that was set aside from its rack, and a lost box can't be retagged. The ways out are to undo back to that step or to start a new move.
+
+**The keys**
+
+- Arrows that were meant for the caret or for scrolling take steps, as do the keypad's with Num Lock off, and there's no redo.
+- Backspace and the arrows are dropped over the report, so `17`, F4, Backspace and `6` types 176.
+- F2 and then a tag replaces a half-written correction. Ctrl+Z can bring it back, but not after a reload.
+- A slip of Shift goes unnoticed if its mark is in any tag on the manifest. Where one tag has a `#`, `11#` is taken for 11.
+
+**Saving**
+
 - If the browser's storage is full, the page says that it couldn't save and goes on. A reload then loses the steps since the last save.
-- A second tab may take steps. If two tabs take one within about 5 ms, one can be lost.
-- Keys don't wait as the page opens. After a crash, the last minute's steps take about 70 ms to come back, and a step that's taken sooner replaces them.
+- If two tabs each take a step within about 5 ms, one can be lost.
+- After a crash, the last minute's steps take about 70 ms to come back, and a step that's taken sooner replaces them.
+- If the save can't be read, the page shows the sample and a warning. A step or a new move then replaces that save without a question, and it can't be brought back.
+- An older version of the page may not be able to read a move that this one has saved.
+
+**The screen and the report**
+
+- In a narrow window the sign can be out of sight, once Tab has scrolled the page down to the map.
+- A rack's name in very wide letters, such as `WWW`, can run over the sign's edge.
+- The length of the sign's note is a generous estimate for Helvetica and Arial, so it may name fewer machines than would fit, or only count the unmet needs. A wider font could take a fourth line.
 - On the screen, the report's table cuts a long name or place short. In print it wraps.
-- The report's CSV doesn't mark tags as text, so a spreadsheet may read one such as DEC-01 as a date.
+- A spreadsheet may read a tag such as `DEC-01` in the CSV as a date, and a tag such as `0042` is written as `'0042`.
 
 ## The code
 
