@@ -1,5 +1,5 @@
 import test_tabs { css, open_tab }
-import ./page_helpers { check_in, headline, open_small_move, press_keys, put_back, sign, write_off }
+import ./page_helpers { act_on, check_in, headline, open_small_move, press_keys, sign }
 
 with test_tabs
 
@@ -84,8 +84,7 @@ test "a missing or unreadable save is replaced only by a key that takes a step" 
   if each(false, true) { tab.store(:unsent, "move", "nonsense") }
   before = tab.stored(:unsent, "move")
   (typed, key) = (each("", "207", "07", "999"), each("enter", "right", "up", "down", "left"))
-  press_keys(tab, typed)
-  tab.press(key)
+  act_on(tab, [typed], key)
   expect (tab.stored(:unsent, "move") != before) == (typed == "207" and key == "enter")
 }
 
@@ -162,7 +161,7 @@ test "machines that were set aside in a save from before F10 can be put back" {
   tab.store(:unsent, "move", save_without_put_backs)
   tab.reload()
   expect tab.texts(css(".lost li, .set-aside li")) == ["wiki 5", "db 2", "dns 4"]
-  for tag in ["2", "4"] { put_back(tab, tag) }
+  act_on(tab, ["2", "4"], "f10")
   tab.reload()
   expect tab.texts(css(".cart h3, .cart .label, .rack .label")) == ["Cart 1", "db", "web", "dns"]
 }
@@ -194,7 +193,7 @@ test "two tabs that each put a machine back can't both take the last place on a 
   set_time_limit(120s)
   first = open_small_move()
   check_in(first, ["16", "14"])
-  for tag in ["16", "14"] { write_off(first, tag) }
+  act_on(first, ["16", "14"], "f9")
   check_in(first, ["15"])
   second = open_tab("/")
   press_keys(first, "14")

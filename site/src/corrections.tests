@@ -4,8 +4,7 @@ import ./helpers { two_name_servers }
 import ./manifest { CartSize }
 import ./manifest_text
 import ./page_helpers {
-  called_names, check_in, headline, open_small_move, paste_manifest, put_back, sign, start_move,
-  write_off,
+  act_on, called_names, check_in, headline, open_small_move, paste_manifest, sign, start_move,
 }
 import ./report { Line }
 
@@ -139,7 +138,7 @@ test "after a correction and a reload, undo puts a machine back where it stood" 
   tab = open_tab("/")
   start_move(tab, morning_rows)
   check_in(tab, ["4", "3", "5", "2"])
-  for key in ["3", "right"] { tab.press(key) }
+  act_on(tab, ["3"], "right")
   paste_manifest(tab, shuffled_rows)
   tab.click("Correct this move")
   expect called_names(tab) == ["mail", "wiki"]
@@ -209,12 +208,12 @@ test "nothing can leave mail inside with no name server, now or earlier" with te
   check_in(tab, ["11"])
   tab.press("up")
   check_in(tab, ["16"])
-  write_off(tab, "11")
+  act_on(tab, ["11"], "f9")
   expect sign(tab) == "Nothing changed | dns-1 11 | Still needed | mail is inside, and needs it."
   check_in(tab, ["12"])
-  write_off(tab, "11")
+  act_on(tab, ["11"], "f9")
   expect headline(tab) == "Set aside" and tab.is_visible("0 running")
-  write_off(tab, "12")
+  act_on(tab, ["12"], "f9")
   expect sign(tab) == "Nothing changed | dns-2 12 | Still needed | mail is inside, and needs it."
 
   for only in ["dns-1", "dns-2"] {
@@ -253,9 +252,9 @@ test "a correction keeps a put-back, with its cart and its turn" with test_tabs 
   set_time_limit(120s)
   tab = open_small_move()
   check_in(tab, ["16", "14"])
-  write_off(tab, "16")
+  act_on(tab, ["16"], "f9")
   check_in(tab, ["11"])
-  put_back(tab, "16")
+  act_on(tab, ["16"], "f10")
   paste_manifest(tab, two_name_servers.replace("san; dns-1 | dns-2", "dns-1"))
   tab.click("Correct this move")
   expect tab.texts(css(".called li")) == ["mail 16 Cart 1", "db 14 Cart 1"]

@@ -1,7 +1,7 @@
 import test_tabs { BrowserTab, css, open_tab }
 import ./page_helpers {
-  called_names, check_in, headline, open_small_move, press_keys, put_back, quiet_line, sign,
-  start_move, write_off,
+  act_on, called_names, check_in, headline, open_small_move, press_keys, quiet_line, sign,
+  start_move,
 }
 
 with test_tabs
@@ -43,11 +43,9 @@ test "a machine can't go in or run before its turn" {
   check_in(tab, ["118"])
   tab.press("up")
   expect headline(tab) == "Not inside yet"
-  press_keys(tab, "118")
-  tab.press("right")
+  act_on(tab, ["118"], "right")
   expect sign(tab).ends_with("Not its turn | It's on cart 1, waiting for switch-1.")
-  press_keys(tab, "207")
-  tab.press(each("right", "up", "down"))
+  act_on(tab, ["207"], each("right", "up", "down"))
   expect sign(tab).ends_with("Not checked in | It's on the truck.")
 }
 
@@ -61,8 +59,7 @@ test "the up and down arrows act on the machine on the sign, or on a typed tag" 
 
   tab.press("left")
   expect sign(tab).ends_with("Undone | It's now recorded as dented.")
-  press_keys(tab, "207")
-  tab.press("up")
+  act_on(tab, ["207"], "up")
   expect sign(tab) == "Marked as | switch-1 DC-48207 | Running | It's in rack A, slot 42."
   tab.press("up")
   expect headline(tab) == "Already running"
@@ -78,8 +75,7 @@ test "damage that follows a mistyped tag doesn't land on the machine before" {
 test "a half-typed tag is dropped without undoing the last machine" {
   tab = open_tab("/")
   check_in(tab, ["207"])
-  press_keys(tab, "11")
-  tab.press(each("left", "escape"))
+  act_on(tab, ["11"], each("left", "escape"))
   expect tab.value("Tag") == "" and headline(tab) == "Rack A Slot 42"
 }
 
@@ -98,8 +94,7 @@ test "a key that's held down acts once" {
 test "damage is recorded even if Shift is still down from typing the tag" {
   tab = open_tab("/")
   check_in(tab, ["207", "118"])
-  press_keys(tab, "207")
-  tab.press("shift+down")
+  act_on(tab, ["207"], "shift+down")
   expect sign(tab).starts_with("Damage recorded | switch-1") and tab.value("Tag") == ""
 }
 
@@ -115,8 +110,7 @@ test "a key on the screen does what its arrow does, and hands the focus back" {
   check_in(tab, ["118", "207"])
   tab.click("→ Send in san-1 DC-65118")
   expect headline(tab) == "Rack A Slot 10" and tab.is_focused("Tag")
-  press_keys(tab, "118")
-  tab.press("right")
+  act_on(tab, ["118"], "right")
   expect headline(tab) == "Already inside"
 }
 
@@ -145,8 +139,7 @@ test "F9 sets the machine on the sign aside, and undo brings it back" {
     ("right", "Written off"),
     ("up", "Written off"),
   ] {
-    press_keys(tab, "11")
-    tab.press(key)
+    act_on(tab, ["11"], key)
     expect sign(tab) == "Nothing changed | dns-1 11 | {words} | It's set aside."
   }
 
@@ -160,7 +153,7 @@ test "F9 sets the machine on the sign aside, and undo brings it back" {
 test "a machine that's set aside makes room on its cart, and undo gives it back its turn" {
   tab = open_small_move()
   check_in(tab, ["16", "14"])
-  write_off(tab, "16")
+  act_on(tab, ["16"], "f9")
   check_in(tab, ["15"])
   expect headline(tab) == "Cart 1"
   for _ in 0..2 { tab.press("left") }
@@ -172,11 +165,10 @@ test "a machine that's set aside makes room on its cart, and undo gives it back 
 
 test "a lost box takes no key but Enter" {
   tab = open_tab("/")
-  write_off(tab, "207")
+  act_on(tab, ["207"], "f9")
   expect headline(tab) == "Lost" and tab.texts(css(".lost li")) == ["switch-1 DC-48207"]
   for key in ["right", "up", "down"] {
-    press_keys(tab, "207")
-    tab.press(key)
+    act_on(tab, ["207"], key)
     expect sign(tab).ends_with("Not checked in | It's lost.")
   }
 
@@ -209,7 +201,7 @@ test "F10 gives a machine its cart and its turn again, and undo sets it aside ag
   set_time_limit(120s)
   tab = open_small_move()
   check_in(tab, ["16", "14"])
-  write_off(tab, "16")
+  act_on(tab, ["16"], "f9")
   check_in(tab, ["13", "11"])
   expect called_names(tab) == ["db"] and last_key(tab) == "F9 Write off dns-1 11"
   press_keys(tab, "16")
@@ -233,7 +225,7 @@ test "F10 puts a machine back in its rack, damaged and not running, and the call
   check_in(tab, ["16", "13", "14"])
   expect quiet_line(tab)
     == "Still missing: dns-2 (12), which holds up 4 services and 3 other machines."
-  put_back(tab, "11")
+  act_on(tab, ["11"], "f10")
   expect sign(tab) == "Put back | dns-1 11 | Rack A Slot 1 | That calls forward mail and db."
   expect tab.texts(css(".rack .box")) == ["3 san 13", "1 dns-1 11 scuffed"]
   expect quiet_line(tab).ends_with("which holds up 1 service.")
@@ -245,7 +237,7 @@ test "F10 puts a machine back in its rack, damaged and not running, and the call
 test "F10 changes nothing on a machine that isn't set aside, and says where it is" {
   set_time_limit(120s)
   tab = open_small_move()
-  write_off(tab, "12")
+  act_on(tab, ["12"], "f9")
   check_in(tab, ["11", "15"])
   saved = tab.stored(:unsent, "move")
   for (tag, name, note) in [
@@ -254,11 +246,11 @@ test "F10 changes nothing on a machine that isn't set aside, and says where it i
     ("15", "web", "It's on cart 1, waiting for db."),
     ("13", "san", "It's on the truck."),
   ] {
-    put_back(tab, tag)
+    act_on(tab, [tag], "f10")
     expect sign(tab) == "Nothing changed | {name} {tag} | Not set aside | {note}"
   }
 
-  put_back(tab, "9")
+  act_on(tab, ["9"], "f10")
   expect headline(tab) == "No such tag" and tab.stored(:unsent, "move") == saved
   tab.press("left")
   expect sign(tab) == "Check-in | web 15 | Undone | It's on the truck."
@@ -268,9 +260,9 @@ test "a machine goes back on the cart that it left, even if a lower one is empty
   set_time_limit(120s)
   tab = open_small_move()
   check_in(tab, ["16", "14", "15"])
-  for tag in ["15", "14", "16"] { write_off(tab, tag) }
+  act_on(tab, ["15", "14", "16"], "f9")
   for (tag, cart) in [("15", "Cart 2"), ("14", "Cart 1"), ("16", "Cart 1")] {
-    put_back(tab, tag)
+    act_on(tab, [tag], "f10")
     expect headline(tab) == cart
   }
 
@@ -283,9 +275,9 @@ test "the sign says when a machine's old cart is full" {
   set_time_limit(120s)
   tab = open_small_move()
   check_in(tab, ["16", "14"])
-  write_off(tab, "16")
+  act_on(tab, ["16"], "f9")
   check_in(tab, ["15", "13", "11"])
-  put_back(tab, "16")
+  act_on(tab, ["16"], "f10")
   expect sign(tab) == "Put back | mail 16 | Cart 2 | It's called forward. Cart 1 is full."
   expect tab.texts(css(".called li")) == ["mail 16 Cart 2", "db 14 Cart 1"]
 }
@@ -294,13 +286,13 @@ test "the sign says what a machine needs before it can go back in its rack" {
   set_time_limit(120s)
   tab = open_small_move()
   check_in(tab, ["11", "16"])
-  for tag in ["16", "11"] { write_off(tab, tag) }
-  put_back(tab, "16")
+  act_on(tab, ["16", "11"], "f9")
+  act_on(tab, ["16"], "f10")
   expect sign(tab)
     == "Nothing changed | mail 16 | Unmet need | It stays set aside, waiting for dns-1 or dns-2."
   expect last_key(tab) == "F10 Put back —"
   check_in(tab, ["12"])
-  put_back(tab, "16")
+  act_on(tab, ["16"], "f10")
   expect headline(tab) == "Rack B Slot 3"
 }
 

@@ -1,6 +1,6 @@
 // Measures the page in Chromium, since a text that's read back may be cut short on the screen.
 import test_tabs { BoundingBox, BrowserTab, css, open_tab }
-import ./page_helpers { called_names, check_in, headline, press_keys, start_move, write_off }
+import ./page_helpers { act_on, called_names, check_in, headline, press_keys, start_move }
 
 with test_tabs
 
@@ -65,7 +65,7 @@ test "rack counts, a lost box, the F9 key and the preview can be read on a lapto
   set_time_limit(120s)
   tab = start_with_servers("AT-", "prod-east-web-", ".corp")
   check_in(tab, ["90001", "40001"])
-  write_off(tab, "40002")
+  act_on(tab, ["40002"], "f9")
   press_keys(tab, "40003")
 
   expect tab.texts(css(".rack h3")) == ["Rack A 1 of 1", "Rack B 1 of 12"]
@@ -112,7 +112,7 @@ test "a machine can be read wherever it's shown, however long its name and its t
   expect are_whole(tab, ".is-lit .label", ".is-lit .name-or-tag") == fits_in_rack
   if not fits_in_rack { expect_tags_to_keep_their_ends(tab, ".is-lit .name-or-tag") }
 
-  for ending in ["40006", "40007"] { write_off(tab, ending) }
+  act_on(tab, ["40006", "40007"], "f9")
   expect_tags_to_keep_their_ends(tab, ".write-offs li")
   press_keys(tab, "40008")
   fits_in_preview = name_start == "w"
@@ -151,15 +151,14 @@ test "a stuck machine's note says so first, and names only as many needs as fit"
   rows = List.filled_by(12, n => "AT-{40001 + n},{names[n]},A,{n + 1}").join("\n")
   needs = names.chunks(3).map(group => group.join(" | ")).join("; ")
   start_move(tab, "{rows}\nAT-50001,prod-east-app-001.corp,B,1,{needs}")
-  for tag in ["40001", "40002", "40003"] { write_off(tab, tag) }
+  act_on(tab, ["40001", "40002", "40003"], "f9")
   check_in(tab, ["50001"])
   expect headline(tab) == "Cart 1" and note_has_three_lines_at_most(tab)
   expect note(tab)
     == "It's stuck because prod-east-dns-001.corp is lost. It waits for prod-east-dns-001.corp or "
       + "prod-east-dns-002.corp or prod-east-dns-003.corp, and for 3 more."
 
-  press_keys(tab, "40004")
-  tab.press("enter")
+  check_in(tab, ["40004"])
   tab.press("f9")
   expect tab.texts(css(".key-put_back .tag")) == ["AT-40004"]
   expect are_whole(tab, ".key-put_back .tag, .key-put_back kbd kbd", ".key-put_back")
@@ -193,9 +192,8 @@ test "every note keeps to three lines, whatever the letters in names of 25 chara
   }
 
   for key in ["enter", "down", "right", "f10"] {
-    if key == "f10" { write_off(tab, "125") }
-    press_keys(tab, "125")
-    tab.press(key)
+    if key == "f10" { act_on(tab, ["125"], "f9") }
+    act_on(tab, ["125"], key)
     expect note(tab).starts_with("It's stuck because {start}100 is set aside.")
     expect note_has_three_lines_at_most(tab)
   }

@@ -1,7 +1,7 @@
 import test_tabs { BrowserTab, css }
 import ./helpers { Scenario, database, mail, names, small_manifest, storage, web }
 import ./manifest_text
-import ./page_helpers { called_names, check_in, headline, open_small_move, sign, write_off }
+import ./page_helpers { act_on, called_names, check_in, headline, open_small_move, sign }
 
 test "a machine is stuck once its last choice is written off, and so is whatever needs it" {
   var dock = Dock(small_manifest(mail_needs: [[names, database]]))
@@ -76,16 +76,16 @@ test "the sign and the map follow what's stuck, as boxes are lost and turn up" w
   set_time_limit(120s)
   tab = open_small_move()
   check_in(tab, ["16", "14"])
-  write_off(tab, "11")
+  act_on(tab, ["11"], "f9")
   expect sign(tab) == "Written off | dns-1 11 | Lost | Nothing is stuck or cut off."
-  write_off(tab, "13")
+  act_on(tab, ["13"], "f9")
   expect sign(tab).ends_with("Lost | In all, 2 machines are stuck and 2 services are cut off.")
   expect tab.texts(css(".is-stuck")) == ["15 stuck", "db 14 stuck"]
   expect tab.count(css(".is-stuck svg")) == 2 and tab.texts(css(".stuck-total")) == ["2 stuck"]
 
   check_in(tab, ["15"])
   expect sign(tab) == "Park it | web 15 | Cart 2 | It's stuck because san is lost. It waits for db."
-  write_off(tab, "12")
+  act_on(tab, ["12"], "f9")
   expect sign(tab).ends_with("Lost | In all, 3 machines are stuck and 4 services are cut off.")
   map = tab.texts(css(".floor"))
   tab.reload()
@@ -102,9 +102,9 @@ test "a machine that's set aside cuts off its own service, and can be to blame" 
   set_time_limit(120s)
   tab = open_small_move()
   check_in(tab, ["16", "14"])
-  write_off(tab, "16")
+  act_on(tab, ["16"], "f9")
   expect sign(tab).ends_with("Set aside | In all, 0 machines are stuck and 1 service is cut off.")
-  write_off(tab, "14")
+  act_on(tab, ["14"], "f9")
   check_in(tab, ["15", "15"])
   expect sign(tab).ends_with("It's stuck because db is set aside. It's on cart 1, waiting for db.")
 }

@@ -6,22 +6,15 @@ pub fn press_keys(tab: BrowserTab, text: Str) {
   for character in text.chars { tab.press("{character}") }
 }
 
-pub fn check_in(tab: BrowserTab, endings: [Str]) {
+// Types each ending in turn, and presses the key after it.
+pub fn act_on(tab: BrowserTab, endings: [Str], key: Str) {
   for ending in endings {
     press_keys(tab, ending)
-    tab.press("enter")
+    tab.press(key)
   }
 }
 
-pub fn write_off(tab: BrowserTab, ending: Str) {
-  press_keys(tab, ending)
-  tab.press("f9")
-}
-
-pub fn put_back(tab: BrowserTab, ending: Str) {
-  press_keys(tab, ending)
-  tab.press("f10")
-}
+pub fn check_in(tab: BrowserTab, endings: [Str]) { act_on(tab, endings, "enter") }
 
 // The lines of the big sign, from the top.
 pub fn sign(tab: BrowserTab) -> Text { tab.texts(css(".sign p")).join(" | ").trim() }

@@ -1,5 +1,5 @@
 import test_tabs { open_tab }
-import ./page_helpers { check_in, open_small_move, quiet_line, write_off }
+import ./page_helpers { act_on, check_in, open_small_move, quiet_line }
 
 test "the line follows the truck as it empties" with test_tabs {
   tab = open_tab("/")
@@ -17,11 +17,11 @@ test "the line leaves out what's lost or stuck, and then counts the lost boxes" 
   set_time_limit(120s)
   tab = open_small_move()
   check_in(tab, ["16", "14"])
-  for tag in ["11", "13"] { write_off(tab, tag) }
+  act_on(tab, ["11", "13"], "f9")
   expect quiet_line(tab)
     == "Still missing: dns-2 (12), which holds up 2 services and 1 other machine."
   check_in(tab, ["15"])
-  write_off(tab, "12")
+  act_on(tab, ["12"], "f9")
   expect quiet_line(tab) == "The truck is empty, and 3 boxes are lost."
   check_in(tab, ["13", "11"])
   expect quiet_line(tab) == "The truck is empty, and 1 box is lost."

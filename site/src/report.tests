@@ -4,8 +4,7 @@ import test_tabs { BrowserTab, css, open_blank_tab, open_tab, wait }
 import ./helpers { small_manifest }
 import ./manifest_text
 import ./page_helpers {
-  called_names, check_in, headline, open_small_move, press_keys, put_back, sign, start_move,
-  write_off,
+  act_on, called_names, check_in, headline, open_small_move, press_keys, sign, start_move,
 }
 
 // The simulated clock starts at 9:00.
@@ -19,8 +18,7 @@ fn after_a_morning() -> BrowserTab {
   check_in(tab, ["4", "2"])
   for _ in 0..2 { tab.press("down") }
   wait(3m)
-  press_keys(tab, "5")
-  tab.press("down")
+  act_on(tab, ["5"], "down")
 
   // What has been undone leaves no trace.
   check_in(tab, ["1"])
@@ -95,7 +93,7 @@ test "a machine that's set aside is reported as received, with its damage" with 
 test "a lost box isn't received until it turns up, and what it costs is listed" with test_tabs {
   set_time_limit(120s)
   tab = open_small_move()
-  for tag in ["11", "13"] { write_off(tab, tag) }
+  act_on(tab, ["11", "13"], "f9")
   check_in(tab, ["11", "14"])
   tab.press("f4")
   expect tab.texts(css(".missing li")) == ["12 dns-2", "13 san", "15 web", "16 mail"]
@@ -109,12 +107,12 @@ test "a machine that's put back is reported in its rack, as received when it cam
   set_time_limit(120s)
   tab = open_small_move()
   check_in(tab, ["13", "11"])
-  write_off(tab, "13")
+  act_on(tab, ["13"], "f9")
   expect sign(tab).ends_with("In all, 2 machines are stuck and 2 services are cut off.")
   check_in(tab, ["14"])
   expect sign(tab).ends_with("Cart 1 | It's stuck because san is set aside. It waits for san.")
   wait(7m)
-  put_back(tab, "13")
+  act_on(tab, ["13"], "f10")
   expect tab.count(css(".is-stuck")) == 0 and called_names(tab) == ["db"]
   tab.press("f4")
   expect tab.texts(css("dialog h3")) == ["Not received"]
@@ -132,9 +130,9 @@ test "the sample carries on without dns-1, once dns-2 will do" with test_tabs {
   }
 
   saved = tab.stored(:unsent, "move")
-  write_off(tab, "4")
+  act_on(tab, ["4"], "f9")
   expect headline(tab).ends_with("tags match") and tab.stored(:unsent, "move") == saved
-  write_off(tab, "314")
+  act_on(tab, ["314"], "f9")
   expect sign(tab).ends_with("Lost | In all, 16 machines are stuck and 16 services are cut off.")
   tab.press("f4")
   cut_off = tab.texts(css(".cut-off li"))

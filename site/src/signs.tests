@@ -1,7 +1,7 @@
 import test_tabs { open_tab }
 import ./helpers { two_name_servers }
 import ./page_helpers {
-  called_names, check_in, open_small_move, quiet_line, sign, start_move, write_off,
+  act_on, called_names, check_in, open_small_move, quiet_line, sign, start_move,
 }
 
 test "either name server calls mail forward, and the second calls nobody" with test_tabs {
@@ -38,8 +38,8 @@ test "with nobody left to call, the idle sign points to the report" with test_ta
   )
   tab = open_tab("/")
   start_move(tab, "1,disk,A,1\n2,web,A,2,disk")
-  for tag in arrived.words() { check_in(tab, [tag]) }
-  for tag in written_off.words() { write_off(tab, tag) }
+  check_in(tab, arrived.words().list())
+  act_on(tab, written_off.words().list(), "f9")
   tab.reload()
   expect sign(tab) == "0 machines on the truck | {words} | Press F4 for the closing report."
 }
