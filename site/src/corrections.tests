@@ -1,18 +1,11 @@
 import test_tabs { BrowserTab, css, open_tab }
 import ./dock { Action }
-import ./helpers { two_name_servers }
-import ./manifest { CartSize }
+import ./helpers { BelowFour, manifest_of, two_name_servers }
 import ./manifest_text
 import ./page_helpers {
   act_on, called_names, check_in, headline, open_small_move, paste_manifest, sign, start_move,
 }
 import ./report { Line }
-
-fn manifest_of(rows: Str, cart_size: CartSize = 4) -> Manifest {
-  :usable(manifest) =
-    manifest_text.parse("tag,name,rack,slot,needs\n{rows}", cart_size) else panic("it was refused")
-  manifest
-}
 
 // Corrects a move in which web has been parked and dns has gone inside.
 fn corrected_to(rows: Str) -> Correction {
@@ -288,11 +281,9 @@ test "the size of a cart can't change if a machine would have been put back on a
   expect correct(move, manifest_of(morning_rows, cart_size: 2)) == :conflict("web")
 }
 
-type Few = Int where 0 <= it < 4
-
 // Each link is one of the machines m0 to m3, and the choices of a need that it has. The needs all
 // point one way, so there's no circle.
-data Wiring { links: List<(Few, Few, Few?)>, points_up: Bool }
+data Wiring { links: List<(BelowFour, BelowFour, BelowFour?)>, points_up: Bool }
 
 fn Wiring.needs_of(self, name: Str) -> List<List<Text>> {
   @links
@@ -338,7 +329,7 @@ fn expect_scene(move: Move, scene: Scene, wiring: Wiring) {
 
 // Some machines are checked in, sent in or put back, one may be written off, the needs are
 // corrected, and some steps are undone.
-data Round { moved: List<Few>, written_off: Few?, wiring: Wiring, undos: Few }
+data Round { moved: List<BelowFour>, written_off: BelowFour?, wiring: Wiring, undos: BelowFour }
 
 test "needs can be corrected unless one would ever have been unmet" (
   first: Wiring,

@@ -1,11 +1,18 @@
 import ./dock { Action, Dock }
-import ./manifest { Machine, MachineId, Manifest, Need }
+import ./manifest { CartSize, Machine, MachineId, Manifest, Need }
+import ./manifest_text
 
-pub const storage: MachineId = 0
-pub const names: MachineId = 1
-pub const database: MachineId = 2
-pub const mail: MachineId = 3
-pub const web: MachineId = 4
+// Generated values are drawn from small ranges, so that they often name the same thing.
+pub type BelowFour = Size where it < 4
+pub type BelowSix = Size where it < 6
+
+pub const heading = "tag,name,rack,slot,needs,services\n"
+
+// Reads rows that go under `heading`.
+pub fn manifest_of(rows: Str, cart_size: CartSize = 4) -> Manifest {
+  :usable(manifest) = manifest_text.parse(heading + rows, cart_size) else panic("it was refused")
+  manifest
+}
 
 // Rows of a manifest, in which either name server will do.
 pub const two_name_servers = """
@@ -16,6 +23,14 @@ pub const two_name_servers = """
   15,web,B,2,db,Shop
   16,mail,B,3,dns-1|dns-2,Email
   """
+
+// The machines of small_manifest.
+pub type SmallId = MachineId where it < 5
+pub const storage: MachineId = 0
+pub const names: MachineId = 1
+pub const database: MachineId = 2
+pub const mail: MachineId = 3
+pub const web: MachineId = 4
 
 // Five machines, with two to a cart. Two of the tags end in 1.
 pub fn small_manifest(mail_needs: List<Need> = [[storage], [names]]) -> Manifest {
@@ -33,14 +48,12 @@ fn machine(tag: Str, name: Str, needs: List<Need>, services: List<Text>) -> Mach
   Machine { tag, name, rack: "A", slot: tag, needs, services }
 }
 
-pub type SmallId = MachineId where it < 6
-
 // Six machines, and some steps to try on them. Each of `needs` is a machine and its choices, of
 // which only the earlier machines count. Each of `services` is a machine and a service's number.
 pub data Scenario {
-  needs: List<(SmallId, List<SmallId>)>,
-  services: List<(SmallId, SmallId)>,
-  steps: List<(Action, SmallId)>,
+  needs: List<(BelowSix, List<BelowSix>)>,
+  services: List<(BelowSix, BelowSix)>,
+  steps: List<(Action, BelowSix)>,
 }
 
 // The dock after each step.

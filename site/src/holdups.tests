@@ -1,5 +1,5 @@
 import random
-import ./helpers { Scenario, database, mail, names, small_manifest, storage, web }
+import ./helpers { Scenario, database, mail, manifest_of, names, small_manifest, storage, web }
 import ./manifest_text
 
 test "services are counted through other machines, and each only once" {
@@ -27,8 +27,7 @@ test "a box holds up a machine that could use it, until another choice is inside
 }
 
 fn worst_of(rows: Str) -> Text? {
-  :usable(manifest) =
-    manifest_text.parse("tag,name,rack,slot,needs,services\n{rows}", 4) else return none
+  manifest = manifest_of(rows)
   manifest.machines[(try worst(Dock(manifest))).machine].name
 }
 

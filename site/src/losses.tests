@@ -1,6 +1,5 @@
 import test_tabs { BrowserTab, css }
-import ./helpers { Scenario, database, mail, names, small_manifest, storage, web }
-import ./manifest_text
+import ./helpers { Scenario, database, mail, manifest_of, names, small_manifest, storage, web }
 import ./page_helpers { act_on, called_names, check_in, headline, open_small_move, sign }
 
 test "a machine is stuck once its last choice is written off, and so is whatever needs it" {
@@ -16,11 +15,7 @@ test "a machine is stuck once its last choice is written off, and so is whatever
 }
 
 test "a service isn't cut off while another machine gives it, however that spells it" {
-  :usable(manifest) = manifest_text.parse(
-    "tag,name,rack,slot,needs,services\n1,a,A,1,,Büro\n2,b,A,2,,bu\u{308}ro",
-    4,
-  ) else panic("it was refused")
-  var dock = Dock(manifest)
+  var dock = Dock(manifest_of("1,a,A,1,,Büro\n2,b,A,2,,bu\u{308}ro"))
   dock.apply(:write_off, 0)
   expect cut_off(dock).size == 0
   dock.apply(:write_off, 1)

@@ -1,6 +1,4 @@
-import ./helpers { two_name_servers }
-
-const heading = "tag,name,rack,slot,needs,services\n"
+import ./helpers { BelowSix, heading, two_name_servers }
 
 fn machines_in(text: Str) -> List<Machine> {
   :usable(manifest) = parse(text, 4) else panic("it was refused")
@@ -87,9 +85,9 @@ test "a name is the same whether its accent is a character of its own or not" {
     == ["3: The name Büro is on line 2 too."]
 }
 
-type Few = Int where 0 <= it < 6
-
-test "putting machines in order keeps just the needs that were written" (links: List<(Few, Few)>) {
+test "putting machines in order keeps just the needs that were written" (
+  links: List<(BelowSix, BelowSix)>,
+) {
   // A machine only needs higher numbers, so there is no circle and the rows are out of order.
   wanted = List.filled_by(6, from => {
     Set.of(links.filter(link => link.0 == from and link.1 > from).map(link => "m{link.1}"))
@@ -240,7 +238,7 @@ test "neighboring units, different labels and different racks are accepted" {
 // These have one digit or two, so comparing them as text would go wrong.
 type RackUnit = Int where 0 <= it <= 12
 
-data DrawnSlot { from: RackUnit, to: RackUnit?, prefixes: (Few, Few), hyphen: Few }
+data DrawnSlot { from: RackUnit, to: RackUnit?, prefixes: (BelowSix, BelowSix), hyphen: BelowSix }
 
 fn DrawnSlot.units(self) -> List<Int> {
   to = @to else @from
@@ -361,7 +359,9 @@ test "choices that a comma has pushed into the next column aren't read as a serv
   expect needs_of_db("{rows}Orders | Stock") == ["san"]
 }
 
-test "putting machines in order keeps the choices that were written" (drawn: [(Few, List<Few>)]) {
+test "putting machines in order keeps the choices that were written" (
+  drawn: [(BelowSix, List<BelowSix>)],
+) {
   var wanted = List.filled(6, List<Text>())
   for (from, choices) in drawn {
     names = Set.of(choices).keys().filter(to => to > from).sorted().map(to => "m{to}")
@@ -414,7 +414,9 @@ test "a quoted cell may have a line break or the separator, but not both" {
 }
 
 // Each stray quote is a row, a column, and whether it goes before the cell's text or after it.
-test "wherever quotes stray, every row is a machine or it's refused" (strays: [(Few, Few, Bool)]) {
+test "wherever quotes stray, every row is a machine or it's refused" (
+  strays: [(BelowSix, BelowSix, Bool)],
+) {
   separator = each(",", ";", "\t", "|")
   var rows: List<List<Text>> = [["tag", "name", "rack", "slot", "needs", "notes"]]
   for n in 1..6 { rows.push(["{n}", "m{n}", "A", "{n}", "", ""]) }

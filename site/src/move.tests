@@ -1,4 +1,4 @@
-import ./helpers { database, mail, names, small_manifest, storage, web }
+import ./helpers { SmallId, database, mail, names, small_manifest, storage, web }
 
 fn after_typing(endings: [Str]) -> Move {
   var move = Move(small_manifest())
@@ -62,8 +62,6 @@ test "undoing a put-back sets the machine aside again, and restores the line" {
   expect move.undo() == :undone(:put_back, database) and move.dock() == before
   expect before.places[database] == :set_aside(1) and before.waiting() == [web, mail]
 }
-
-type SmallId = MachineId where it < 5
 
 test "undo goes back through every dock that there has been" (steps: List<(Action, SmallId)>) {
   var move = Move(small_manifest()), earlier = List<Dock>()

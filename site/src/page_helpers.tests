@@ -1,5 +1,5 @@
 import test_tabs { BrowserTab, css, open_tab }
-import ./helpers { two_name_servers }
+import ./helpers { heading, two_name_servers }
 
 // Presses a key for each character, wherever the focus is.
 pub fn press_keys(tab: BrowserTab, text: Str) {
@@ -27,7 +27,7 @@ pub fn quiet_line(tab: BrowserTab) -> Text { tab.texts(css(".quiet-line")).join(
 
 pub fn paste_manifest(tab: BrowserTab, rows: Str) {
   tab.press("f2")
-  tab.paste("Machines", "tag,name,rack,slot,needs,services\n{rows}")
+  tab.paste("Machines", heading + rows)
 }
 
 pub fn start_move(tab: BrowserTab, rows: Str) {

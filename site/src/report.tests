@@ -7,6 +7,10 @@ import ./page_helpers {
   act_on, called_names, check_in, headline, open_small_move, press_keys, sign, start_move,
 }
 
+fn table_rows(tab: BrowserTab) -> List<Text> {
+  tab.texts(css("tbody td")).chunks(6).map(cells => cells.join("|"))
+}
+
 // The simulated clock starts at 9:00.
 // Leaves disk running and scuffed, dns inside, web parked and dented, and two on the truck.
 fn after_a_morning() -> BrowserTab {
@@ -31,7 +35,7 @@ test "the report says what came, when, and in what state" with test_tabs {
   expect tab.texts(css(".stats dd")) == ["3 of 5", "2", "2", "1", "1"]
   expect tab.texts(css(".missing li")) == ["T1 mail", "T3 db"]
   expect tab.texts(css(".damaged li")) == ["T2 web, dented", "T5 disk, scuffed"]
-  expect tab.texts(css("tbody td")).chunks(6).map(cells => cells.join("|")) == [
+  expect table_rows(tab) == [
     "T1|mail|Not received|||",
     "T2|web|Cart 1|9:02 AM|dented|9:02 AM",
     "T3|db|Not received|||",
@@ -99,7 +103,7 @@ test "a lost box isn't received until it turns up, and what it costs is listed" 
   expect tab.texts(css(".missing li")) == ["12 dns-2", "13 san", "15 web", "16 mail"]
   expect tab.texts(css("dialog .stuck li")) == ["14 db", "15 web"]
   expect tab.texts(css(".cut-off li")) == ["Orders", "Shop"]
-  expect tab.texts(css("tbody td")).chunks(6).map(cells => cells.join("|"))[..3]
+  expect table_rows(tab)[..3]
     == ["11|dns-1|Rack A slot 1|9:00 AM|unharmed|", "12|dns-2|Not received|||", "13|san|Lost|||"]
 }
 
@@ -116,7 +120,7 @@ test "a machine that's put back is reported in its rack, as received when it cam
   expect tab.count(css(".is-stuck")) == 0 and called_names(tab) == ["db"]
   tab.press("f4")
   expect tab.texts(css("dialog h3")) == ["Not received"]
-  expect tab.texts(css("tbody td"))[12..18].join("|") == "13|san|Rack A slot 3|9:00 AM|unharmed|"
+  expect table_rows(tab)[2] == "13|san|Rack A slot 3|9:00 AM|unharmed|"
   tab.click("Download CSV")
   expect tab.downloads()[0].text().lines()[3]
     == `13,san,Rack A slot 3,"Mar 1, 2027, 9:00 AM",unharmed,`
@@ -159,10 +163,6 @@ test "the sample carries on without dns-1, once dns-2 will do" with test_tabs {
   expect tab.texts(css(".stats dd"))[0] == "23 of 24"
   tab.click("Download CSV")
   expect tab.downloads()[0].text().lines().has("DC-77314,dns-1,Lost,,,")
-}
-
-fn table_rows(tab: BrowserTab) -> List<Text> {
-  tab.texts(css("tbody td")).chunks(6).map(cells => cells.join("|"))
 }
 
 // 23:50 on January 8, 2027.
