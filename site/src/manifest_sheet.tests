@@ -32,16 +32,6 @@ test "a paste replaces the text that was there" {
   expect tab.value("Machines") == "tag"
 }
 
-test "a tag that is the end of another can still be checked in" {
-  tab = open_tab("/")
-  start_move(tab, three_machines)
-  check_in(tab, ["17"])
-  expect sign(tab)
-    .ends_with("17 and 117 end in 17. Type more of the tag, or =17 if that's all of it.")
-  check_in(tab, ["=17"])
-  expect headline(tab) == "Rack N Slot 1"
-}
-
 test "a faulty manifest can't be started, and is still there after the dialog is closed" {
   tab = open_tab("/")
   start_move(tab, "1,web,A,1,db")

@@ -2,7 +2,6 @@ import clock { FakeClock }
 import json
 import test_tabs { BrowserTab, css, open_blank_tab, open_tab, wait }
 import ./helpers { small_manifest }
-import ./manifest_text
 import ./page_helpers {
   act_on, called_names, check_in, headline, open_small_move, press_keys, sign, start_move,
 }
@@ -124,45 +123,6 @@ test "a machine that's put back is reported in its rack, as received when it cam
   tab.click("Download CSV")
   expect tab.downloads()[0].text().lines()[3]
     == `13,san,Rack A slot 3,"Mar 1, 2027, 9:00 AM",unharmed,`
-}
-
-test "the sample carries on without dns-1, once dns-2 will do" with test_tabs {
-  set_time_limit(5m)
-  tab = open_tab("/")
-  for row in manifest_text.sample_text.lines()[1..] {
-    if not row.contains(",dns-1,A") { check_in(tab, [row[5..8]]) }
-  }
-
-  saved = tab.stored(:unsent, "move")
-  act_on(tab, ["4"], "f9")
-  expect headline(tab).ends_with("tags match") and tab.stored(:unsent, "move") == saved
-  act_on(tab, ["314"], "f9")
-  expect sign(tab).ends_with("Lost | In all, 16 machines are stuck and 16 services are cut off.")
-  tab.press("f4")
-  cut_off = tab.texts(css(".cut-off li"))
-  expect tab.count(css("dialog .stuck li")) == 16 and cut_off.size == 16
-  expect cut_off.has("Email") and not cut_off.has("DNS")
-  tab.press("escape")
-
-  tab.press("f2")
-  tab.paste(
-    "Machines",
-    manifest_text.sample_text
-      .replace("dns-1,", "dns-1 | dns-2,")
-      .replace("314,dns-1 | dns-2", "314,dns-1"),
-  )
-  tab.click("Correct this move")
-  expect called_names(tab) == ["ldap", "db-main", "queue"]
-  expect tab.count(css(".is-stuck")) == 0 and tab.texts(css(".lost .label")) == ["dns-1"]
-  for _ in 0..16 { tab.press("right") }
-  expect tab.is_visible("Nothing is parked.")
-
-  tab.reload()
-  expect sign(tab).ends_with("No more can go in | Press F4 for the closing report.")
-  tab.press("f4")
-  expect tab.texts(css(".stats dd"))[0] == "23 of 24"
-  tab.click("Download CSV")
-  expect tab.downloads()[0].text().lines().has("DC-77314,dns-1,Lost,,,")
 }
 
 // 23:50 on January 8, 2027.

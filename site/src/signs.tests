@@ -1,7 +1,7 @@
 import test_tabs { open_tab }
 import ./helpers { two_name_servers }
 import ./page_helpers {
-  act_on, called_names, check_in, open_small_move, quiet_line, sign, start_move,
+  act_on, called_names, check_in, headline, open_small_move, quiet_line, sign, start_move,
 }
 
 test "either name server calls mail forward, and the second calls nobody" with test_tabs {
@@ -42,4 +42,14 @@ test "with nobody left to call, the idle sign points to the report" with test_ta
   act_on(tab, written_off.words().list(), "f9")
   tab.reload()
   expect sign(tab) == "0 machines on the truck | {words} | Press F4 for the closing report."
+}
+
+test "a move that's reopened with an empty truck says to clear the carts" with test_tabs {
+  tab = open_tab("/")
+  start_move(tab, "1,disk,A,1\n2,web,A,2,disk")
+  check_in(tab, ["2", "1"])
+  tab.reload()
+  expect headline(tab) == "Clear the carts"
+  tab.press("right")
+  expect headline(tab) == "Rack A Slot 2"
 }
