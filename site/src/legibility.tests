@@ -1,6 +1,6 @@
 // Measures the page in Chromium, since a text that's read back may be cut short on the screen.
 import test_tabs { BoundingBox, BrowserTab, css, open_tab }
-import ./page_helpers { act_on, called_names, check_in, headline, press_keys, start_move }
+import ./page_helpers { act_on, called_names, check_in, headline, note, press_keys, start_move }
 
 with test_tabs
 
@@ -138,8 +138,6 @@ test "a rack's heading stays in view above whichever slot the map scrolls to" {
 fn note_has_three_lines_at_most(tab: BrowserTab) -> Bool {
   tab.bounding_box(css(".note")).height <= 90.0 + slack
 }
-
-fn note(tab: BrowserTab) -> Text { tab.texts(css(".note")).join("") }
 
 test "a stuck machine's note says so first, and names only as many needs as fit" {
   set_time_limit(120s)

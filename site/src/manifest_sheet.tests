@@ -49,6 +49,30 @@ test "a faulty manifest can't be started, and is still there after the dialog is
   expect tab.is_visible("24 machines for 4 racks, of which 1 can go straight inside.")
 }
 
+test "the first four problems are shown, and the rest are counted" {
+  tab = open_tab("/")
+  rows = """
+    1,san,A,1
+    2,dns,A,2
+    12,wiki,A,3
+    4,db,A,4,1/2
+    5,web,A,5,2*
+    6,mail,A,6,dns |
+    7,git,A,7,ldap
+    8,ftp,A,8,nas
+    """
+  paste_manifest(tab, rows)
+  expect tab.texts(css(".verdict p")) == [
+    "Line 5: db needs “1/2”. Put ; between them, or write 12 if that's meant.",
+    "Line 6: web needs “2*”, but the tag 2 has no * in it. "
+      + "Remove that, and put ; between a list's items.",
+    "Line 7: mail needs “dns |”, with a blank choice. "
+      + "Put a machine on each side of the |, or remove it.",
+    "Line 8: git needs “ldap”, which isn't on the manifest.",
+    "And 1 more.",
+  ]
+}
+
 test "a cart has to hold something" {
   tab = open_tab("/")
   paste_manifest(tab, three_machines)

@@ -60,6 +60,21 @@ test "every blank and repeat is reported with its line" {
   ]
 }
 
+test "a repeated tag is reported before a repeated name, and both before any need" {
+  expect problems_in("{heading}1,san,A,1\n1,SAN,A,2\n3,db,A,3,ldap")
+    == ["3: The tag 1 is on line 2 too.", "3: The name SAN is on line 2 too."]
+}
+
+test "one machine's name may be another's tag" {
+  expect problems_in("{heading}1,san,A,1\n2,1,A,2\n3,db,A,3,ldap")
+    == ["4: db needs “ldap”, which isn't on the manifest."]
+}
+
+test "a circle is followed from the last row that can't be put in order" {
+  expect problems_in("{heading}1,a,A,1,b\n2,b,A,2,c\n3,c,A,3,a\n4,d,A,4")
+    == ["4: c needs a needs b needs c, so it could never go inside."]
+}
+
 test "needs that could never be met are refused" {
   expect problems_in("{heading}1,a,A,1,b") == ["2: a needs “b”, which isn't on the manifest."]
   expect problems_in("{heading}1,a,A,1,a") == ["2: a needs a, so it could never go inside."]

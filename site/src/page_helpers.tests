@@ -21,6 +21,8 @@ pub fn sign(tab: BrowserTab) -> Text { tab.texts(css(".sign p")).join(" | ").tri
 
 pub fn headline(tab: BrowserTab) -> Text { tab.texts(css(".headline")).join("") }
 
+pub fn note(tab: BrowserTab) -> Text { tab.texts(css(".note")).join("") }
+
 pub fn called_names(tab: BrowserTab) -> List<Text> { tab.texts(css(".called li strong")) }
 
 pub fn quiet_line(tab: BrowserTab) -> Text { tab.texts(css(".quiet-line")).join("") }
@@ -35,11 +37,29 @@ pub fn start_move(tab: BrowserTab, rows: Str) {
   tab.press("ctrl+enter")
 }
 
-// Starts a move with two machines to a cart.
-pub fn open_small_move(rows: Str = two_name_servers) -> BrowserTab {
+pub fn open_small_move(rows: Str = two_name_servers, cart_size: Int = 2) -> BrowserTab {
   tab = open_tab("/")
   paste_manifest(tab, rows)
-  tab.type("Machines to a cart", "2")
+  tab.type("Machines to a cart", "{cart_size}")
   tab.press("enter")
+  tab
+}
+
+// Leaves san lost, web on cart 1, and db just put back on cart 2, since it lost its place to web.
+pub fn open_after_a_detour() -> BrowserTab {
+  rows = """
+    1,san,A,1,,Files
+    2,db,A,2,san,Orders
+    3,web,A,3,san,Shop
+    4,dns,A,4
+    5,wiki,A,5
+    6,git,A,6
+    """
+  tab = open_small_move(rows: rows, cart_size: 1)
+  check_in(tab, ["2"])
+  tab.press("f9")
+  check_in(tab, ["3"])
+  act_on(tab, ["1"], "f9")
+  act_on(tab, ["2"], "f10")
   tab
 }

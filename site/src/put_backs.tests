@@ -1,7 +1,8 @@
 // Putting a machine back with F10.
 import test_tabs { BrowserTab, css }
 import ./page_helpers {
-  act_on, called_names, check_in, headline, open_small_move, press_keys, quiet_line, sign,
+  act_on, called_names, check_in, headline, open_after_a_detour, open_small_move, press_keys,
+  quiet_line, sign,
 }
 
 with test_tabs
@@ -91,6 +92,19 @@ test "the sign says when a machine's old cart is full" {
   act_on(tab, ["16"], "f10")
   expect sign(tab) == "Put back | mail 16 | Cart 2 | It's called forward. Cart 1 is full."
   expect tab.texts(css(".called li")) == ["mail 16 Cart 2", "db 14 Cart 1"]
+}
+
+test "the sign says that a machine is stuck, what it waits for, and then that its cart is full" {
+  expect sign(open_after_a_detour())
+    == "Put back | db 2 | Cart 2 | It's stuck because san is lost. It waits for san. Cart 1 is full."
+}
+
+test "the last machine to go inside may be one that's put back" {
+  tab = open_small_move(rows: "1,san,A,1\n2,db,A,2,san")
+  check_in(tab, ["1", "2"])
+  for key in ["f9", "f10"] { tab.press(key) }
+  expect sign(tab)
+    == "Put back | db 2 | Rack A Slot 2 | That's the last one. Press F4 for the closing report."
 }
 
 test "the sign says what a machine needs before it can go back in its rack" {

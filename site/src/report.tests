@@ -3,7 +3,8 @@ import json
 import test_tabs { BrowserTab, css, open_blank_tab, open_tab, wait }
 import ./helpers { small_manifest }
 import ./page_helpers {
-  act_on, called_names, check_in, headline, open_small_move, press_keys, sign, start_move,
+  act_on, called_names, check_in, headline, open_after_a_detour, open_small_move, press_keys, sign,
+  start_move,
 }
 
 fn table_rows(tab: BrowserTab) -> List<Text> {
@@ -123,6 +124,33 @@ test "a machine that's put back is reported in its rack, as received when it cam
   tab.click("Download CSV")
   expect tab.downloads()[0].text().lines()[3]
     == `13,san,Rack A slot 3,"Mar 1, 2027, 9:00 AM",unharmed,`
+}
+
+test "every kind of place is listed, and the table sorts them by their words" with test_tabs {
+  tab = open_after_a_detour()
+  for (tag, key) in [("4", "up"), ("5", "f9")] {
+    check_in(tab, [tag])
+    tab.press(key)
+  }
+
+  tab.press("f4")
+  expect tab.texts(css(".stats dd"))[0] == "4 of 6"
+  expect tab.texts(css(".missing li")) == ["1 san", "6 git"]
+  expect tab.texts(css("dialog .set-aside li")) == ["5 wiki"]
+  expect tab.texts(css("dialog .stuck li")) == ["2 db", "3 web"]
+
+  places: List<Text> = [
+    "Cart 1",
+    "Cart 2",
+    "Lost",
+    "Not received",
+    "Rack A slot 4 (running)",
+    "Set aside",
+  ]
+  tab.click("Place")
+  expect tab.texts(css("tbody td:nth-child(3)")) == places
+  tab.click("Place")
+  expect tab.texts(css("tbody td:nth-child(3)")) == places.reversed()
 }
 
 // 23:50 on January 8, 2027.

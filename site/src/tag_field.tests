@@ -39,6 +39,20 @@ test "a tag that is the end of another can still be checked in" {
   expect headline(tab) == "Rack N Slot 1"
 }
 
+test "an unknown tag is quoted as it was compared, or as it was typed if it has a strange mark" {
+  tab = open_tab("/")
+  for (typed, quoted) in [("=207", "=207"), ("dc-9 x", "DC9X"), ("x9%", "x9%")] {
+    tab.type("Tag", typed)
+    tab.press("enter")
+    expect sign(tab) == "Nothing changed | No such tag | No tag on the manifest ends in {quoted}."
+  }
+
+  check_in(tab, ["=dc48207"])
+  expect sign(tab) == "Send it inside | switch-1 DC-48207 | Rack A Slot 42 |"
+  for key in ["up", "left"] { tab.press(key) }
+  expect sign(tab) == "Marking as running | switch-1 DC-48207 | Undone | It's in rack A, slot 42."
+}
+
 test "a slip of Shift is an unknown tag, and no key acts on another box for it" {
   set_time_limit(120s)
   tab = open_tab("/")
