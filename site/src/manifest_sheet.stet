@@ -9,6 +9,7 @@ import ./desk
 import ./floor
 import ./manifest { CartSize, Manifest }
 import ./manifest_text { Problem }
+import ./separator
 
 const most_problems_shown = 4
 
@@ -162,7 +163,7 @@ fn press_tab(event: KeyEvent) {
   event.prevent_default()
   if not event.shift and event.selection is some((start, end)) and start == end {
     // The browser makes the edit, so that Ctrl+Z can take it back.
-    _ = document.exec_command(:insert_text, "{Char(manifest_text.separator_to_type(@text))}")
+    _ = document.exec_command(:insert_text, "{Char(separator.to_type(@text))}")
   }
 }
 
