@@ -6,14 +6,16 @@ fn number_in_order(rows: [Row], needs: [List<Choices>]) -> Map<Size, MachineId> 
   var ids = Map<Size, MachineId>()
   loop {
     numbered = ids.size
-    var stuck: Size? = none
+    var last_left: Size? = none
     for at, row_needs in needs {
       if ids.has(at) { continue }
-      if first_unnumbered(row_needs, ids) is none { ids[at] = ids.size } else { stuck = at }
+      if first_unnumbered(row_needs, ids) is none { ids[at] = ids.size } else { last_left = at }
     }
 
-    start = stuck else return ids
-    if ids.size == numbered { fail circle_fault(rows, needs, ids, start) }
+    start = last_left else return ids
+    if ids.size == numbered {
+      fail circle_fault(circle_from(start, needs, ids), rows, needs)
+    }
   }
 }
 
@@ -25,27 +27,39 @@ fn first_unnumbered(needs: [Choices], ids: Map<Size, MachineId>) -> Size? {
   none
 }
 
-// Every row that's left needs another that's left, so following them has to come round.
-fn circle_fault(
-  rows: [Row],
-  needs: [List<Choices>],
-  ids: Map<Size, MachineId>,
-  start: Size,
-) -> Faults {
+// Every row that's left needs another that's left, so following them has to come round. In the
+// circle that's returned, each row has the next among its choices, and the last has the first.
+fn circle_from(start: Size, needs: [List<Choices>], ids: Map<Size, MachineId>) -> List<Size> {
   var path = List<Size>(), at = start
   while not path.has(at) {
     path.push(at)
     at = first_unnumbered(needs[at], ids) else panic("it would have an id")
   }
 
-  circle = path[path.find(at) else panic("the loop found it")..]
+  path[path.find(at) else panic("the loop found it")..]
+}
+
+fn circle_fault(circle: [Size], rows: [Row], needs: [List<Choices>]) -> Faults {
+  first = rows[circle[0]]
   names = circle.map(row => "{rows[row].machine.name} needs ").join("")
-  var verdict = "so it could never go inside"
-  for step, row in circle {
-    if not needs[row].has([circle[(step + 1) % circle.size]]) {
-      verdict = "which is a circle. No choice may lead round in one"
-    }
+
+  // A circle is refused even if another choice leads out of it, but then its machines might have
+  // gone inside, so the message can't say that they never could.
+  verdict = if is_inescapable(circle, needs) {
+    "so it could never go inside"
+  } else {
+    "which is a circle. No choice may lead round in one"
   }
 
-  fault(rows[at].line, "{names}{rows[at].machine.name}, {verdict}.")
+  fault(first.line, "{names}{first.machine.name}, {verdict}.")
+}
+
+// Whether each row has a need whose only choice is the next row in the circle.
+fn is_inescapable(circle: [Size], needs: [List<Choices>]) -> Bool {
+  for step, row in circle {
+    next = circle[(step + 1) % circle.size]
+    if not needs[row].has([next]) { return false }
+  }
+
+  true
 }

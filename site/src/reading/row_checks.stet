@@ -18,24 +18,29 @@ fn repeats(rows: [Row]) -> List<Problem> {
   spec are_filled = every row in rows { blanks(row).is_empty() }
   claim if are_filled and result.is_empty() { have_distinct_tags(rows) }
 
-  var problems = List<Problem>(), first_rows = Map<Text, Size>()
+  var first_with_tag = Map<Text, Size>(), first_with_name = Map<Text, Size>()
+  var problems = List<Problem>()
   for at, row in rows {
-    invariant if are_filled and problems.is_empty() { own_their_tags(rows[..at], first_rows) }
+    invariant if are_filled and problems.is_empty() { own_their_tags(rows[..at], first_with_tag) }
 
     if not blanks(row).is_empty() { continue }
-    for seen, (identity, wording) in identities(row.machine) {
-      invariant if are_filled and problems.is_empty() {
-        own_their_tags(rows[..at + min(seen, 1)], first_rows)
-      }
+    (tag, name) = (row.machine.tag, row.machine.name)
+    tag_owner = first_with_tag.get_or_insert(tags.plain(tag), at)
+    if tag_owner != at {
+      problems.push(repeated("The tag {tag}", row, rows[tag_owner]))
+    }
 
-      first = first_rows.get_or_insert(identity, at)
-      if first == at { continue }
-      first_line = rows[first].line
-      problems.push(Problem { line: row.line, message: "{wording} is on line {first_line} too." })
+    name_owner = first_with_name.get_or_insert(unicode.name_key(name), at)
+    if name_owner != at {
+      problems.push(repeated("The name {name}", row, rows[name_owner]))
     }
   }
 
   problems
+}
+
+fn repeated(what: Str, row: Row, first: Row) -> Problem {
+  Problem { line: row.line, message: "{what} is on line {first.line} too." }
 }
 
 spec fn have_distinct_tags(rows: [Row]) -> Bool {
@@ -44,16 +49,8 @@ spec fn have_distinct_tags(rows: [Row]) -> Bool {
   }
 }
 
-spec fn own_their_tags(rows: [Row], first_rows: Map<Text, Size>) -> Bool {
-  every at, row in rows { first_rows.get("tag {tags.plain(row.machine.tag)}") == at }
-}
-
-// What no two machines may share, each as it's compared and as it's worded.
-fn identities(machine: Machine) -> List<(Text, Text)> {
-  [
-    ("tag {tags.plain(machine.tag)}", "The tag {machine.tag}"),
-    ("name {unicode.name_key(machine.name)}", "The name {machine.name}"),
-  ]
+spec fn own_their_tags(rows: [Row], first_with_tag: Map<Text, Size>) -> Bool {
+  every at, row in rows { first_with_tag.get(tags.plain(row.machine.tag)) == at }
 }
 
 fn shared_slots(rows: [Row]) -> List<Problem> {

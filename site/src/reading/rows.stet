@@ -7,7 +7,7 @@ data Row { line: Size, machine: Machine, needs: List<Text>, after_needs: Text? }
 
 table Column | is_required: Bool | headings: Str {
   tag        | true              | "TAG ASSETTAG ASSET"
-  host       | true              | "NAME HOSTNAME HOST"
+  name       | true              | "NAME HOSTNAME HOST"
   rack       | true              | "RACK"
   slot       | true              | "SLOT U POSITION"
   needs      | true              | "NEEDS DEPENDSON DEPENDENCIES"
@@ -98,7 +98,7 @@ fn Column.is_headed(self, heading: Str) -> Bool {
 fn row_from(cells: [Text], columns: Map<Column, Size>, line: Size) -> Row {
   machine = Machine {
     tag: cell(cells, columns, :tag),
-    name: cell(cells, columns, :host),
+    name: cell(cells, columns, :name),
     rack: unicode.upper(cell(cells, columns, :rack)),
     slot: unicode.upper(cell(cells, columns, :slot)),
     services: items(cell(cells, columns, :services)),
