@@ -39,7 +39,7 @@ pub live machines = @current.manifest.machines
 pub live matches: List<MachineId>? = if @typed.is_blank() {
   none
 } else {
-  @current.manifest.matching(@typed)
+  @current.manifest.search(@typed).matches
 }
 
 // The machines to pick out on the map.

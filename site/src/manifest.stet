@@ -96,33 +96,45 @@ pub fn tags_are_distinct(machines: [Machine]) -> Bool {
   true
 }
 
-// Returns the machines that a typed tag may mean.
-pub fn Manifest.matching(self, typed: Str) -> List<MachineId> {
-  claim every id in result { id < @machines.size }
+// The machines that a typed tag may mean. `sought` is what their tags have to end with, or if what
+// was typed can't be a tag, just that.
+pub data Search { sought: Text, matches: List<MachineId> }
+
+// The preview and every step go by this, so they can't disagree.
+pub fn Manifest.search(self, typed: Str) -> Search {
+  spec are_marks_known = every mark in tags.typed_marks(typed) {
+    any other in @machines { tags.marks(other.tag).has(mark) }
+  }
+
+  claim every id in result.matches { id < @machines.size }
   claim every id, machine in @machines {
-    result.has(id)
+    result.matches.has(id)
       == (tags.ending_of(typed) is some(ending)
         and tags.key_of(machine.tag).ends_with(ending)
-        and every mark in tags.typed_marks(typed) {
-          any other in @machines { tags.marks(other.tag).has(mark) }
-        })
+        and are_marks_known)
   }
 
-  @ending_with(@ending_of(typed) else return [])
+  claim if are_marks_known and tags.ending_of(typed) is some(ending) {
+    result.sought == ending
+  } else {
+    result.sought == unicode.trim(typed)
+  }
+
+  if @has_marks_of(typed) and tags.ending_of(typed) is some(ending) {
+    Search { sought: ending, matches: @ending_with(ending) }
+  } else {
+    Search { sought: unicode.trim(typed), matches: [] }
+  }
 }
 
-// Returns none if what's typed can't be a tag. A mark that's in no tag is most likely a digit that
-// was typed with Shift held, and ignoring it would find the wrong box.
-pub fn Manifest.ending_of(self, typed: Str) -> Text? {
-  for mark in tags.typed_marks(typed) {
-    if not @machines.any(machine => tags.marks(machine.tag).has(mark)) { return none }
-  }
-
-  tags.ending_of(typed)
+// A mark that's in no tag is most likely a digit that was typed with Shift held, and ignoring it
+// would find the wrong box.
+fn Manifest.has_marks_of(self, typed: Str) -> Bool {
+  tags.typed_marks(typed).all(mark => @machines.any(machine => tags.marks(machine.tag).has(mark)))
 }
 
 // Returns the machines whose tags end as given.
-pub fn Manifest.ending_with(self, ending: Str) -> List<MachineId> {
+fn Manifest.ending_with(self, ending: Str) -> List<MachineId> {
   claim every id in result { id < @machines.size }
   claim every id in 0..@machines.size {
     result.has(id) == tags.key_of(@machines[id].tag).ends_with(ending)

@@ -46,18 +46,18 @@ test "a typed mark is ignored only if some tag has it, and is never a tag by its
   is_known = mark == "-" or other.contains(mark)
   for typed in ["94{mark}", "9{mark}4", "={mark}94"] {
     if is_known {
-      expect manifest.matching(typed) == [0]
+      expect manifest.search(typed).matches == [0]
     } else {
-      expect manifest.matching(typed) == []
+      expect manifest.search(typed).matches == []
     }
   }
 
-  expect manifest.matching("{mark}94").is_empty() == not (is_known or mark == "=")
-  expect manifest.matching(mark) == [] and manifest.matching(" {mark} {mark}") == []
+  expect manifest.search("{mark}94").matches.is_empty() == not (is_known or mark == "=")
+  expect manifest.search(mark).matches == [] and manifest.search(" {mark} {mark}").matches == []
 }
 
 test "any space or dash is ignored in what's typed" {
   manifest = Manifest.from_ordered([tagged("94")], 4) else panic("nothing needs anything")
   filler = each(" ", "\t", "\u{a0}", "\u{200b}", "-", "\u{2011}", "–", "—", "−")
-  expect manifest.matching("{filler}9{filler}4{filler}") == [0]
+  expect manifest.search("{filler}9{filler}4{filler}").matches == [0]
 }

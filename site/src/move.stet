@@ -1,7 +1,6 @@
 // A whole move: the manifest and a log of what has been done. The dock is worked out from the log,
 // so undo only has to drop the last step, and it still works after a reload.
 import json { Json }
-import unicode
 import ./dock { Action, Dock, Place }
 import ./manifest { MachineId, Manifest }
 
@@ -21,8 +20,8 @@ pub type Answer =
   | done(Action, MachineId)
   | refused(Action, MachineId)
   | undone(Action, MachineId)
-  | ambiguous(ending: Text, matches: List<MachineId>)
-  | unknown(ending: Text)
+  | ambiguous(sought: Text, matches: List<MachineId>)
+  | unknown(sought: Text)
   | no_machine(Action)
   | nothing_to_undo
 
@@ -119,13 +118,13 @@ pub fn Move.act(edit self, action: Action, id: MachineId, now: Moment) -> Answer
 
 // Acts on the one machine that matches what was typed.
 pub fn Move.act_on_tag(edit self, action: Action, typed: Str, now: Moment) -> Answer {
-  spec found = (old @manifest).matching(typed)
-  spec quoted = (old @manifest).ending_of(typed) else unicode.trim(typed)
+  spec found = (old @manifest).search(typed).matches
+  spec sought = (old @manifest).search(typed).sought
 
   // An ambiguous or unknown tag changes nothing.
   claim if found.size != 1 { identical(self, old self) }
-  claim if found.size == 0 { result == :unknown(quoted) }
-  claim if found.size > 1 { result == :ambiguous(quoted, found) }
+  claim if found.size == 0 { result == :unknown(sought) }
+  claim if found.size > 1 { result == :ambiguous(sought, found) }
 
   // With one match, every key has its step recorded and applied if the dock allows it, and
   // otherwise changes nothing.
@@ -150,12 +149,11 @@ pub fn Move.act_on_tag(edit self, action: Action, typed: Str, now: Moment) -> An
     }
   }
 
-  ending = @manifest.ending_of(typed) else return :unknown(unicode.trim(typed))
-  matches = @manifest.ending_with(ending)
-  match matches {
-    [] => :unknown(ending)
+  search = @manifest.search(typed)
+  match search.matches {
+    [] => :unknown(search.sought)
     [id] => @act(action, id, now)
-    else => :ambiguous(ending, matches)
+    else => :ambiguous(search.sought, search.matches)
   }
 }
 
@@ -187,7 +185,7 @@ fn done_and_undone(before: Move, action: Action, id: MachineId, now: Moment) -> 
 
 // The same goes for a step that's taken by typing a tag.
 pub proof fn undo_restores_after_tag(before: Move, action: Action, typed: Str, now: Moment) {
-  require before.manifest.matching(typed) is [id] and before.dock().allows(action, id)
+  require before.manifest.search(typed).matches is [id] and before.dock().allows(action, id)
 
   spec after = typed_and_undone(before, action, typed, now)
   claim identical(after, before) and identical(after.dock(), before.dock())

@@ -24,8 +24,8 @@ pub fn sign_for(answer: Answer, move: Move, dock: Dock) -> Sign {
     :done(action, id) => done(action, id, move, dock)
     :refused(action, id) => refused(action, id, dock)
     :undone(action, id) => undone(action, id, dock)
-    :ambiguous(ending, matches) => ambiguous(ending, matches.map(id => dock.manifest.machines[id]))
-    :unknown(ending) => stop("No such tag", "No tag on the manifest ends in {ending}.")
+    :ambiguous(sought, matches) => ambiguous(sought, matches.map(id => dock.manifest.machines[id]))
+    :unknown(sought) => stop("No such tag", "No tag on the manifest ends in {sought}.")
     :no_machine(:send_in) => stop("None called", "No parked machine is ready to go inside.")
     :no_machine(_) => stop("Which one?", "Type the end of its tag, and press the key again.")
     :nothing_to_undo => stop("Nothing to undo", "Every machine is still on the truck.")

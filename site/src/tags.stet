@@ -9,13 +9,14 @@ pub const whole_mark = "="
 const minus_sign: Char = '\u{2212}'
 
 // Returns just the letters and digits, in upper case, since nobody agrees where the dashes go.
+// A saved move is checked by this as it's read, so a change here could keep one from opening.
 pub fn plain(text: Str) -> Text {
   claim never panics
   claim terminates
 
   var kept = ""
-  for character in unicode.nfc(unicode.upper(text)).chars {
-    if unicode.is_letter(character) or unicode.is_digit(character) { kept.push_char(character) }
+  for character in folded(text).chars {
+    if is_letter_or_digit(character) { kept.push_char(character) }
   }
 
   kept
@@ -32,20 +33,26 @@ pub fn ending_of(typed: Str) -> Text? {
 }
 
 // Returns what `plain` leaves out, apart from spaces and dashes.
-pub fn marks(text: Str) -> List<Char> {
-  var found = List<Char>()
-  for character in unicode.nfc(unicode.upper(text)).chars {
-    if unicode.is_letter(character) or unicode.is_digit(character) { continue }
-    is_dash = unicode.category(character) == :dash_punctuation or character == minus_sign
-    if not is_dash and not "{character}".is_blank() { found.push(character) }
-  }
-
-  found
-}
+pub fn marks(text: Str) -> List<Char> { folded(text).chars.list().filter(is_mark) }
 
 // The same for what's typed, where a leading = isn't a mark.
 pub fn typed_marks(typed: Str) -> List<Char> {
   marks(unicode.trim(typed).strip_prefix(whole_mark) else typed)
+}
+
+// Case makes no difference, and nor does the way that an accent is encoded.
+fn folded(text: Str) -> Text { unicode.nfc(unicode.upper(text)) }
+
+fn is_letter_or_digit(character: Char) -> Bool {
+  unicode.is_letter(character) or unicode.is_digit(character)
+}
+
+fn is_mark(character: Char) -> Bool {
+  not is_letter_or_digit(character) and not is_dash(character) and not "{character}".is_blank()
+}
+
+fn is_dash(character: Char) -> Bool {
+  unicode.category(character) == :dash_punctuation or character == minus_sign
 }
 
 expect key_of("at-40 7b") == "=AT407B"
