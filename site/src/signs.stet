@@ -1,15 +1,11 @@
 // Puts an answer into the words of the big sign.
 import ./dock { Action, Dock }
 import ./losses
-import ./manifest { Machine, MachineId, Need }
+import ./manifest { Machine, MachineId }
 import ./move { Answer, Move }
 import ./note_length { first_that_fits }
 import ./tags
-
-const most_listed = 4
-
-// How many needs to name, and how many choices of each, from the fullest wording to the briefest.
-const needs_and_choices: List<(Int, Int)> = [(4, 4), (3, 4), (2, 4), (1, 4), (1, 3), (1, 2), (1, 1)]
+import ./wording { listings, listings_of_needs, sentences }
 
 pub type Tone = plain | go | park | stop | running | damage | loss
 
@@ -68,7 +64,7 @@ fn done(action: Action, id: MachineId, move: Move, dock: Dock) -> Sign {
       note: whereabouts(
         id,
         dock,
-        after: if dock.allows(:record_damage, id) { " Press ↓ again if it's worse." } else { "" },
+        then: if dock.allows(:record_damage, id) { "Press ↓ again if it's worse." } else { none },
       ),
     }
     (:write_off, place) => Sign {
@@ -105,13 +101,13 @@ fn done(action: Action, id: MachineId, move: Move, dock: Dock) -> Sign {
 }
 
 fn back_in_line(id: MachineId, move: Move, dock: Dock) -> Text {
-  detour = match move.previous_place(id) {
-    :set_aside(some(left)) if dock.places[id] != :cart(left) => " Cart {left} is full."
-    else => ""
+  detour: Text? = match move.previous_place(id) {
+    :set_aside(some(left)) if dock.places[id] != :cart(left) => "Cart {left} is full."
+    else => none
   }
 
-  if dock.called().has(id) { return "It's called forward.{detour}" }
-  waiting_note("It waits", id, dock, after: detour)
+  if dock.called().has(id) { return sentences(["It's called forward.", detour]) }
+  waiting_note("It waits", id, dock, then: detour)
 }
 
 fn effect_of_entry(id: MachineId, dock: Dock) -> Text {
@@ -129,13 +125,6 @@ fn cost_of_write_offs(dock: Dock) -> Text {
   if stuck == 0 and cut_off == 0 { return "Nothing is stuck or cut off." }
   "In all, {stuck.with_noun("machine is", "machines are")} stuck "
     + "and {cut_off.with_noun("service is", "services are")} cut off."
-}
-
-// A sentence to go before another, or nothing if the machine isn't stuck.
-fn why_stuck(id: MachineId, dock: Dock) -> Text {
-  box = losses.to_blame(dock, id) else return ""
-  fate = if dock.places[box] == :lost { "lost" } else { "set aside" }
-  "It's stuck because {dock.manifest.machines[box].name} is {fate}. "
 }
 
 fn refused(action: Action, id: MachineId, dock: Dock) -> Sign {
@@ -177,66 +166,45 @@ fn undone(action: Action, id: MachineId, dock: Dock) -> Sign {
 }
 
 fn ambiguous(ending: Str, matches: [Machine]) -> Sign {
-  var advice = "Type more of the tag"
-  if matches.any(machine => tags.plain(machine.tag) == ending) {
-    advice.add(", or {tags.key_of(ending)} if that's all of it")
+  advice = if matches.any(machine => tags.plain(machine.tag) == ending) {
+    "Type more of the tag, or {tags.key_of(ending)} if that's all of it."
+  } else {
+    "Type more of the tag."
   }
 
-  notes = listings(matches.map(machine => machine.tag)).map(it => "{it} end in {ending}. {advice}.")
+  notes = listings(matches.map(machine => machine.tag)).map(it => "{it} end in {ending}. {advice}")
   stop("{matches.size} tags match", first_that_fits(notes))
 }
 
-fn whereabouts(id: MachineId, dock: Dock, after: Str = "") -> Text {
+// `then` is a sentence to end with, for which the note has to leave room.
+fn whereabouts(id: MachineId, dock: Dock, then: Text? = none) -> Text {
   machine = dock.manifest.machines[id]
   sentence = match dock.places[id] {
     :truck => "It's on the truck."
     :lost => "It's lost."
     :set_aside(_) => "It's set aside."
     :cart(number) if dock.called().has(id) => "It's on cart {number}, and is called forward."
-    :cart(number) => return waiting_note("It's on cart {number}, waiting", id, dock, after: after)
+    :cart(number) => return waiting_note("It's on cart {number}, waiting", id, dock, then: then)
     :inside | :running => "It's in rack {machine.rack}, slot {machine.slot}."
   }
 
-  "{sentence}{after}"
+  sentences([sentence, then])
 }
 
 // Says why the machine is stuck, if it is, and then names as much as fits of what it waits for.
-fn waiting_note(opening: Str, id: MachineId, dock: Dock, after: Str = "") -> Text {
+fn waiting_note(opening: Str, id: MachineId, dock: Dock, then: Text? = none) -> Text {
   stuck = why_stuck(id, dock)
   unmet = dock.manifest.machines[id].needs.filter(need => not dock.meets(need))
-  var wordings = needs_and_choices.map(((needs, choices)) => awaited(unmet, dock, needs, choices))
-  wordings.push(unmet.size.with_noun("unmet need", "unmet needs"))
-  first_that_fits(wordings.map(wording => "{stuck}{opening} for {wording}.{after}"))
+  ways = listings_of_needs(unmet.map(need => names_of(need, dock)))
+  first_that_fits(ways.map(needs => sentences([stuck, "{opening} for {needs}.", then])))
 }
 
-fn awaited(unmet: [Need], dock: Dock, most_needs: Int, most_choices: Int) -> Text {
-  wordings = unmet.map(
-    need => listed(names_of(need, dock), most_choices, between: " or ", before_last: " or ")
-  )
-  if unmet.all(need => need.size == 1) { return listed(wordings, most_needs) }
-
-  // Nobody could tell what "a and b or c" means.
-  listed(wordings, most_needs, between: ", for ", before_last: ", and for ")
+fn why_stuck(id: MachineId, dock: Dock) -> Text? {
+  box = try losses.to_blame(dock, id)
+  fate = if dock.places[box] == :lost { "lost" } else { "set aside" }
+  "It's stuck because {dock.manifest.machines[box].name} is {fate}."
 }
 
 fn names_of(ids: [MachineId], dock: Dock) -> List<Text> {
   ids.map(id => dock.manifest.machines[id].name)
 }
-
-// The ways to list the items, from the fullest to the briefest.
-fn listings(items: [Text]) -> List<Text> {
-  List.filled_by(most_listed, fewer => listed(items, most_listed - fewer))
-}
-
-// Names no more than `most` of the items. The count of the rest is one of the `most_listed` parts.
-fn listed(items: [Text], most: Int, between: Str = ", ", before_last: Str = " and ") -> Text {
-  if items.size <= 1 { return items.join("") }
-  last = if items.size > most { min(most, most_listed - 1) } else { items.size - 1 }
-  ending = if items.size > most { "{items.size - last} more" } else { "{items[last]}" }
-  "{items[..last].join(between)}{before_last}{ending}"
-}
-
-expect listings(["a", "b", "c", "d"])
-  == ["a, b, c and d", "a, b, c and 1 more", "a, b and 2 more", "a and 3 more"]
-
-expect listed(["a", "b", "c", "d", "e"], most_listed) == "a, b, c and 2 more"
