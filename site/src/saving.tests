@@ -118,6 +118,15 @@ test "two tabs that have the same tag typed check it in once" {
   expect sign(first).starts_with("22 machines on the truck")
 }
 
+test "a sign that sends a machine in comes down when another tab undoes that step" {
+  first = open_tab("/")
+  check_in(first, ["118", "207"])
+  first.press("right")
+  expect sign(first).starts_with("Send it in from cart 1 | san-1")
+  open_tab("/").press("left")
+  expect sign(first).starts_with("22 machines on the truck")
+}
+
 test "two tabs can't each write off one of the two name servers that mail has" {
   set_time_limit(120s)
   first = open_small_move()

@@ -1,5 +1,5 @@
 // Puts an answer into the words of the big sign.
-import ./dock { Action, Dock }
+import ./dock { Action, Dock, Place }
 import ./losses
 import ./manifest { Machine, MachineId }
 import ./move { Answer, Move }
@@ -48,56 +48,56 @@ fn idle(dock: Dock) -> Sign {
   Sign { tone: :plain, lead, headline: :words(words), note }
 }
 
+// `move` and `dock` already have the step.
 fn done(action: Action, id: MachineId, move: Move, dock: Dock) -> Sign {
-  machine = dock.manifest.machines[id]
-  match (action, dock.places[id]) {
-    (:mark_running, _) => Sign {
+  match action {
+    :check_in => if dock.places[id] is :cart(number) {
+      to_cart("Park it", number, waiting_note("It waits", id, dock))
+    } else {
+      to_rack("Send it inside", id, dock)
+    }
+    :send_in => {
+      :cart(number) = move.previous_place(id) else panic("only a parked machine is sent in")
+      to_rack("Send it in from cart {number}", id, dock)
+    }
+    :put_back => if dock.places[id] is :cart(number) {
+      to_cart("Put back", number, back_in_line(id, move, dock))
+    } else {
+      to_rack("Put back", id, dock)
+    }
+    :mark_running => Sign {
       tone: :running,
       lead: "Marked as",
       headline: :words("Running"),
       note: whereabouts(id, dock),
     }
-    (:record_damage, _) => Sign {
+    :record_damage => Sign {
       tone: :damage,
       lead: "Damage recorded",
       headline: :words(dock.damage[id].name),
-      note: whereabouts(
-        id,
-        dock,
-        then: if dock.allows(:record_damage, id) { "Press ↓ again if it's worse." } else { none },
-      ),
+      note: whereabouts(id, dock, then: if_it_is_worse(id, dock)),
     }
-    (:write_off, place) => Sign {
+    :write_off => Sign {
       tone: :loss,
       lead: "Written off",
-      headline: :words(if place == :lost { "Lost" } else { "Set aside" }),
+      headline: :words(if dock.places[id] == :lost { "Lost" } else { "Set aside" }),
       note: cost_of_write_offs(dock),
     }
-    (:put_back, :cart(number)) => Sign {
-      tone: :park,
-      lead: "Put back",
-      headline: :cart(number),
-      note: back_in_line(id, move, dock),
-    }
-    (_, :cart(number)) => Sign {
-      tone: :park,
-      lead: "Park it",
-      headline: :cart(number),
-      note: waiting_note("It waits", id, dock),
-    }
-    else => Sign {
-      tone: :go,
-      lead: if action == :send_in and move.previous_place(id) is :cart(number) {
-        "Send it in from cart {number}"
-      } else if action == :put_back {
-        "Put back"
-      } else {
-        "Send it inside"
-      },
-      headline: :rack(machine.rack, machine.slot),
-      note: effect_of_entry(id, dock),
-    }
   }
+}
+
+fn to_cart(lead: Str, number: Int, note: Str) -> Sign {
+  Sign { tone: :park, lead, headline: :cart(number), note }
+}
+
+fn to_rack(lead: Str, id: MachineId, dock: Dock) -> Sign {
+  machine = dock.manifest.machines[id]
+  headline = Headline.rack(machine.rack, machine.slot)
+  Sign { tone: :go, lead, headline, note: effect_of_entry(id, dock) }
+}
+
+fn if_it_is_worse(id: MachineId, dock: Dock) -> Text? {
+  if dock.allows(:record_damage, id) { "Press ↓ again if it's worse." } else { none }
 }
 
 fn back_in_line(id: MachineId, move: Move, dock: Dock) -> Text {
@@ -128,28 +128,41 @@ fn cost_of_write_offs(dock: Dock) -> Text {
 }
 
 fn refused(action: Action, id: MachineId, dock: Dock) -> Sign {
-  if action == :write_off and dock.first_relying_on(id) is some(other) {
-    return stop("Still needed", "{dock.manifest.machines[other].name} is inside, and needs it.")
+  place = dock.places[id]
+  match action {
+    :check_in => stop("Repeated tag", whereabouts(id, dock))
+    :send_in => stop(why_not_sent_in(place), whereabouts(id, dock))
+    :mark_running => stop(why_not_marked_running(place), whereabouts(id, dock))
+    :record_damage => stop(why_no_damage(place), whereabouts(id, dock))
+    :write_off => if dock.first_relying_on(id) is some(other) {
+      stop("Still needed", "{dock.manifest.machines[other].name} is inside, and needs it.")
+    } else {
+      stop("Already written off", whereabouts(id, dock))
+    }
+    :put_back => if place.is_set_aside() {
+      stop("Unmet need", waiting_note("It stays set aside, waiting", id, dock))
+    } else {
+      stop("Not set aside", whereabouts(id, dock))
+    }
   }
+}
 
-  if action == :put_back and dock.places[id].is_set_aside() {
-    return stop("Unmet need", waiting_note("It stays set aside, waiting", id, dock))
-  }
+table why_not_sent_in(place: Place) -> Str {
+  :truck or :lost     => "Not checked in"
+  :cart(_)            => "Not its turn"
+  :inside or :running => "Already inside"
+  :set_aside(_)       => "Written off"
+}
 
-  words = match (action, dock.places[id]) {
-    (:check_in, _) => "Repeated tag"
-    (:write_off, _) => "Already written off"
-    (:put_back, _) => "Not set aside"
-    (_, :truck | :lost) => "Not checked in"
-    (:record_damage, _) => "Already broken"
-    (_, :set_aside(_)) => "Written off"
-    (:send_in, :cart(_)) => "Not its turn"
-    (:send_in, _) => "Already inside"
-    (:mark_running, :cart(_)) => "Not inside yet"
-    (:mark_running, _) => "Already running"
-  }
+table why_not_marked_running(place: Place) -> Str {
+  :truck or :lost     => "Not checked in"
+  :cart(_)            => "Not inside yet"
+  :inside or :running => "Already running"
+  :set_aside(_)       => "Written off"
+}
 
-  stop(words, whereabouts(id, dock))
+fn why_no_damage(place: Place) -> Str {
+  if place.is_received() { "Already broken" } else { "Not checked in" }
 }
 
 fn undone(action: Action, id: MachineId, dock: Dock) -> Sign {
