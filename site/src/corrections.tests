@@ -92,7 +92,7 @@ test "a correction keeps damage, running, times and the waiting order, however m
   var corrected = shuffled(original)
   expect waiting_names(corrected) == ["mail", "wiki"]
   expect received(corrected)
-      .map(line => "{line.name}: {line.place}, {line.condition?.name else ""}")
+      .map(line => "{line.name}: {line.row().place}, {line.condition?.name else ""}")
     == [
       "dns: Rack A slot 1 (running), scuffed",
       "disk: Rack A slot 2, unharmed",

@@ -8,11 +8,12 @@ import ./desk
 import ./floor
 import ./keyboard
 import ./losses
-import ./report { Line }
+import ./report { Line, Row }
 
 pub view ReportSheet(on.close) {
   var opened_at = Clock.now()
   live lines = report.lines(desk.current)
+  live rows = @lines.map(line => line.row())
   live missing = @lines.filter(line => line.is_missing())
   live damaged = @lines.filter(line => line.is_damaged())
   live tally = floor.tally(desk.dock)
@@ -39,7 +40,7 @@ pub view ReportSheet(on.close) {
         </hgroup>
         <div class="row end buttons">
           <button autofocus on.click={on.close()}>"Close"</button>
-          <button on.click={Files.download(File([report.as_csv(@lines)], "closing-report.csv"))}>
+          <button on.click={Files.download(File([report.as_csv(@rows)], "closing-report.csv"))}>
             "Download CSV"
           </button>
           <button class="primary" on.click={Window.print()}>"Print"</button>
@@ -61,7 +62,7 @@ pub view ReportSheet(on.close) {
       />
       <Exceptions title="Stuck" lines={@lines.filter(line => line.is_stuck)} class="stuck"/>
       <CutOff/>
-      <Inventory lines={@lines} with_dates={@with_dates}/>
+      <Inventory rows={@rows} with_dates={@with_dates}/>
       <div class="signatures"><p>"Signed for the movers"</p><p>"Signed for the site"</p></div>
     </div>
   </Dialog>
@@ -94,7 +95,7 @@ view CutOff() {
   </section>
 }
 
-view Inventory(lines: List<Line>, with_dates: Bool) {
+view Inventory(rows: List<Row>, with_dates: Bool) {
   live columns = [
     data_table.column("tag", "Tag"),
     data_table.column("name", "Name"),
@@ -103,7 +104,7 @@ view Inventory(lines: List<Line>, with_dates: Bool) {
     data_table.column("condition", "Condition"),
     data_table.column("damage_noted", "Damage noted"),
   ]
-  live table = data_table.table(lines, line => line.tag, @columns, is_paged: false)
+  live table = data_table.table(rows, row => row.tag, @columns, is_paged: false)
 
   <data_table.Table
     table={@table}
@@ -112,12 +113,12 @@ view Inventory(lines: List<Line>, with_dates: Bool) {
     class.has-dates={with_dates}
     cards={false}
   >
-    view cell(line, field) {
+    view cell(row, field) {
       match field {
-        "received" => "{report.shown_time(line.received, with_dates)}"
-        "condition" => "{line.condition?.name else ""}"
-        "damage_noted" => "{report.shown_time(line.damage_noted, with_dates)}"
-        else => "{@table.cell_text(line, field)}"
+        "received" => "{report.shown_time(row.received, with_dates)}"
+        "condition" => "{row.condition?.name else ""}"
+        "damage_noted" => "{report.shown_time(row.damage_noted, with_dates)}"
+        else => "{@table.cell_text(row, field)}"
       }
     }
   </data_table.Table>
