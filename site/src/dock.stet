@@ -2,6 +2,8 @@
 import json { Json }
 import ./manifest { MachineId, Manifest, Need }
 
+part proofs/dock
+
 // A machine that is running is inside too. One that's lost or set aside has been written off. One
 // that's set aside has the number of the cart that it left, or none if it left its rack.
 pub type Place = truck | cart(number: Int) | inside | running | lost | set_aside(cart: Int?)
@@ -250,28 +252,6 @@ pub fn Dock.apply(edit self, action: Action, id: MachineId, must_park: Bool = fa
   }
 
   proof others_keep_their_order(old @turns, old @places, @places, id)
-}
-
-// How the line changes when just one machine changes its place.
-proof fn others_keep_their_order(
-  turns: [MachineId],
-  before: [Place],
-  after: [Place],
-  id: MachineId,
-) {
-  require id < before.size and before.size == after.size
-  require every other in turns { other < before.size }
-  require every other, place in before { other == id or after[other] == place }
-
-  spec line = turns.filter(other => before[other].is_parked())
-  spec new_line = turns.filter(other => after[other].is_parked())
-  claim if before[id].is_parked() == after[id].is_parked() or not turns.has(id) { new_line == line }
-  claim if not after[id].is_parked() { new_line == line.filter(other => other != id) }
-  claim if not before[id].is_parked() { line == new_line.filter(other => other != id) }
-
-  if turns.size > 0 {
-    others_keep_their_order(turns[..turns.size - 1], before, after, id)
-  }
 }
 
 spec fn Dock.waiting_without(self, id: MachineId) -> [MachineId] {

@@ -3,6 +3,8 @@ import ./dock { Dock, Place }
 import ./losses
 import ./manifest { MachineId }
 
+part proofs/holdups
+
 // `services` counts those on the machine itself too, and each just once. `dependents` counts the
 // other machines that it holds up.
 pub data Holdup { machine: MachineId, services: Size, dependents: Int }
@@ -48,14 +50,6 @@ fn holdup_of(dock: Dock, is_in_play: [Bool], missing: MachineId) -> Holdup {
   dependents = is_held.count(it => it) - if is_held[missing] { 1 } else { 0 }
   proof count_without(is_held, missing, is_held.size)
   Holdup { machine: missing, services: services.size, dependents }
-}
-
-proof fn count_without(marks: [Bool], left_out: MachineId, end: Int) {
-  require 0 <= end <= marks.size
-  claim range_list(0, end).count(id => marks[id] and id != left_out)
-    == marks[..end].count(it => it) - if left_out < end and marks[left_out] { 1 } else { 0 }
-
-  if end > 0 { count_without(marks, left_out, end - 1) }
 }
 
 pub fn worst(dock: Dock) -> Holdup? {

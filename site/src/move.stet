@@ -1,8 +1,10 @@
 // A whole move: the manifest and a log of what has been done. The dock is worked out from the log,
 // so undo only has to drop the last step, and it still works after a reload.
 import json { Json }
-import ./dock { Action, Dock, Place }
+import ./dock { Action, Dock, Place, applied }
 import ./manifest { MachineId, Manifest }
+
+part proofs/move
 
 // A correction sets `must_park` on each check-in that parked its machine, since the corrected needs
 // may no longer explain why it's on a cart.
@@ -87,12 +89,6 @@ spec fn arrival(log: [Step], id: MachineId) -> Int {
   log.find_where(step => step.action == :check_in and step.machine == id) else log.size
 }
 
-// Dock.apply, in a form that a claim can call.
-fn applied(take dock: Dock, action: Action, id: MachineId, must_park: Bool = false) -> Dock {
-  dock.apply(action, id, must_park: must_park)
-  dock
-}
-
 // Where a machine was before the latest step.
 pub fn Move.previous_place(self, id: MachineId) -> Place {
   var earlier = copy self
@@ -166,46 +162,4 @@ pub fn Move.undo(edit self) -> Answer {
 
   step = @log.pop() else return :nothing_to_undo
   :undone(step.action, step.machine)
-}
-
-// Undo puts back the whole dock: each machine's place, its damage and the waiting order.
-pub proof fn undo_restores(before: Move, action: Action, id: MachineId, now: Moment) {
-  require before.dock().allows(action, id)
-
-  spec after = done_and_undone(before, action, id, now)
-  claim identical(after, before) and identical(after.dock(), before.dock())
-}
-
-fn done_and_undone(before: Move, action: Action, id: MachineId, now: Moment) -> Move {
-  var move = copy before
-  _ = move.act(action, id, now)
-  _ = move.undo()
-  move
-}
-
-// The same goes for a step that's taken by typing a tag.
-pub proof fn undo_restores_after_tag(before: Move, action: Action, typed: Str, now: Moment) {
-  require before.manifest.search(typed).matches is [id] and before.dock().allows(action, id)
-
-  spec after = typed_and_undone(before, action, typed, now)
-  claim identical(after, before) and identical(after.dock(), before.dock())
-}
-
-fn typed_and_undone(before: Move, action: Action, typed: Str, now: Moment) -> Move {
-  var move = copy before
-  _ = move.act_on_tag(action, typed, now)
-  _ = move.undo()
-  move
-}
-
-// Setting a machine aside and putting it straight back is always allowed, and changes nothing but
-// that the machine isn't running.
-pub proof fn put_back_restores(before: Dock, id: MachineId) {
-  require before.allows(:write_off, id) and before.places[id] != :truck
-
-  spec after = applied(applied(before, :write_off, id), :put_back, id)
-  claim after.damage == before.damage and after.waiting() == before.waiting()
-  claim every other, place in before.places {
-    after.places[other] == if other == id and place == :running { :inside } else { place }
-  }
 }
