@@ -39,7 +39,9 @@ test "a second Enter leaves the answer up" {
 }
 
 test "the sample carries on without dns-1, once dns-2 will do" {
+  // This plays the whole sample in Chromium, which takes about 6 s.
   set_time_limit(5m)
+
   tab = open_tab("/")
   for row in manifest_text.sample_text.lines()[1..] {
     if not row.contains(",dns-1,A") { check_in(tab, [row[5..8]]) }

@@ -147,7 +147,6 @@ fn expect_mail_and_db_called(tab: BrowserTab) {
 }
 
 test "dropping a need calls the machines that were parked for it" with test_tabs {
-  set_time_limit(120s)
   tab = open_tab("/")
   paste_manifest(tab, "1,san,A,1,,\n2,db,A,2,san,\n3,web,A,3,db,\n4,mail,A,4,san,")
   tab.type("Machines to a cart", "2")
@@ -177,7 +176,6 @@ test "dropping a need calls the machines that were parked for it" with test_tabs
 }
 
 test "a parked machine's need can be changed to one that's already inside" with test_tabs {
-  set_time_limit(120s)
   tab = open_tab("/")
   check_in(tab, ["207", "945", "433"])
   text = manifest_text.sample_text.replace("ldap,B,30,dns-1", "ldap,B,30,dns-2")
@@ -196,7 +194,6 @@ test "a parked machine's need can be changed to one that's already inside" with 
 }
 
 test "nothing can leave mail inside with no name server, now or earlier" with test_tabs {
-  set_time_limit(120s)
   tab = open_small_move()
   check_in(tab, ["11"])
   tab.press("up")
@@ -242,7 +239,6 @@ test "a correction can't leave out a written-off machine, or move one that was i
 }
 
 test "a correction keeps a put-back, with its cart and its turn" with test_tabs {
-  set_time_limit(120s)
   tab = open_small_move()
   check_in(tab, ["16", "14"])
   act_on(tab, ["16"], "f9")

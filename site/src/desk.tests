@@ -35,7 +35,9 @@ fn compare(tab: BrowserTab, model: Model, listed: [Machine]) {
 }
 
 test "a muddled day, with repeats and undos, ends with everything inside" {
+  // A run reads or presses the page well over a thousand times, and takes about 10 s.
   set_time_limit(5m)
+
   var dice = random.new(each(1, 2, 3)), model = Model {}, history = List<Model>()
   listed = manifest_text.sample().machines
   tab = open_tab("/")

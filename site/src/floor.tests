@@ -35,7 +35,9 @@ test "the map picks out the machines that match, and then the one on the sign" {
 }
 
 test "the sample fits a small laptop's window, even with every cart in use" {
+  // This checks in 23 machines in Chromium, which takes about 4 s.
   set_time_limit(120s)
+
   tab = open_tab("/")
   tab.resize(1280, 620)
 
@@ -49,7 +51,6 @@ test "the sample fits a small laptop's window, even with every cart in use" {
 }
 
 test "a long map scrolls to the machine on the sign" {
-  set_time_limit(120s)
   tab = open_tab("/")
   tab.resize(1366, 768)
   start_move(tab, List.filled_by(40, n => "T{n},m{n},A,{n}").join("\n"))

@@ -197,31 +197,26 @@ fn press_at_random(
 }
 
 test "each key acts on the machine that it names, and on no other" with test_tabs {
-  set_time_limit(5m)
   press_at_random(each(1..=12))
 }
 
 test "each key does the same with Shift held" with test_tabs {
-  set_time_limit(5m)
   press_at_random(each(13..=15), held: "shift+")
 }
 
 test "F9 acts on the machine that it names, among the other keys" with test_tabs {
-  set_time_limit(5m)
   seed = each(16..=23)
   held = if seed > 21 { "shift+" } else { "" }
   press_at_random(seed, held: held, choices: commands + ["f9", "f9", "left"])
 }
 
 test "F10 acts on the machine that it names, among the other keys" with test_tabs {
-  set_time_limit(5m)
   seed = each(24..=31)
   held = if seed > 29 { "shift+" } else { "" }
   press_at_random(seed, held: held, choices: commands + ["enter", "f9", "f9", "f10", "f10", "f10"])
 }
 
 test "a slip among the tags is answered, and no key acts on a machine for it" with test_tabs {
-  set_time_limit(5m)
   slips: List<Text> = ["! !", "@", "#", "-", "=", "2 !", "% 4", "3 *", "2 =", "1 . 1"]
   press_at_random(each(32..=35), choices: commands + ["f9", "f10"], typing: endings + slips)
 }

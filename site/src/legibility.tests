@@ -42,7 +42,6 @@ fn open_with_servers(tag_start: Str, name_start: Str, name_end: Str) -> BrowserT
 }
 
 test "machines whose names begin alike can be told apart on a laptop" {
-  set_time_limit(120s)
   tab = open_with_servers("AT-", "prod-east-web-", ".corp")
   expect called_names(tab)[0] == "prod-east-web-002.corp"
   expect are_whole(tab, ".called .next strong", ".called")
@@ -62,7 +61,6 @@ test "machines whose names begin alike can be told apart on a laptop" {
 }
 
 test "rack counts, a lost box, the F9 key and the preview can be read on a laptop" {
-  set_time_limit(120s)
   tab = start_with_servers("AT-", "prod-east-web-", ".corp")
   check_in(tab, ["90001", "40001"])
   act_on(tab, ["40002"], "f9")
@@ -97,7 +95,9 @@ fn expect_tags_to_keep_their_ends(tab: BrowserTab, holders: Str) {
 }
 
 test "a machine can be read wherever it's shown, however long its name and its tag are" {
+  // A run measures every box in Chromium, and takes about 5 s.
   set_time_limit(5m)
+
   (name_start, fits_in_rack) =
     each(("w", true), ("WWWWWWW", false), ("WWWWWWWWWWWWWWWWWWWWW", false))
   tab = open_with_servers(each("", "#2027/WAREHOUSE-EAST/DATA-CENTER/SERVERS/"), name_start, "")
@@ -121,7 +121,9 @@ test "a machine can be read wherever it's shown, however long its name and its t
 }
 
 test "a rack's heading stays in view above whichever slot the map scrolls to" {
+  // Chromium lays out 120 machines after each key, so a run takes about 3 s.
   set_time_limit(120s)
+
   tab = open_tab("/")
   tab.resize(1366, 768)
   hall = each("", "WEST-HALL-")
@@ -140,7 +142,6 @@ fn note_has_three_lines_at_most(tab: BrowserTab) -> Bool {
 }
 
 test "a stuck machine's note says so first, and names only as many needs as fit" {
-  set_time_limit(120s)
   tab = open_tab("/")
   tab.resize(1366, 768)
   names = ["dns", "san", "ldap", "db"].flat_map(
@@ -163,7 +164,9 @@ test "a stuck machine's note says so first, and names only as many needs as fit"
 }
 
 test "every note keeps to three lines, whatever the letters in names of 25 characters" {
+  // A run presses about 90 keys in Chromium, and takes about 5 s.
   set_time_limit(5m)
+
   tab = open_tab("/")
   tab.resize(1366, 768)
   start = each("prod-east-database-eu-", "PROD_EAST_DATABASE_EU_", "W".repeat(22), "Щ".repeat(22))

@@ -68,7 +68,6 @@ test "the box that's blamed is behind a need that can't be met" (scenario: Scena
 fn stuck_tags(tab: BrowserTab) -> List<Text> { tab.texts(css(".is-stuck .tag")).sorted() }
 
 test "the sign and the map follow what's stuck, as boxes are lost and turn up" with test_tabs {
-  set_time_limit(120s)
   tab = open_small_move()
   check_in(tab, ["16", "14"])
   act_on(tab, ["11"], "f9")
@@ -94,7 +93,6 @@ test "the sign and the map follow what's stuck, as boxes are lost and turn up" w
 }
 
 test "a machine that's set aside cuts off its own service, and can be to blame" with test_tabs {
-  set_time_limit(120s)
   tab = open_small_move()
   check_in(tab, ["16", "14"])
   act_on(tab, ["16"], "f9")

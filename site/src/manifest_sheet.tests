@@ -116,7 +116,6 @@ test "a half-written manifest outlasts a reload" {
 }
 
 test "the manifest's text is kept, whatever edited it last and whatever interrupts it" {
-  set_time_limit(120s)
   var tab = open_tab("/")
   paste_manifest(tab, "1,web,A,1,db")
   tab.press(each("2", "backspace", "enter", "tab"))
@@ -160,7 +159,6 @@ fn open_for_correction(separator: Str) -> BrowserTab {
 }
 
 test "a need that's typed after a Tab isn't joined to the slot" {
-  set_time_limit(120s)
   tab = open_for_correction(each("\t", ","))
   tab.press("ctrl+end")
   for _ in "__Orders".chars { tab.press("left") }
@@ -175,7 +173,6 @@ test "a need that's typed after a Tab isn't joined to the slot" {
 }
 
 test "a row can be typed for an unlisted box, with Tab between its cells" {
-  set_time_limit(120s)
   tab = open_for_correction(each("\t", ","))
   written = tab.value("Machines")
   tab.press("tab")
@@ -188,7 +185,9 @@ test "a row can be typed for an unlisted box, with Tab between its cells" {
 }
 
 test "Tab types the text's separator wherever the caret is, and never changes anything else" {
+  // A run presses seven keys in Chromium at each place in the text, and takes about 5 s.
   set_time_limit(5m)
+
   separator = each("\t", ",", ";", "|")
   written = "_a_b\n\n _ \"c\n1".replace("_", separator)
   tab = open_tab("/")
@@ -210,7 +209,6 @@ test "Tab types the text's separator wherever the caret is, and never changes an
 }
 
 test "Tab types a tab in a text that has no separator yet" {
-  set_time_limit(120s)
   tab = open_tab("/")
   for key in ["f2", "backspace"] { tab.press(key) }
   written = each("", "tag")

@@ -10,7 +10,6 @@ with test_tabs
 fn last_key(tab: BrowserTab) -> Text { tab.texts(css(".keys button:last-child")).join("") }
 
 test "F10 gives a machine its cart and its turn again, and undo sets it aside again" {
-  set_time_limit(120s)
   tab = open_small_move()
   check_in(tab, ["16", "14"])
   act_on(tab, ["16"], "f9")
@@ -30,7 +29,6 @@ test "F10 gives a machine its cart and its turn again, and undo sets it aside ag
 }
 
 test "F10 puts a machine back in its rack, damaged and not running, and the calls follow" {
-  set_time_limit(120s)
   tab = open_small_move()
   check_in(tab, ["11"])
   for key in ["up", "down", "f9"] { tab.press(key) }
@@ -47,7 +45,6 @@ test "F10 puts a machine back in its rack, damaged and not running, and the call
 }
 
 test "F10 changes nothing on a machine that isn't set aside, and says where it is" {
-  set_time_limit(120s)
   tab = open_small_move()
   act_on(tab, ["12"], "f9")
   check_in(tab, ["11", "15"])
@@ -69,7 +66,6 @@ test "F10 changes nothing on a machine that isn't set aside, and says where it i
 }
 
 test "a machine goes back on the cart that it left, even if a lower one is empty" {
-  set_time_limit(120s)
   tab = open_small_move()
   check_in(tab, ["16", "14", "15"])
   act_on(tab, ["15", "14", "16"], "f9")
@@ -84,7 +80,6 @@ test "a machine goes back on the cart that it left, even if a lower one is empty
 }
 
 test "the sign says when a machine's old cart is full" {
-  set_time_limit(120s)
   tab = open_small_move()
   check_in(tab, ["16", "14"])
   act_on(tab, ["16"], "f9")
@@ -108,7 +103,6 @@ test "the last machine to go inside may be one that's put back" {
 }
 
 test "the sign says what a machine needs before it can go back in its rack" {
-  set_time_limit(120s)
   tab = open_small_move()
   check_in(tab, ["11", "16"])
   act_on(tab, ["16", "11"], "f9")

@@ -14,7 +14,6 @@ test "the line follows the truck as it empties" with test_tabs {
 }
 
 test "the line leaves out what's lost or stuck, and then counts the lost boxes" with test_tabs {
-  set_time_limit(120s)
   tab = open_small_move()
   check_in(tab, ["16", "14"])
   act_on(tab, ["11", "13"], "f9")
@@ -28,7 +27,6 @@ test "the line leaves out what's lost or stuck, and then counts the lost boxes" 
 }
 
 test "the line asks for the other choice once the first is set aside" with test_tabs {
-  set_time_limit(120s)
   tab = open_small_move()
   check_in(tab, ["16", "14", "15", "13", "11"])
   tab.press("f9")

@@ -60,7 +60,6 @@ test "a tag that's typed over the report is checked in" with test_tabs {
 }
 
 test "a long report is printed in full" with test_tabs {
-  set_time_limit(120s)
   tab = open_tab("/")
   start_move(tab, List.filled_by(300, n => "T{n},m{n},A,{n}").join("\n"))
   tab.press("f4")
@@ -82,7 +81,6 @@ test "each total counts its own machines" with test_tabs {
 }
 
 test "a machine that's set aside is reported as received, with its damage" with test_tabs {
-  set_time_limit(120s)
   tab = open_small_move()
   check_in(tab, ["16", "14", "15", "13", "11"])
   for key in ["down", "down", "down", "f9", "f4"] { tab.press(key) }
@@ -95,7 +93,6 @@ test "a machine that's set aside is reported as received, with its damage" with 
 }
 
 test "a lost box isn't received until it turns up, and what it costs is listed" with test_tabs {
-  set_time_limit(120s)
   tab = open_small_move()
   act_on(tab, ["11", "13"], "f9")
   check_in(tab, ["11", "14"])
@@ -108,7 +105,6 @@ test "a lost box isn't received until it turns up, and what it costs is listed" 
 }
 
 test "a machine that's put back is reported in its rack, as received when it came" with test_tabs {
-  set_time_limit(120s)
   tab = open_small_move()
   check_in(tab, ["13", "11"])
   act_on(tab, ["13"], "f9")
@@ -161,7 +157,6 @@ const a4_width = 718
 
 test "once a move has run past midnight, the report dates every time"
     with test_tabs, Clock = FakeClock { ms: late_evening_ms } {
-  set_time_limit(120s)
   tab = open_tab("/")
   tab.resize(1366, 768)
   check_in(tab, ["207"])
@@ -196,7 +191,6 @@ test "once a move has run past midnight, the report dates every time"
 
 // The clock is at 9:00 UTC on March 1, and each zone comes with how long ago its midnight was.
 test "every time has its date just when any is on another day, in any zone" with test_tabs {
-  set_time_limit(5m)
   (zone, since_midnight) = each(("UTC", 9h), ("Asia/Tokyo", 18h), ("Pacific/Honolulu", 23h))
   midnight = Clock.now() - since_midnight
   tab = open_blank_tab()

@@ -128,7 +128,6 @@ test "a sign that sends a machine in comes down when another tab undoes that ste
 }
 
 test "two tabs can't each write off one of the two name servers that mail has" {
-  set_time_limit(120s)
   first = open_small_move()
   check_in(first, ["11", "12", "16"])
   second = open_tab("/")
@@ -140,7 +139,6 @@ test "two tabs can't each write off one of the two name servers that mail has" {
 }
 
 test "two tabs that each put a machine back can't both take the last place on a cart" {
-  set_time_limit(120s)
   first = open_small_move()
   check_in(first, ["16", "14"])
   act_on(first, ["16", "14"], "f9")

@@ -5,7 +5,6 @@ import ./page_helpers {
 }
 
 test "either name server calls mail forward, and the second calls nobody" with test_tabs {
-  set_time_limit(120s)
   tab = open_small_move(
     rows: two_name_servers.replace("dns-1|dns-2", each("dns-1|dns-2", "11 | 12"))
   )
@@ -68,7 +67,6 @@ test "a list of needs, choices or tags has four parts at most" with test_tabs {
 }
 
 test "with nobody left to call, the idle sign points to the report" with test_tabs {
-  set_time_limit(120s)
   (arrived, written_off, words) = each(
     ("1 2", "", "All inside"),
     ("1", "2", "No more can go in"),

@@ -54,7 +54,6 @@ test "an unknown tag is quoted as it was compared, or as it was typed if it has 
 }
 
 test "a slip of Shift is an unknown tag, and no key acts on another box for it" {
-  set_time_limit(120s)
   tab = open_tab("/")
   check_in(tab, ["207", "!!*"])
   expect headline(tab) == "No such tag"
@@ -76,7 +75,6 @@ test "a slip of Shift is an unknown tag, and no key acts on another box for it" 
 }
 
 test "spaces, dashes, a leading = and the manifest's own marks are still ignored" {
-  set_time_limit(120s)
   tab = open_tab("/")
   tab.type("Tag", "dc 65-118")
   tab.press("enter")
@@ -91,7 +89,6 @@ test "spaces, dashes, a leading = and the manifest's own marks are still ignored
 }
 
 test "spaces alone count as nothing typed" {
-  set_time_limit(120s)
   tab = open_tab("/")
   check_in(tab, ["207"])
   for (key, words) in [("enter", "Rack A Slot 42"), ("down", "scuffed"), ("left", "Undone")] {
