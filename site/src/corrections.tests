@@ -14,37 +14,12 @@ fn corrected_to(rows: Str) -> Correction {
   correct(move, manifest_of(rows))
 }
 
-test "machines that haven't gone inside can be added, retagged and given other slots" {
-  :carried_over(move) = corrected_to("4,new,B,1\n22,disk,A,2\n3,web,C,9,disk;new\n1,dns,A,1")
-    else panic("nothing conflicts")
-  expect move.dock().places == [:truck, :truck, :cart(1), :inside]
-}
-
-test "a correction can't change where a machine has gone" {
-  expect corrected_to("2,disk,A,2\n3,web,A,3,disk") == :conflict("dns")
-  expect corrected_to("1,dns,A,9\n2,disk,A,2\n3,web,A,3,disk") == :conflict("dns")
-  expect corrected_to("1,dns,A,1,disk\n2,disk,A,2\n3,web,A,3,disk") == :conflict("dns")
-  expect corrected_to("1,dns,A,1\n2,disk,A,2") == :conflict("web")
-}
-
-test "a parked machine stays on its cart when its need is dropped, with or without that box" {
-  :carried_over(move) =
-    corrected_to("1,dns,A,1\n3,web,A,3{each("", "\n2,disk,A,2")}") else panic("nothing conflicts")
-  expect move.dock().places[..2] == [:inside, :cart(1)] and move.dock().called() == [1]
-}
-
-test "a box that nobody listed is added without losing the day's work" with test_tabs {
-  tab = open_tab("/")
-  start_move(tab, "1,disk,A,1\n2,web,A,2,disk")
-  check_in(tab, ["2"])
-  paste_manifest(tab, "1,disk,A,1")
-  expect tab.is_disabled("Correct this move")
-  expect tab.has_text(css(".verdict"), "where web has gone")
-  tab.type("Machines", "tag,name,rack,slot,needs\n3,extra,B,1\n1,disk,A,1\n2,web,A,2,disk")
-  tab.click("Correct this move")
-  check_in(tab, ["3", "1"])
-  expect called_names(tab) == ["web"]
-  expect tab.texts(css(".rack .box")) == ["1 disk 1", "1 extra 3"]
+// Corrects a move in which disk is lost, dns was set aside from its rack, and web from its cart.
+fn written_off_and_corrected_to(rows: Str) -> Correction {
+  var move = Move(manifest_of("1,dns,A,1\n2,disk,A,2\n3,web,A,3,disk"))
+  for ending in ["3", "1"] { _ = move.act_on_tag(:check_in, ending, Clock.now()) }
+  for ending in ["1", "2", "3"] { _ = move.act_on_tag(:write_off, ending, Clock.now()) }
+  correct(move, manifest_of(rows))
 }
 
 const morning_rows = "1,dns,A,1\n2,disk,A,2\n3,web,A,3,disk\n4,mail,A,4,disk\n5,wiki,A,5,disk"
@@ -87,6 +62,26 @@ fn waiting_names(move: Move) -> List<Text> {
 // The report has each machine's place, whether it's running, its damage and its times.
 fn received(move: Move) -> List<Line> { report.lines(move).filter(line => not line.is_missing()) }
 
+// What a correction keeps.
+
+test "machines that haven't gone inside can be added, retagged and given other slots" {
+  :carried_over(move) = corrected_to("4,new,B,1\n22,disk,A,2\n3,web,C,9,disk;new\n1,dns,A,1")
+    else panic("nothing conflicts")
+  expect move.dock().places == [:truck, :truck, :cart(1), :inside]
+}
+
+test "a machine is known by its tag, even if it's renamed and the tag is punctuated differently" {
+  :carried_over(move) =
+    corrected_to("2,disk,A,2\n3,dns,A,3,disk\n#1,web,A,1") else panic("nothing conflicts")
+  expect move.dock().places == [:truck, :cart(1), :inside]
+}
+
+test "a parked machine stays on its cart when its need is dropped, with or without that box" {
+  :carried_over(move) =
+    corrected_to("1,dns,A,1\n3,web,A,3{each("", "\n2,disk,A,2")}") else panic("nothing conflicts")
+  expect move.dock().places[..2] == [:inside, :cart(1)] and move.dock().called() == [1]
+}
+
 test "a correction keeps damage, running, times and the waiting order, however much is undone" {
   var original = morning()
   var corrected = shuffled(original)
@@ -111,9 +106,41 @@ test "a correction keeps damage, running, times and the waiting order, however m
   expect corrected.undo() == :nothing_to_undo
 }
 
+test "a correction keeps every write-off, and can move a machine that was never in its rack" {
+  :carried_over(move) =
+    written_off_and_corrected_to("2,disk,B,2\n3,web,B,3\n1,dns,A,1") else panic("nothing conflicts")
+  expect move.dock().places == [:lost, :set_aside(1), :set_aside(none)]
+}
+
+// What it refuses.
+
+test "a correction can't change where a machine has gone" {
+  expect corrected_to("2,disk,A,2\n3,web,A,3,disk") == :conflict("dns")
+  expect corrected_to("1,dns,A,9\n2,disk,A,2\n3,web,A,3,disk") == :conflict("dns")
+  expect corrected_to("1,dns,A,1,disk\n2,disk,A,2\n3,web,A,3,disk") == :conflict("dns")
+  expect corrected_to("1,dns,A,1\n2,disk,A,2") == :conflict("web")
+}
+
+test "a correction can't leave out a written-off machine, or move one that was in its rack" {
+  expect written_off_and_corrected_to("1,dns,A,1\n3,web,A,3") == :conflict("disk")
+  expect written_off_and_corrected_to("1,dns,A,1\n2,disk,A,2") == :conflict("web")
+  expect written_off_and_corrected_to("1,dns,{each("A,9", "B,1")}\n2,disk,A,2\n3,web,A,3")
+    == :conflict("dns")
+}
+
 test "a correction can't give a need to a machine that was sent in without it" {
   rows = morning_rows.replace("web,A,3,disk", "web,A,3,disk;new") + "\n6,new,B,1"
   expect correct(morning(), manifest_of(rows)) == :conflict("web")
+}
+
+test "a correction can't drop the choice that let a machine be put back" {
+  rows = "1,dns-1,A,1\n2,dns-2,A,2\n3,mail,A,3,dns-1"
+  var move = Move(manifest_of("{rows}|dns-2"))
+  for ending in ["1", "2", "3"] { _ = move.act_on_tag(:check_in, ending, Clock.now()) }
+  for ending in ["3", "1"] { _ = move.act_on_tag(:write_off, ending, Clock.now()) }
+  expect correct(move, manifest_of(rows)) is :carried_over(_)
+  _ = move.act_on_tag(:put_back, "3", Clock.now())
+  expect correct(move, manifest_of(rows)) == :conflict("mail")
 }
 
 test "the size of a cart can change, unless a machine would have been on another cart" {
@@ -121,23 +148,36 @@ test "the size of a cart can change, unless a machine would have been on another
   expect correct(morning(), manifest_of(morning_rows, cart_size: 2)) == :conflict("wiki")
 }
 
-test "a machine is known by its tag, even if it's renamed and the tag is punctuated differently" {
-  :carried_over(move) =
-    corrected_to("2,disk,A,2\n3,dns,A,3,disk\n#1,web,A,1") else panic("nothing conflicts")
-  expect move.dock().places == [:truck, :cart(1), :inside]
+test "the size of a cart can't change if a machine would have been put back on another" {
+  var move = Move(manifest_of(morning_rows, cart_size: 3))
+  for (action, ending) in [
+    (Action.check_in, "3"),
+    (Action.write_off, "3"),
+    (Action.check_in, "4"),
+    (Action.check_in, "5"),
+    (Action.put_back, "3"),
+  ] {
+    expect move.act_on_tag(action, ending, Clock.now()) is :done(_, _)
+  }
+
+  expect correct(move, manifest_of(morning_rows, cart_size: 4)) is :carried_over(_)
+  expect correct(move, manifest_of(morning_rows, cart_size: 2)) == :conflict("web")
 }
 
-test "after a correction and a reload, undo puts a machine back where it stood" with test_tabs {
+// Corrections that are made on the page.
+
+test "a box that nobody listed is added without losing the day's work" with test_tabs {
   tab = open_tab("/")
-  start_move(tab, morning_rows)
-  check_in(tab, ["4", "3", "5", "2"])
-  act_on(tab, ["3"], "right")
-  paste_manifest(tab, shuffled_rows)
+  start_move(tab, "1,disk,A,1\n2,web,A,2,disk")
+  check_in(tab, ["2"])
+  paste_manifest(tab, "1,disk,A,1")
+  expect tab.is_disabled("Correct this move")
+  expect tab.has_text(css(".verdict"), "where web has gone")
+  tab.type("Machines", "tag,name,rack,slot,needs\n3,extra,B,1\n1,disk,A,1\n2,web,A,2,disk")
   tab.click("Correct this move")
-  expect called_names(tab) == ["mail", "wiki"]
-  tab.reload()
-  tab.press("left")
-  expect called_names(tab) == ["mail", "web", "wiki"]
+  check_in(tab, ["3", "1"])
+  expect called_names(tab) == ["web"]
+  expect tab.texts(css(".rack .box")) == ["1 disk 1", "1 extra 3"]
 }
 
 fn expect_mail_and_db_called(tab: BrowserTab) {
@@ -193,6 +233,32 @@ test "a parked machine's need can be changed to one that's already inside" with 
   expect called_names(tab) == ["ldap"] and tab.stored(:unsent, "move") == saved
 }
 
+test "after a correction and a reload, undo puts a machine back where it stood" with test_tabs {
+  tab = open_tab("/")
+  start_move(tab, morning_rows)
+  check_in(tab, ["4", "3", "5", "2"])
+  act_on(tab, ["3"], "right")
+  paste_manifest(tab, shuffled_rows)
+  tab.click("Correct this move")
+  expect called_names(tab) == ["mail", "wiki"]
+  tab.reload()
+  tab.press("left")
+  expect called_names(tab) == ["mail", "web", "wiki"]
+}
+
+test "a correction keeps a put-back, with its cart and its turn" with test_tabs {
+  tab = open_small_move()
+  check_in(tab, ["16", "14"])
+  act_on(tab, ["16"], "f9")
+  check_in(tab, ["11"])
+  act_on(tab, ["16"], "f10")
+  paste_manifest(tab, two_name_servers.replace("san; dns-1 | dns-2", "dns-1"))
+  tab.click("Correct this move")
+  expect tab.texts(css(".called li")) == ["mail 16 Cart 1", "db 14 Cart 1"]
+  tab.press("left")
+  expect called_names(tab) == ["db"] and tab.texts(css(".set-aside li")) == ["mail 16"]
+}
+
 test "nothing can leave mail inside with no name server, now or earlier" with test_tabs {
   tab = open_small_move()
   check_in(tab, ["11"])
@@ -217,65 +283,7 @@ test "nothing can leave mail inside with no name server, now or earlier" with te
   expect tab.texts(css(".rack .is-running")) == ["1 dns-1 11 running"]
 }
 
-// Corrects a move in which disk is lost, dns was set aside from its rack, and web from its cart.
-fn written_off_and_corrected_to(rows: Str) -> Correction {
-  var move = Move(manifest_of("1,dns,A,1\n2,disk,A,2\n3,web,A,3,disk"))
-  for ending in ["3", "1"] { _ = move.act_on_tag(:check_in, ending, Clock.now()) }
-  for ending in ["1", "2", "3"] { _ = move.act_on_tag(:write_off, ending, Clock.now()) }
-  correct(move, manifest_of(rows))
-}
-
-test "a correction keeps every write-off, and can move a machine that was never in its rack" {
-  :carried_over(move) =
-    written_off_and_corrected_to("2,disk,B,2\n3,web,B,3\n1,dns,A,1") else panic("nothing conflicts")
-  expect move.dock().places == [:lost, :set_aside(1), :set_aside(none)]
-}
-
-test "a correction can't leave out a written-off machine, or move one that was in its rack" {
-  expect written_off_and_corrected_to("1,dns,A,1\n3,web,A,3") == :conflict("disk")
-  expect written_off_and_corrected_to("1,dns,A,1\n2,disk,A,2") == :conflict("web")
-  expect written_off_and_corrected_to("1,dns,{each("A,9", "B,1")}\n2,disk,A,2\n3,web,A,3")
-    == :conflict("dns")
-}
-
-test "a correction keeps a put-back, with its cart and its turn" with test_tabs {
-  tab = open_small_move()
-  check_in(tab, ["16", "14"])
-  act_on(tab, ["16"], "f9")
-  check_in(tab, ["11"])
-  act_on(tab, ["16"], "f10")
-  paste_manifest(tab, two_name_servers.replace("san; dns-1 | dns-2", "dns-1"))
-  tab.click("Correct this move")
-  expect tab.texts(css(".called li")) == ["mail 16 Cart 1", "db 14 Cart 1"]
-  tab.press("left")
-  expect called_names(tab) == ["db"] and tab.texts(css(".set-aside li")) == ["mail 16"]
-}
-
-test "a correction can't drop the choice that let a machine be put back" {
-  rows = "1,dns-1,A,1\n2,dns-2,A,2\n3,mail,A,3,dns-1"
-  var move = Move(manifest_of("{rows}|dns-2"))
-  for ending in ["1", "2", "3"] { _ = move.act_on_tag(:check_in, ending, Clock.now()) }
-  for ending in ["3", "1"] { _ = move.act_on_tag(:write_off, ending, Clock.now()) }
-  expect correct(move, manifest_of(rows)) is :carried_over(_)
-  _ = move.act_on_tag(:put_back, "3", Clock.now())
-  expect correct(move, manifest_of(rows)) == :conflict("mail")
-}
-
-test "the size of a cart can't change if a machine would have been put back on another" {
-  var move = Move(manifest_of(morning_rows, cart_size: 3))
-  for (action, ending) in [
-    (Action.check_in, "3"),
-    (Action.write_off, "3"),
-    (Action.check_in, "4"),
-    (Action.check_in, "5"),
-    (Action.put_back, "3"),
-  ] {
-    expect move.act_on_tag(action, ending, Clock.now()) is :done(_, _)
-  }
-
-  expect correct(move, manifest_of(morning_rows, cart_size: 4)) is :carried_over(_)
-  expect correct(move, manifest_of(morning_rows, cart_size: 2)) == :conflict("web")
-}
+// Random corrections, checked against what had really happened.
 
 // Each link is one of the machines m0 to m3, and the choices of a need that it has. The needs all
 // point one way, so there's no circle.
