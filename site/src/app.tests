@@ -1,8 +1,47 @@
 import test_tabs { css, open_tab }
 import ./manifest_text
-import ./page_helpers { act_on, called_names, check_in, headline, sign }
+import ./page_helpers {
+  act_on, called_names, check_in, headline, note, quiet_line, sign, start_move,
+}
 
 with test_tabs
+
+test "the first move in README.md goes as it says" {
+  tab = open_tab("/")
+  rows = """
+    DC-65118,san,A,10,,
+    DC-77314,dns-1,A,36,,DNS
+    DC-20945,dns-2,A,34,,DNS
+    DC-12751,mail,D,32,san; dns-1 | dns-2,Email; Calendar
+    """
+  start_move(tab, rows)
+  expect quiet_line(tab)
+    == "Still missing: dns-1 (DC-77314), which holds up 3 services and 1 other machine."
+
+  for (typed, key, lead, answer, remark) in [
+    ("751", "enter", "Park it", "Cart 1", "It waits for san, and for dns-1 or dns-2."),
+    ("118", "enter", "Send it inside", "Rack A Slot 10", ""),
+    ("314", "enter", "Send it inside", "Rack A Slot 36", "That calls forward mail."),
+    ("", "right", "Send it in from cart 1", "Rack D Slot 32", ""),
+    ("", "up", "Marked as", "Running", "It's in rack D, slot 32."),
+    (
+      "",
+      "down",
+      "Damage recorded",
+      "scuffed",
+      "It's in rack D, slot 32. Press ↓ again if it's worse.",
+    ),
+    ("945", "f9", "Written off", "Lost", "Nothing is stuck or cut off."),
+  ] {
+    act_on(tab, [typed], key)
+    expect sign(tab).starts_with("{lead} |") and headline(tab) == answer and note(tab) == remark
+  }
+
+  tab.press("f4")
+  expect tab.texts(css(".stats dd"))[0] == "3 of 4"
+  expect tab.texts(css("dialog h3, dialog li"))
+    == ["Not received", "DC-20945 dns-2", "Damaged", "DC-12751 mail, scuffed"]
+}
 
 test "a tag is answered with a cart, or with a rack and a slot" {
   tab = open_tab("/")
