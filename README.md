@@ -64,7 +64,7 @@ These rules are proved of the manifest as it was read, and of the move that's wo
 - A lost box can only be checked in. A set-aside one can only have damage recorded or be put back, and no other machine can be put back.
 - A machine that left a cart can always be put back, and has its old turn in the line. It goes on the same cart, or if that's full, on the lowest that has room.
 - A machine that left its rack can be put back just when its needs are met. It's then inside, and isn't running.
-- Setting a machine aside and putting it straight back changes nothing on the dock, except that it's no longer running.
+- Setting a machine aside and putting it straight back changes no place, damage or turn in the line, except that it's no longer running.
 - A machine that isn't written off is **stuck** if it has a need whose every choice is written off or stuck. That's exactly when it could go inside only if a written-off box came back, so with nothing written off, nothing is stuck. The box that's blamed for it is one that's written off.
 - A service is **cut off** exactly when every machine that gives it is written off or stuck.
 
@@ -87,7 +87,7 @@ These rules are proved of the manifest as it was read, and of the move that's wo
 **The quiet line and the report**
 
 - A box holds up itself, and each machine with an unmet need that has a held-up machine among its choices. Stuck and written-off machines are never held up. Each service of a held-up machine counts once, even if a machine that's inside gives it too.
-- The quiet line's box is on the truck, and no other there holds up more services. A tie goes to the one that holds up more machines.
+- The quiet line counts by that rule. Its box is on the truck, and no other there holds up more services. A tie goes to the one that holds up more machines.
 - The report has one line for each machine, which says truly whether it came, whether it's stuck and what damage it has. A set-aside machine counts as received, and a lost one doesn't. Its place reads Lost, Set aside or Not received exactly when it's lost, set aside or on the truck.
 
 ## What is only tested
@@ -110,7 +110,7 @@ A tag is spelled by its letters and digits, and needs at least one. Case, spaces
 
 ### Which machine a key acts on
 
-→, ↑, ↓, F9 and F10 act on the typed tag, or else on the machine on the sign. If nothing is typed and that machine isn't called, → takes the called one that has waited longest. A repeated tag puts its machine on the sign, so one that's called can go ahead of the line. The arrows, F9 and F10 work with Shift held too.
+→, ↑, ↓, F9 and F10 act on the typed tag, or else on the machine on the sign. If nothing is typed and that machine isn't called, → takes the called one that has waited longest. Enter on a machine that's parked, inside or set aside is a repeated tag. That puts it on the sign, so one that's called can go ahead of the line. The arrows, F9 and F10 work with Shift held too.
 
 The keys on the screen give the name and tag of the machine that they would act on. F10's takes the place of F9's while that machine is set aside.
 
@@ -120,7 +120,7 @@ While the manifest or the report is open, Enter belongs to it, and a half-typed 
 
 A machine counts as inside once the sign gives its rack, and one that's called stays on its cart until → is pressed. There are as many carts as it takes.
 
-After a write-off, the sign says how many machines are stuck and how many services are cut off. If it's refused for a machine that's inside, the sign names that one. After a put-back, it gives the rack or the cart, and says if the old cart was full. If F10 is refused, it says what a set-aside machine waits for, or where any other machine is.
+After a write-off, the sign says how many machines are stuck and how many services are cut off. If a machine that's inside still needs the one being written off, the sign names it. After a put-back, it gives the rack or the cart, and says if the old cart was full. If F10 is refused, it says what a set-aside machine waits for, or where any other machine is.
 
 A stuck machine is parked as usual, and the sign blames a written-off box before it says what the machine waits for. It lists the choices of each unmet need, even those that are written off. At 1366 by 768 a note keeps to three lines, for names of up to 25 characters, by naming fewer machines and counting the rest. It leaves out later needs before it leaves out choices of the first.
 
